@@ -5,8 +5,10 @@ import json { Json }
 import keys
 import sql { Row }
 import server/auth
-import server/http { Staff }
+import server/db { Tx }
+import server/http { MaybeStaff, Staff }
 import server/tables
+import server/verbs
 
 // ## Callers
 
@@ -36,6 +38,22 @@ pub fn sign_in(request: http.SignInRequest, admin_token: keys.Key) -> auth.SignI
   })
 }
 
+// Someone who reads, and the departments that they may see. A manager's are read in the request's
+// own transaction, so they lose a department as soon as it's taken from them.
+pub check Viewer { codes: List<Text> }
+
+pub Viewer is verbs.Caller<Text> {
+  checks = ["own_departments"]
+
+  fn admit(take by: MaybeStaff<Text>, _: (), edit tx: Tx) -> Viewer {
+    if by.staff is not none {
+      return Viewer { codes: tx.all<Text>("select code from {Departments.rows()}") }
+    }
+
+    Viewer { codes: tx.all<Text>("select department from {Managers.readable(by.caller.owner())}") }
+  }
+}
+
 // ## Tables
 
 pub type Accounts {}
@@ -52,9 +70,34 @@ Departments is tables.Shared {
   fixed = ["code"]
 }
 
+pub type Categories {}
+
+Categories is tables.Shared {
+  name = "category"
+  fixed = ["code"]
+}
+
+pub type Managers {}
+
+Managers is tables.OfMember {
+  name = "manager"
+  member_column = "account_id"
+}
+
+// ## What may be read
+
+// Every department uses the same categories.
+pub fn categories() -> sql.Rows<Categories> { Categories.rows().read_only() }
+
+pub fn Viewer.departments(self) -> sql.Rows<Departments> {
+  Departments.rows().where("code = any({@codes})").read_only()
+}
+
 // ## What finance may change
 
 pub type Whole<T> = sql.Writable<T, sql.Everyone>
 
 pub fn all_accounts(finance: Staff<Text>) -> Whole<Accounts> { Accounts.whole().for_staff(finance) }
 pub fn all_departments(_: Staff<Text>) -> Whole<Departments> { Departments.rows() }
+pub fn all_categories(_: Staff<Text>) -> Whole<Categories> { Categories.rows() }
+pub fn all_managers(finance: Staff<Text>) -> Whole<Managers> { Managers.whole().for_staff(finance) }

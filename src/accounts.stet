@@ -14,6 +14,7 @@ pub fn add_routes(edit router: http.Router<Text>) {
 
   // A token is never stored, so a retry can't be sent the same one. It gets a new one.
   router.change("POST /accounts/:id/token", replace_token, key: :ignored)
+  router.change("DELETE /accounts/:id/token", revoke_token)
 }
 
 data NewAccount is Json { name: Name, role: Role }
@@ -33,4 +34,8 @@ fn replace_token(finance: Staff<Text>, edit tx: Tx, id: Int) -> http.Response {
     "update {access.all_accounts(finance)} set token_hash = {token.hash} where id = {id}"
   )
   http.json_with_token(201, "token", token)
+}
+
+fn revoke_token(finance: Staff<Text>, edit tx: Tx, id: Int) {
+  tx.must_change("update {access.all_accounts(finance)} set token_hash = null where id = {id}")
 }

@@ -26,5 +26,15 @@ pub Migrations is db.Schema {
       "create_department",
       "create table department (code text primary key, name text not null)",
     ),
+    db.step("create_category", "create table category (code text primary key, name text not null)"),
+    db.step(
+      "create_manager",
+      """
+        create table manager (
+          account_id bigint not null references account,
+          department text not null references department,
+          primary key (account_id, department))
+        """,
+    ),
   ]
 }

@@ -1,0 +1,46 @@
+// Helpers for tests that run the real server beside an empty database, on a simulated network and
+// clock. The clock starts on 2027-03-01.
+import json
+import keys { FakeKeys }
+import server/db { Schema }
+import server/scenarios { TestClient, as_user }
+import server/test_db
+import ./database
+import ./main
+
+const admin_token: Str = "the admin's token for tests"
+
+// The test database accepts any client, so its password is empty.
+pub fn test_keys() -> FakeKeys {
+  FakeKeys.with_keys([("DATABASE_URL", "".bytes), ("ADMIN_TOKEN", admin_token.bytes)])
+}
+
+// The server starts with the departments it and sales, and the categories software and travel.
+pub fn with_server(scene: fn()) {
+  test_db.run(main.main, database.Migrations.steps, () => {
+    for path in [
+      "departments/it", "departments/sales", "categories/software", "categories/travel",
+    ] {
+      expect finance().put("/{path}", `{"name":"A name"}`).status() == 204
+    }
+
+    scene()
+  })
+}
+
+fn with_token(name: Str, token: Str) -> TestClient {
+  as_user(name).with_header("authorization", "Bearer {token}")
+}
+
+pub fn finance() -> TestClient { with_token("admin", admin_token) }
+
+// The first account that's added has the id 2.
+pub fn add_manager(name: Str, departments: [Str]) -> TestClient {
+  body = json.object().text("name", name).text("role", "manager").finish()
+  id = finance().post("/accounts", body).int_at("id")
+  for department in departments {
+    expect finance().put("/departments/{department}/managers/{id}", "").status() == 204
+  }
+
+  with_token(name, finance().post("/accounts/{id}/token", "").text_at("token"))
+}
