@@ -1,0 +1,78 @@
+// The year to date and the year-end outlook of one line, which is one department's one category.
+import time { Date, Year }
+import ./figures { Basis, Figures }
+import ./money { Money, NotNegative }
+import ./phasing { Cost, Monthly }
+
+type MonthCount = Int where 0 <= it <= 12
+
+// How many months of the year have begun, and how many have ended.
+pub data Progress { begun: MonthCount, ended: MonthCount } where ended <= begun
+
+// A report is as of the end of its day, so on its last day a month has ended.
+pub fn Progress.on(day: Date, year: Year) -> Progress {
+  if day.year < year { return Progress { begun: 0, ended: 0 } }
+  if day.year > year { return Progress { begun: 12, ended: 12 } }
+  is_last_day = day == day.year_month().last_day()
+  Progress { begun: day.month, ended: if is_last_day { day.month } else { day.month - 1 } }
+}
+
+// `budget` is the plan with its revisions. There's one Cost for each run of months.
+pub data Line {
+  original_plan: Monthly = [0; 12],
+  budget: Monthly = [0; 12],
+  costs: List<Cost> = [],
+}
+
+// Returns what's still expected to be spent in each month, beyond what's billed or ordered.
+pub fn Line.remaining_plan(self, progress: Progress) -> Monthly {
+  claim every index in 0..12 {
+    result[index]
+      == if index < progress.ended { 0 } else { phasing.unused_budget(@budget, @costs)[index] }
+  }
+
+  var remaining = phasing.unused_budget(@budget, @costs)
+  for index in 0..progress.ended { remaining[index] = 0 }
+  remaining
+}
+
+fn total(months: [NotNegative]) -> Money { months.sum(amount => Money(amount)) }
+
+pub fn Line.figures(self, progress: Progress) -> Figures {
+  claim result.original_plan.units == @original_plan.sum(amount => amount.units)
+  claim result.budget.units == @budget.sum(amount => amount.units)
+  claim result.budget_to_date.units == @budget[..progress.begun].sum(amount => amount.units)
+  claim result.spent.units == @costs.sum(cost => cost.spent.units)
+  claim result.committed.units == @costs.sum(cost => cost.committed.units)
+  claim result.remaining_plan.units == @remaining_plan(progress).sum(amount => amount.units)
+
+  // The harms. Nobody is told that all is well when the money is already spent or promised.
+  claim if result.spent + result.committed > result.budget { result.label == :overspending }
+
+  // And a gap is never excused as timing unless something was billed or ordered for a later month.
+  claim if result.label == :timing {
+    any cost in @costs { cost.last_month > progress.begun }
+  }
+
+  remaining = @remaining_plan(progress)
+  proof later_months_remain(@budget, remaining, progress.begun)
+
+  original_plan = total(@original_plan)
+  Figures(Basis {
+    original_plan,
+    revisions: total(@budget) - original_plan,
+    budget_to_date: total(@budget[..progress.begun]),
+    spent: @costs.sum(cost => cost.spent),
+    committed: @costs.sum(cost => Money(cost.committed)),
+    remaining_plan: total(remaining),
+  })
+}
+
+proof fn later_months_remain(budget: Monthly, remaining: Monthly, begun: MonthCount) {
+  claim if every index in begun..12 { remaining[index] == budget[index] } {
+    budget[..begun].sum(amount => amount.units) + remaining.sum(amount => amount.units)
+      >= budget.sum(amount => amount.units)
+  } by {
+    cases begun
+  }
+}

@@ -1,0 +1,61 @@
+import time { Month }
+
+fn billed(month: Month, spent: Money) -> Cost {
+  Cost { first_month: month, last_month: month, spent, committed: 0 }
+}
+
+fn ordered(month: Month, committed: NotNegative) -> Cost {
+  Cost { first_month: month, last_month: month, spent: 0, committed }
+}
+
+const end_of_february = Progress { begun: 2, ended: 2 }
+
+// The budget is 100 a month.
+fn figures_of(costs: List<Cost>, progress: Progress = end_of_february) -> Figures {
+  Line { original_plan: [100; 12], budget: [100; 12], costs }.figures(progress)
+}
+
+test "June's bill in February is timing" {
+  shown = figures_of([billed(1, 100), billed(2, 100), billed(6, 100)])
+  expect (shown.gap, shown.remaining_plan, shown.outlook) == (100, 900, 1200)
+  expect shown.label == :timing
+}
+
+test "the same money, spent on February itself, is overspending" {
+  shown = figures_of([billed(1, 100), billed(2, 200)])
+  expect (shown.gap, shown.remaining_plan, shown.outlook) == (100, 1000, 1300)
+  expect shown.label == :overspending
+}
+
+test "an early bill that's a cent too large is overspending" {
+  shown = figures_of([billed(1, 100), billed(2, 100), billed(6, 100.01)])
+  expect shown.headroom == -0.01 and shown.label == :overspending
+}
+
+test "an order can overspend before anything is billed" {
+  shown = figures_of([ordered(9, 400)])
+  expect shown.gap == -200 and shown.outlook == 1300 and shown.label == :overspending
+}
+
+test "a month's unused plan remains until the month ends" {
+  costs: List<Cost> = [billed(1, 150), billed(2, 20)]
+  expect figures_of(costs, Progress { begun: 2, ended: 1 }).label == :overspending
+  expect figures_of(costs, Progress { begun: 2, ended: 2 }).label == :on_track
+}
+
+test "spending with no plan is overspending, and an empty line is on track" {
+  expect Line { costs: [billed(12, 0.01)] }.figures(end_of_february).label == :overspending
+  expect Line {}.figures(end_of_february).label == :on_track
+}
+
+fn progress_of(day: Str) -> (Int, Int) {
+  progress = Progress.on(Date.read(day) else panic("that's a date"), 2028)
+  (progress.begun, progress.ended)
+}
+
+expect progress_of("2027-12-31") == (0, 0)
+expect progress_of("2028-01-01") == (1, 0)
+expect progress_of("2028-02-28") == (2, 1)
+expect progress_of("2028-02-29") == (2, 2)
+expect progress_of("2028-12-31") == (12, 12)
+expect progress_of("9999-01-01") == (12, 12)
