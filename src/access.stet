@@ -84,6 +84,9 @@ Managers is tables.OfMember {
   member_column = "account_id"
 }
 
+pub type Plans {}
+Plans is tables.Shared { name = "plan" }
+
 // ## What may be read
 
 // Every department uses the same categories.
@@ -101,3 +104,5 @@ pub fn all_accounts(finance: Staff<Text>) -> Whole<Accounts> { Accounts.whole().
 pub fn all_departments(_: Staff<Text>) -> Whole<Departments> { Departments.rows() }
 pub fn all_categories(_: Staff<Text>) -> Whole<Categories> { Categories.rows() }
 pub fn all_managers(finance: Staff<Text>) -> Whole<Managers> { Managers.whole().for_staff(finance) }
+
+pub fn all_plans(_: Staff<Text>) -> Whole<Plans> { Plans.rows() }

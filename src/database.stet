@@ -1,5 +1,6 @@
 // The tables. The tests check every statement in the program against them.
 import server/db
+import server/db_rules
 import server/idempotency_sql
 
 pub type Migrations {}
@@ -36,5 +37,18 @@ pub Migrations is db.Schema {
           primary key (account_id, department))
         """,
     ),
+    db.step(
+      "create_plan",
+      """
+        create table plan (
+          year integer not null,
+          department text not null references department,
+          category text not null references category,
+          months numeric(12, 2)[] not null check (cardinality(months) = 12 and 0 <= all (months)),
+          primary key (year, department, category))
+        """,
+    ),
+    db_rules.on_update("plan_is_final", "plan", "false"),
+    db_rules.on_delete("plan_is_kept", "plan", "false"),
   ]
 }

@@ -7,6 +7,7 @@ import server/http { SignedIn, Staff }
 import server/owned
 import server/verbs { Verbs }
 import ./access { Viewer }
+import ./loads
 import ./names { Code, Name }
 
 pub fn add_routes(edit router: http.Router<Text>) {
@@ -88,4 +89,19 @@ fn unassign_manager(finance: Staff<Text>, edit tx: Tx, department: Code, account
     delete from {access.all_managers(finance)}
     where account_id = {account} and department = {department}
     """)
+}
+
+// The codes that a load's documents may be filed under.
+pub type Filing { departments: Set<Text>, categories: Set<Text> }
+
+pub fn Filing.read(finance: Staff<Text>, edit tx: Tx) -> Filing {
+  Filing {
+    departments: Set.of(tx.all<Text>("select code from {access.all_departments(finance)}")),
+    categories: Set.of(tx.all<Text>("select code from {access.categories()}")),
+  }
+}
+
+pub fn Filing.check(self, index: Int, department: Str, category: Str) {
+  if not @departments.has(department) { fail loads.bad_item(index, "has an unknown department") }
+  if not @categories.has(category) { fail loads.bad_item(index, "has an unknown category") }
 }

@@ -3,7 +3,7 @@
 import json
 import keys { FakeKeys }
 import server/db { Schema }
-import server/scenarios { TestClient, as_user }
+import server/scenarios { Reply, TestClient, as_user }
 import server/test_db
 import ./database
 import ./main
@@ -44,3 +44,37 @@ pub fn add_manager(name: Str, departments: [Str]) -> TestClient {
 
   with_token(name, finance().post("/accounts/{id}/token", "").text_at("token"))
 }
+
+// ## Documents
+// Each is filed under it and software, unless the test says otherwise.
+
+// An item of a load, as the JSON of each field.
+pub type Item { fields: Map<Text, Text> = Map() }
+
+pub fn Item.set(self, name: Str, value_json: Str) -> Item {
+  var item = self
+  item.fields[name] = value_json
+  item
+}
+
+pub fn Item.named(self, name: Str, text: Str) -> Item { @set(name, json.quote(text)) }
+
+pub fn Item.without(self, name: Str) -> Item {
+  var item = self
+  item.fields.retain((key, _) => key != name)
+  item
+}
+
+fn Item.json(self) -> Text {
+  "\{" + @fields.map((name, value) => "{json.quote(name)}:{value}").join(",") + "}"
+}
+
+pub fn load(kind: Str, items: [Item], by: TestClient = finance()) -> Reply {
+  by.post("/{kind}", `{"items":[` + items.map(item => item.json()).join(",") + "]}")
+}
+
+fn filed() -> Item {
+  Item {}.named("department", "it").named("category", "software")
+}
+
+pub fn plan(annual: Str) -> Item { filed().set("year", "2027").set("annual", annual) }

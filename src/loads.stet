@@ -1,0 +1,69 @@
+// What all of finance's loads have in common. A load is a list of documents, and is one
+// transaction, so it's saved whole or not at all.
+import error
+import json { Json }
+import server/http
+
+pub type Items<T> = List<T> where it.size <= 1000, "can have at most 1000 items"
+pub data Load<T> { items: Items<T> }
+pub Load<T: Json> is Json
+
+pub data Loaded is Json { added: Int, unchanged: Int }
+
+pub fn Loaded.new(sent: Size, added: Size) -> Loaded { Loaded { added, unchanged: sent - added } }
+
+// These leave room for a full load with every text at its longest.
+pub fn limits() -> http.Options { http.Options { max_body: 16 << 20, cpu: 5s } }
+
+// Says which item of the load a refusal is about.
+pub fn about(index: Int, take refusal: error.Error) -> error.Error {
+  error.with_field(refusal, "items[{index}]")
+}
+
+pub fn bad_item(index: Int, take reason: error.Sentence) -> error.Error {
+  about(index, error.bad_request(reason))
+}
+
+// A document, and what identifies it.
+pub data Keyed<T> { key: Text, document: T }
+
+// Returns the documents that aren't stored yet. One that's sent again has to be just as it was.
+// A key that comes twice in one load is refused, since it may be two bills with one number.
+pub fn new_among<T: Equal + Copy>(sent: [Keyed<T>], stored: Map<Text, T>) -> List<Keyed<T>> {
+  // Nothing is added twice.
+  claim if succeeds {
+    every new in result { not stored.has(new.key) }
+  }
+
+  claim if succeeds {
+    every i in 0..sent.size {
+      every j in 0..i { sent[i].key != sent[j].key }
+    }
+  }
+
+  // Nothing is dropped, or made up.
+  claim if succeeds {
+    identical(result, sent.filter(item => not stored.has(item.key)))
+  }
+
+  claim if succeeds {
+    every item in sent {
+      if stored.get(item.key) is some(earlier) { earlier == item.document }
+    }
+  }
+
+  var seen = Set<Text>()
+  for index, item in sent {
+    invariant every j in 0..index { seen.has(sent[j].key) }
+    invariant every i in 0..index {
+      every j in 0..i { sent[i].key != sent[j].key }
+    }
+
+    if not seen.add(item.key) { fail bad_item(index, "is in this load twice") }
+    if stored.get(item.key) is some(earlier) and earlier != item.document {
+      fail about(index, error.conflict("was loaded before with other details", code: "differs"))
+    }
+  }
+
+  sent.filter(item => not stored.has(item.key))
+}
