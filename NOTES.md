@@ -21,4 +21,5 @@
 4. A bill that only came early isn't called overspending.
 5. A manager sees only their own departments, even in a total, and only finance loads anything.
 6. A load is saved whole or not at all, and what was loaded is never rewritten or lost.
-7. The budget changes only by an approved revision, and no month's budget is ever below zero.
+7. Once a line has its plan, its budget changes only by an approved revision, and no month's budget
+   is ever below zero.

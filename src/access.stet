@@ -87,6 +87,9 @@ Managers is tables.OfMember {
 pub type Plans {}
 Plans is tables.Shared { name = "plan" }
 
+pub type Revisions {}
+Revisions is tables.Shared { name = "revision" }
+
 // ## What may be read
 
 // Every department uses the same categories.
@@ -106,3 +109,4 @@ pub fn all_categories(_: Staff<Text>) -> Whole<Categories> { Categories.rows() }
 pub fn all_managers(finance: Staff<Text>) -> Whole<Managers> { Managers.whole().for_staff(finance) }
 
 pub fn all_plans(_: Staff<Text>) -> Whole<Plans> { Plans.rows() }
+pub fn all_revisions(_: Staff<Text>) -> Whole<Revisions> { Revisions.rows() }

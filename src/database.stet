@@ -50,5 +50,26 @@ pub Migrations is db.Schema {
     ),
     db_rules.on_update("plan_is_final", "plan", "false"),
     db_rules.on_delete("plan_is_kept", "plan", "false"),
+    // A month is kept as text such as 2027-06, which sorts in order of time.
+    db.step(
+      "create_revision",
+      """
+        create table revision (
+          id bigserial primary key,
+          key text not null unique,
+          reference text not null,
+          department text not null references department,
+          category text not null references category,
+          month text not null,
+          year integer not null generated always as (left(month, 4)::integer) stored,
+          amount numeric(12, 2) not null,
+          approved_on date not null,
+          approved_by text not null,
+          description text not null);
+        create index revision_by_line on revision (year, department, category, id)
+        """,
+    ),
+    db_rules.on_update("revision_is_final", "revision", "false"),
+    db_rules.on_delete("revision_is_kept", "revision", "false"),
   ]
 }

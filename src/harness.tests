@@ -73,8 +73,20 @@ pub fn load(kind: Str, items: [Item], by: TestClient = finance()) -> Reply {
   by.post("/{kind}", `{"items":[` + items.map(item => item.json()).join(",") + "]}")
 }
 
+pub fn save(kind: Str, items: [Item]) { expect load(kind, items).int_at("added") == items.size }
+
 fn filed() -> Item {
   Item {}.named("department", "it").named("category", "software")
 }
 
 pub fn plan(annual: Str) -> Item { filed().set("year", "2027").set("annual", annual) }
+
+// This is for June.
+pub fn revision(reference: Str, amount: Str) -> Item {
+  filed()
+    .named("reference", reference)
+    .set("amount", amount)
+    .named("month", "2027-06")
+    .named("approved_on", "2027-02-01")
+    .named("approved_by", "The board")
+}

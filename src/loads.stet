@@ -2,6 +2,7 @@
 // transaction, so it's saved whole or not at all.
 import error
 import json { Json }
+import sql { Row }
 import server/http
 
 pub type Items<T> = List<T> where it.size <= 1000, "can have at most 1000 items"
@@ -26,6 +27,11 @@ pub fn bad_item(index: Int, take reason: error.Sentence) -> error.Error {
 
 // A document, and what identifies it.
 pub data Keyed<T> { key: Text, document: T }
+pub Keyed<T: Row> is Row
+
+pub fn by_key<T: Copy>(items: [Keyed<T>]) -> Map<Text, T> {
+  Map.of(items, item => (item.key, item.document))
+}
 
 // Returns the documents that aren't stored yet. One that's sent again has to be just as it was.
 // A key that comes twice in one load is refused, since it may be two bills with one number.

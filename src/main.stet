@@ -11,6 +11,7 @@ import server/http
 import ./access { Role }
 import ./accounts
 import ./database
+import ./revisions
 import ./plans
 import ./directory
 
@@ -18,6 +19,7 @@ fn add_routes(edit router: http.Router<Text>) {
   accounts.add_routes(edit router)
   directory.add_routes(edit router)
   plans.add_routes(edit router)
+  revisions.add_routes(edit router)
   router.health("/healthz", () => true)
 }
 

@@ -1,4 +1,5 @@
-// The kinds of text that callers send.
+// The kinds of text and dates that callers send.
+import time { Date }
 import unicode
 
 const code_letters = ascii_set("abcdefghijklmnopqrstuvwxyz0123456789-_")
@@ -11,3 +12,12 @@ pub type Code = Text
 pub type Name = Text
   where it.char_count() <= 100 and not unicode.trim(it).is_empty(),
     "must be 1 to 100 characters, and not blank"
+
+pub type Description = Text where it.char_count() <= 500, "must be at most 500 characters"
+
+// Postgres has no year 0.
+pub type Day = Date where it.year >= 1, "must be in the year 1 or later"
+
+// Returns what identifies a supplier or a document's number. People type these, so one that differs
+// only in case, or in spaces at its ends, is the same.
+pub fn key(name: Str) -> Text { unicode.name_key(name) }

@@ -1,0 +1,68 @@
+// Approved changes to one month of a line's budget. To move money, load two in one request.
+import error
+import json { Json }
+import sql { Row }
+import time { YearMonth }
+import server/db { Tx }
+import server/http { Staff }
+import server/verbs { Verbs }
+import ./access
+import ./directory { Filing }
+import ./loads { Keyed, Load, Loaded }
+import ./money { Amount }
+import ./names { Code, Day, Description, Name }
+
+pub fn add_routes(edit router: http.Router<Text>) {
+  router.with(loads.limits(), group => group.change("POST /revisions", load_revisions))
+}
+
+pub data Revision is Json, Row {
+  reference: Name,
+  department: Code,
+  category: Code,
+  month: YearMonth,
+  amount: Amount,
+  approved_on: Day,
+  approved_by: Name,
+  description: Description = "",
+}
+
+fn load_revisions(finance: Staff<Text>, edit tx: Tx, load: Load<Revision>) -> Loaded {
+  filing = Filing.read(finance, edit tx)
+  for index, item in load.items { filing.check(index, item.department, item.category) }
+
+  sent = load.items.map(item => Keyed { key: names.key(item.reference), document: item })
+  keys = sent.map(item => item.key)
+  revisions = access.all_revisions(finance)
+  stored = tx.all<Keyed<Revision>>("select * from {revisions} where key = any({keys})")
+
+  added = loads.new_among(sent, loads.by_key(stored))
+  _ = tx.insert_all(revisions, added)
+
+  overdrawn = overdrawing(finance, edit tx, keys)
+  if keys.find_where(key => overdrawn.has(key)) is some(index) {
+    fail loads.about(index, error.conflict("takes a month's budget below zero", code: "below_zero"))
+  }
+
+  Loaded(sent.size, added.size)
+}
+
+// Returns which of these revisions are cuts to a month whose budget is below zero on some day. A
+// report can be as of any day, so a cut can't rely on money that was approved after it.
+fn overdrawing(finance: Staff<Text>, edit tx: Tx, keys: [Text]) -> Set<Text> {
+  revisions = access.all_revisions(finance)
+  Set.of(tx.all<Text>("""
+    select key from (
+      select key, amount, min(budget) over (partition by department, category, month) as lowest
+      from (
+        select key, amount, department, category, month,
+          coalesce(plan.months[right(month, 2)::int], 0) + sum(amount)
+            over (partition by department, category, month order by approved_on) as budget
+        from {revisions} left join {access.all_plans(finance)} using (year, department, category)
+        where (year, department, category) in (
+          select year, department, category from {revisions} where key = any({keys}))
+      ) as running
+    ) as months
+    where amount < 0 and lowest < 0
+    """))
+}

@@ -1,0 +1,58 @@
+import keys
+import tasks
+import server/scenarios
+import server/test_db
+import ./harness { load, plan, revision, save, test_keys, with_server }
+
+with scenarios, Keys, keys.KeyChecks = test_keys()
+
+test "a revision is loaded once, however its reference is spelled" {
+  with_server(() => {
+    expect load("revisions", [revision("R-1", "50")]).body == `{"added":1,"unchanged":0}`
+    expect load("revisions", [revision("R-1", "50.00")]).body == `{"added":0,"unchanged":1}`
+    expect load("revisions", [revision("R-1", "51")]).text_at("code") == "differs"
+    expect load("revisions", [revision(" r-1", "50")]).text_at("code") == "differs"
+  })
+}
+
+test "a revision has to say who approved it, and when" {
+  with_server(() => {
+    expect load("revisions", [revision("R-1", "5").without("approved_by")]).status() == 400
+    expect load("revisions", [revision("R-1", "5").without("approved_on")]).status() == 400
+    expect load("revisions", [revision("R-1", "5").named("approved_on", "0000-01-01")]).status()
+      == 400
+  })
+}
+
+test "a transfer that overdraws a month saves neither of its halves" {
+  with_server(() => {
+    save("plans", [plan("1200")])
+    to_travel = revision("R-1 to", "100.01").named("category", "travel")
+    refused = load("revisions", [to_travel, revision("R-1 from", "-100.01")])
+    expect refused.text_at("code") == "below_zero" and refused.text_at("field") == "items[1]"
+    expect test_db.rows("select * from revision").is_empty()
+
+    save("revisions", [revision("R-2", "-100")])
+    expect load("revisions", [revision("R-3", "-0.01")]).status() == 409
+  })
+}
+
+test "a cut can't take money that's approved later, or that a later cut has taken" {
+  with_server(() => {
+    save("revisions", [revision("up", "100").named("approved_on", "2027-02-10")])
+    early = revision("down", "-100").named("approved_on", "2027-02-09")
+    expect load("revisions", [early]).status() == 409
+
+    save("revisions", [early.named("approved_on", "2027-02-20")])
+    between = revision("between", "-1").named("approved_on", "2027-02-15")
+    expect load("revisions", [between]).status() == 409
+  })
+}
+
+test "of several cuts at once, only those that fit are saved" {
+  with_server(() => {
+    save("plans", [plan("1200")])
+    statuses = tasks.map_index(4, i => load("revisions", [revision("R-{i}", "-40")]).status())
+    expect statuses.sorted() == [200, 200, 409, 409]
+  })
+}
