@@ -90,6 +90,12 @@ Plans is tables.Shared { name = "plan" }
 pub type Revisions {}
 Revisions is tables.Shared { name = "revision" }
 
+pub type Orders {}
+Orders is tables.Shared { name = "purchase_order" }
+
+pub type Closings {}
+Closings is tables.Shared { name = "closing" }
+
 // ## What may be read
 
 // Every department uses the same categories.
@@ -110,3 +116,5 @@ pub fn all_managers(finance: Staff<Text>) -> Whole<Managers> { Managers.whole().
 
 pub fn all_plans(_: Staff<Text>) -> Whole<Plans> { Plans.rows() }
 pub fn all_revisions(_: Staff<Text>) -> Whole<Revisions> { Revisions.rows() }
+pub fn all_orders(_: Staff<Text>) -> Whole<Orders> { Orders.rows() }
+pub fn all_closings(_: Staff<Text>) -> Whole<Closings> { Closings.rows() }

@@ -71,5 +71,32 @@ pub Migrations is db.Schema {
     ),
     db_rules.on_update("revision_is_final", "revision", "false"),
     db_rules.on_delete("revision_is_kept", "revision", "false"),
+    db.step(
+      "create_order",
+      """
+        create table purchase_order (
+          id bigserial primary key,
+          key text not null unique,
+          number text not null,
+          supplier text not null,
+          department text not null references department,
+          category text not null references category,
+          first_month text not null,
+          last_month text not null,
+          year integer not null generated always as (left(first_month, 4)::integer) stored,
+          amount numeric(12, 2) not null check (amount > 0),
+          ordered_on date not null,
+          description text not null,
+          check (first_month <= last_month and left(first_month, 4) = left(last_month, 4)));
+        create index order_by_line on purchase_order (year, department, category, id);
+        create table closing (
+          key text primary key references purchase_order (key),
+          closed_on date not null)
+        """,
+    ),
+    db_rules.on_update("order_is_final", "purchase_order", "false"),
+    db_rules.on_delete("order_is_kept", "purchase_order", "false"),
+    db_rules.on_update("closing_is_final", "closing", "false"),
+    db_rules.on_delete("closing_is_kept", "closing", "false"),
   ]
 }

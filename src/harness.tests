@@ -90,3 +90,17 @@ pub fn revision(reference: Str, amount: Str) -> Item {
     .named("approved_on", "2027-02-01")
     .named("approved_by", "The board")
 }
+
+// This is placed on 10 January, for June.
+pub fn order(number: Str, amount: Str) -> Item {
+  filed()
+    .named("number", number)
+    .named("supplier", "Acme")
+    .set("amount", amount)
+    .named("first_month", "2027-06")
+    .named("ordered_on", "2027-01-10")
+}
+
+pub fn closing(number: Str, day: Str) -> Item {
+  Item {}.named("order", number).named("closed_on", day)
+}

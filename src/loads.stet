@@ -3,6 +3,7 @@
 import error
 import json { Json }
 import sql { Row }
+import time { YearMonth }
 import server/http
 
 pub type Items<T> = List<T> where it.size <= 1000, "can have at most 1000 items"
@@ -23,6 +24,13 @@ pub fn about(index: Int, take refusal: error.Error) -> error.Error {
 
 pub fn bad_item(index: Int, take reason: error.Sentence) -> error.Error {
   about(index, error.bad_request(reason))
+}
+
+// A cost belongs to one year's budget.
+pub fn check_months(index: Int, first: YearMonth, last: YearMonth) {
+  if last.year != first.year or last.month < first.month {
+    fail bad_item(index, "needs a last_month from its first_month to the end of that year")
+  }
 }
 
 // A document, and what identifies it.

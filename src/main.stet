@@ -11,6 +11,7 @@ import server/http
 import ./access { Role }
 import ./accounts
 import ./database
+import ./orders
 import ./revisions
 import ./plans
 import ./directory
@@ -20,6 +21,7 @@ fn add_routes(edit router: http.Router<Text>) {
   directory.add_routes(edit router)
   plans.add_routes(edit router)
   revisions.add_routes(edit router)
+  orders.add_routes(edit router)
   router.health("/healthz", () => true)
 }
 
