@@ -96,6 +96,9 @@ Orders is tables.Shared { name = "purchase_order" }
 pub type Closings {}
 Closings is tables.Shared { name = "closing" }
 
+pub type Invoices {}
+Invoices is tables.Shared { name = "invoice" }
+
 // ## What may be read
 
 // Every department uses the same categories.
@@ -118,3 +121,4 @@ pub fn all_plans(_: Staff<Text>) -> Whole<Plans> { Plans.rows() }
 pub fn all_revisions(_: Staff<Text>) -> Whole<Revisions> { Revisions.rows() }
 pub fn all_orders(_: Staff<Text>) -> Whole<Orders> { Orders.rows() }
 pub fn all_closings(_: Staff<Text>) -> Whole<Closings> { Closings.rows() }
+pub fn all_invoices(_: Staff<Text>) -> Whole<Invoices> { Invoices.rows() }

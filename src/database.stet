@@ -98,5 +98,33 @@ pub Migrations is db.Schema {
     db_rules.on_delete("order_is_kept", "purchase_order", "false"),
     db_rules.on_update("closing_is_final", "closing", "false"),
     db_rules.on_delete("closing_is_kept", "closing", "false"),
+    db.step(
+      "create_invoice",
+      """
+        alter table purchase_order add unique (number, department, category, first_month, last_month);
+        create table invoice (
+          id bigserial primary key,
+          key text not null unique,
+          number text not null,
+          supplier text not null,
+          order_number text,
+          department text not null references department,
+          category text not null references category,
+          first_month text not null,
+          last_month text not null,
+          year integer not null generated always as (left(first_month, 4)::integer) stored,
+          amount numeric(12, 2) not null,
+          invoiced_on date not null,
+          description text not null,
+          check (first_month <= last_month and left(first_month, 4) = left(last_month, 4)),
+          constraint filed_with_its_order
+            foreign key (order_number, department, category, first_month, last_month)
+            references purchase_order (number, department, category, first_month, last_month));
+        create index invoice_by_line on invoice (year, department, category, id);
+        create index invoice_by_order on invoice (order_number)
+        """,
+    ),
+    db_rules.on_update("invoice_is_final", "invoice", "false"),
+    db_rules.on_delete("invoice_is_kept", "invoice", "false"),
   ]
 }

@@ -104,3 +104,12 @@ pub fn order(number: Str, amount: Str) -> Item {
 pub fn closing(number: Str, day: Str) -> Item {
   Item {}.named("order", number).named("closed_on", day)
 }
+
+// This is dated 15 February.
+pub fn invoice(number: Str, amount: Str) -> Item {
+  filed()
+    .named("number", number)
+    .named("supplier", "Acme")
+    .set("amount", amount)
+    .named("invoiced_on", "2027-02-15")
+}

@@ -11,6 +11,7 @@ import server/http
 import ./access { Role }
 import ./accounts
 import ./database
+import ./invoices
 import ./orders
 import ./revisions
 import ./plans
@@ -22,6 +23,7 @@ fn add_routes(edit router: http.Router<Text>) {
   plans.add_routes(edit router)
   revisions.add_routes(edit router)
   orders.add_routes(edit router)
+  invoices.add_routes(edit router)
   router.health("/healthz", () => true)
 }
 

@@ -1,0 +1,120 @@
+// Invoices, which are the spending. One with a negative amount is a credit note.
+import json { Json }
+import sql { Row }
+import time { YearMonth }
+import server/db { Tx }
+import server/http { Staff }
+import server/verbs { Verbs }
+import ./access
+import ./directory { Filing }
+import ./loads { Keyed, Load, Loaded }
+import ./money { Amount }
+import ./names { Code, Day, Description, Name }
+import ./orders { Order }
+
+pub fn add_routes(edit router: http.Router<Text>) {
+  router.with(loads.limits(), group => group.change("POST /invoices", load_invoices))
+}
+
+data NewInvoice is Json {
+  number: Name,
+  supplier: Name,
+  order: Name?,
+  department: Code,
+  category: Code,
+  first_month: YearMonth?,
+  last_month: YearMonth?,
+  amount: Amount,
+  invoiced_on: Day,
+  description: Description = "",
+}
+
+// The months are those of the plan that the invoice is for. Their year is the one that it counts
+// in.
+pub data Invoice {
+  number: Text,
+  supplier: Text,
+  order: Text?,
+  department: Text,
+  category: Text,
+  first_month: YearMonth,
+  last_month: YearMonth,
+  amount: Amount,
+  invoiced_on: Day,
+  description: Text,
+}
+
+pub Invoice is Json
+pub Invoice is Row { order as "order_number" }
+
+// An invoice is filed just as its order is, so that it adds to the very line and months that it
+// stops committing.
+fn NewInvoice.months_under(self, index: Int, order: Order) -> (YearMonth, YearMonth) {
+  if @department != order.department or @category != order.category {
+    fail loads.bad_item(index, "has another department or category than its order")
+  }
+
+  if @first_month is not none or @last_month is not none {
+    fail loads.bad_item(index, "has an order, so it can't name months of its own")
+  }
+
+  (order.first_month, order.last_month)
+}
+
+fn NewInvoice.own_months(self, index: Int) -> (YearMonth, YearMonth) {
+  // A credit for an early bill has to give back the plan that the bill took. If it went by its own
+  // date, the outlook would be too low.
+  if @amount < 0 and @first_month is none {
+    fail loads.bad_item(index, "is a credit note, so it needs an order or a first_month")
+  }
+
+  first = @first_month else @invoiced_on.year_month()
+  last = @last_month else first
+  loads.check_months(index, first, last)
+  (first, last)
+}
+
+fn NewInvoice.checked(self, index: Int, filing: Filing, known: Map<Text, Order>) -> Keyed<Invoice> {
+  filing.check(index, @department, @category)
+  order = @order.map(number => {
+    known.get(names.key(number)) else fail loads.bad_item(index, "has an unknown order")
+  })
+
+  (first_month, last_month) = if order is some(placed) {
+    @months_under(index, placed)
+  } else {
+    @own_months(index)
+  }
+
+  invoice = Invoice {
+    number: @number,
+    supplier: @supplier,
+    order: order?.number,
+    department: @department,
+    category: @category,
+    first_month,
+    last_month,
+    amount: @amount,
+    invoiced_on: @invoiced_on,
+    description: @description,
+  }
+
+  // Each supplier numbers its own invoices.
+  Keyed { key: json.encode([names.key(@supplier), names.key(@number)]), document: invoice }
+}
+
+fn load_invoices(finance: Staff<Text>, edit tx: Tx, load: Load<NewInvoice>) -> Loaded {
+  filing = Filing.read(finance, edit tx)
+  order_keys = load.items.filter_map(item => item.order.map(number => names.key(number)))
+  known = orders.find(finance, edit tx, order_keys)
+
+  var sent = List<Keyed<Invoice>>()
+  for index, item in load.items { sent.push(item.checked(index, filing, known)) }
+
+  keys = sent.map(item => item.key)
+  invoices = access.all_invoices(finance)
+  stored = tx.all<Keyed<Invoice>>("select * from {invoices} where key = any({keys})")
+  added = loads.new_among(sent, loads.by_key(stored))
+  _ = tx.insert_all(invoices, added)
+  Loaded(sent.size, added.size)
+}
