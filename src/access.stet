@@ -1,6 +1,7 @@
 // Who is calling, and which rows they may reach. A statement can't name a table. It takes each from
 // one of these functions, so a handler can't forget the rule.
 
+import error
 import json { Json }
 import keys
 import sql { Row }
@@ -52,6 +53,15 @@ pub Viewer is verbs.Caller<Text> {
 
     Viewer { codes: tx.all<Text>("select department from {Managers.readable(by.caller.owner())}") }
   }
+}
+
+// Narrows the view to one department. Someone else's gets 404, as if it didn't exist.
+pub fn Viewer.only(self, department: Str) -> Viewer {
+  claim succeeds == @codes.has(department)
+  claim if succeeds { result.codes.size == 1 and result.codes[0] == department }
+
+  if not @codes.has(department) { fail error.not_found() }
+  Viewer { codes: [department] }
 }
 
 // ## Tables
@@ -106,6 +116,28 @@ pub fn categories() -> sql.Rows<Categories> { Categories.rows().read_only() }
 
 pub fn Viewer.departments(self) -> sql.Rows<Departments> {
   Departments.rows().where("code = any({@codes})").read_only()
+}
+
+pub fn Viewer.plans(self) -> sql.Rows<Plans> {
+  Plans.rows().where("department = any({@codes})").read_only()
+}
+
+pub fn Viewer.revisions(self) -> sql.Rows<Revisions> {
+  Revisions.rows().where("department = any({@codes})").read_only()
+}
+
+pub fn Viewer.orders(self) -> sql.Rows<Orders> {
+  Orders.rows().where("department = any({@codes})").read_only()
+}
+
+pub fn Viewer.invoices(self) -> sql.Rows<Invoices> {
+  Invoices.rows().where("department = any({@codes})").read_only()
+}
+
+pub fn Viewer.closings(self) -> sql.Rows<Closings> {
+  Closings.rows()
+    .where("exists (select 1 from {@orders()} where purchase_order.key = closing.key)")
+    .read_only()
 }
 
 // ## What finance may change

@@ -11,6 +11,7 @@ import server/http
 import ./access { Role }
 import ./accounts
 import ./database
+import ./reports
 import ./invoices
 import ./orders
 import ./revisions
@@ -24,6 +25,7 @@ fn add_routes(edit router: http.Router<Text>) {
   revisions.add_routes(edit router)
   orders.add_routes(edit router)
   invoices.add_routes(edit router)
+  reports.add_routes(edit router)
   router.health("/healthz", () => true)
 }
 

@@ -24,6 +24,21 @@ pub data Line {
   costs: List<Cost> = [],
 }
 
+// Adds a cost to the one that's for the same months, if there is one.
+pub fn Line.add(edit self, cost: Cost) {
+  claim @costs.sum(each => each.spent.units)
+    == (old @costs).sum(each => each.spent.units) + cost.spent.units
+  claim @costs.sum(each => each.committed.units)
+    == (old @costs).sum(each => each.committed.units) + cost.committed.units
+
+  at = @costs.find_where(each => {
+    each.first_month == cost.first_month and each.last_month == cost.last_month
+  }) else return @costs.push(cost)
+
+  @costs[at].spent += cost.spent
+  @costs[at].committed += cost.committed
+}
+
 // Returns what's still expected to be spent in each month, beyond what's billed or ordered.
 pub fn Line.remaining_plan(self, progress: Progress) -> Monthly {
   claim every index in 0..12 {

@@ -92,3 +92,33 @@ pub fn by_code(parts: [Part]) -> List<Subtotal> {
 
   subtotals.sorted_by(subtotal => subtotal.code[..])
 }
+
+pub data FiledLine { department: Text, category: Text, figures: Figures }
+
+pub data Breakdown is Json {
+  total: Figures,
+  departments: List<Subtotal>,
+  categories: List<Subtotal>,
+}
+
+pub fn break_down(lines: [FiledLine]) -> Breakdown {
+  claim every column: Column {
+    cents(result.total, column) == lines.sum(line => cents(line.figures, column))
+  }
+
+  claim every column: Column {
+    cents(result.total, column) == result.departments.sum(each => cents(each.total, column))
+  }
+
+  claim every column: Column {
+    cents(result.total, column) == result.categories.sum(each => cents(each.total, column))
+  }
+
+  by_department = lines.map(line => Part { code: line.department, figures: line.figures })
+  by_category = lines.map(line => Part { code: line.category, figures: line.figures })
+  Breakdown {
+    total: total(by_department),
+    departments: by_code(by_department),
+    categories: by_code(by_category),
+  }
+}

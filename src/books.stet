@@ -1,0 +1,109 @@
+// The documents that a report counts: those of one year that its reader may see, as they stood at
+// the end of one day. A total and its drill-down both take their rows from here, so that they
+// agree.
+import arrays
+import sql { Row }
+import time { Year, YearMonth }
+import server/db { Tx }
+import ./access { Invoices, Orders, Plans, Revisions, Viewer }
+import ./commitment
+import ./money { Money, NotNegative, OrderAmount }
+import ./names { Day }
+import ./orders { Order }
+import ./outlook { Line }
+import ./phasing { Cost }
+import ./plans { Plan }
+
+// With no category, they have them all.
+pub data Books { viewer: Viewer, year: Year, as_of: Day, category: Text? = none }
+
+fn Books.plans(self) -> sql.Rows<Plans> {
+  @viewer.plans().where("year = {@year} and category = coalesce({@category}, category)")
+}
+
+pub fn Books.revisions(self) -> sql.Rows<Revisions> {
+  @viewer.revisions().where("""
+    year = {@year} and category = coalesce({@category}, category) and approved_on <= {@as_of}
+    """)
+}
+
+pub fn Books.invoices(self) -> sql.Rows<Invoices> {
+  @viewer.invoices().where("""
+    year = {@year} and category = coalesce({@category}, category) and invoiced_on <= {@as_of}
+    """)
+}
+
+fn Books.placed_orders(self) -> sql.Rows<Orders> {
+  @viewer.orders().where("""
+    year = {@year} and category = coalesce({@category}, category) and ordered_on <= {@as_of}
+    """)
+}
+
+// An order, and what had become of it by the day of the books.
+pub data OrderStatus is Row { id: Int, order: Order, billed: Money, closed_on: Day? }
+
+pub fn OrderStatus.committed(self) -> NotNegative {
+  commitment.open_amount(@order.amount, @billed, @closed_on is not none)
+}
+
+pub fn Books.orders(self) -> sql.Rows<OrderStatus> {
+  """
+    select purchase_order.*, coalesce(bills.billed, 0) as billed, closing.closed_on
+    from {@placed_orders()}
+    left join (
+      select order_number, sum(amount) as billed from {@invoices()} group by order_number
+    ) as bills on bills.order_number = purchase_order.number
+    left join {@viewer.closings()}
+      on closing.key = purchase_order.key and closing.closed_on <= {@as_of}
+    """
+}
+
+pub data LineKey is Row { department: Text, category: Text }
+
+data Revised is Row { line: LineKey, month: YearMonth, amount: Money }
+data Billed is Row { line: LineKey, first_month: YearMonth, last_month: YearMonth, amount: Money }
+
+// Returns each line that has a plan or a document.
+pub fn Books.lines(self, edit tx: Tx) -> Map<LineKey, Line> {
+  var lines = Map<LineKey, Line>()
+  for plan in tx.all<Plan>("select * from {@plans()}") {
+    months = arrays.map(plan.months, amount => NotNegative(amount))
+    lines[LineKey { department: plan.department, category: plan.category }] = Line {
+      original_plan: months,
+      budget: months,
+    }
+  }
+
+  for revised in tx.all<Revised>("""
+    select department, category, month, sum(amount) as amount from {@revisions()}
+    group by department, category, month
+    """) {
+    lines.get_or_insert(revised.line, Line {}).budget[revised.month.month - 1] += revised.amount
+  }
+
+  for billed in tx.all<Billed>("""
+    select department, category, first_month, last_month, sum(amount) as amount from {@invoices()}
+    group by department, category, first_month, last_month
+    """) {
+    lines.get_or_insert(billed.line, Line {}).add(Cost {
+      first_month: billed.first_month.month,
+      last_month: billed.last_month.month,
+      spent: billed.amount,
+      committed: 0,
+    })
+  }
+
+  // What an order has been billed is in the invoices above, so only the rest of it is added here.
+  for status in tx.all<OrderStatus>("select * from {@orders()}") {
+    order = status.order
+    line = LineKey { department: order.department, category: order.category }
+    lines.get_or_insert(line, Line {}).add(Cost {
+      first_month: order.first_month.month,
+      last_month: order.last_month.month,
+      spent: 0,
+      committed: status.committed(),
+    })
+  }
+
+  lines
+}

@@ -1,0 +1,53 @@
+// The reports: the year to date, open commitments and the year-end outlook.
+import format { Flat }
+import json { Json }
+import time { Year }
+import server/db { Tx }
+import server/http
+import server/verbs { Verbs }
+import ./access { Viewer }
+import ./books { Books }
+import ./names { Code, Day }
+import ./outlook { Progress }
+import ./subtotals { Breakdown, FiledLine }
+
+pub fn add_routes(edit router: http.Router<Text>) {
+  router.with(http.Options { cpu: 5s }, group => {
+    group.query("GET /reports/:year", report_year)
+    group.query("GET /reports/:year/:department", report_department)
+  })
+}
+
+data When is http.Query { as_of: Day? }
+
+fn When.day(self) -> Day { @as_of else time.date(Clock.now()) }
+
+data Report is Json { year: Year, as_of: Day, breakdown: Flat<Breakdown> }
+
+// Covers all the departments that the caller may see.
+fn report_year(viewer: Viewer, edit tx: Tx, year: Year, when: When) -> Report {
+  report(edit tx, Books { viewer, year, as_of: when.day() })
+}
+
+fn report_department(
+  viewer: Viewer,
+  edit tx: Tx,
+  year: Year,
+  department: Code,
+  when: When,
+) -> Report {
+  report(edit tx, Books { viewer: viewer.only(department), year, as_of: when.day() })
+}
+
+fn report(edit tx: Tx, shown: Books) -> Report {
+  progress = Progress.on(shown.as_of, shown.year)
+  lines = shown.lines(edit tx).map((key, line) => {
+    FiledLine {
+      department: key.department,
+      category: key.category,
+      figures: line.figures(progress),
+    }
+  })
+
+  Report { year: shown.year, as_of: shown.as_of, breakdown: Flat(subtotals.break_down(lines)) }
+}
