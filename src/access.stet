@@ -43,16 +43,17 @@ pub fn sign_in(request: http.SignInRequest, admin_token: keys.Key) -> auth.SignI
 // own transaction, so they lose a department as soon as it's taken from them.
 pub check Viewer { codes: List<Text> }
 
+pub fn Viewer.of(user: MaybeStaff<Text>, edit tx: Tx) -> Viewer {
+  if user.staff is not none {
+    return Viewer { codes: tx.all<Text>("select code from {Departments.rows()}") }
+  }
+
+  Viewer { codes: tx.all<Text>("select department from {Managers.readable(user.caller.owner())}") }
+}
+
 pub Viewer is verbs.Caller<Text> {
   checks = ["own_departments"]
-
-  fn admit(take by: MaybeStaff<Text>, _: (), edit tx: Tx) -> Viewer {
-    if by.staff is not none {
-      return Viewer { codes: tx.all<Text>("select code from {Departments.rows()}") }
-    }
-
-    Viewer { codes: tx.all<Text>("select department from {Managers.readable(by.caller.owner())}") }
-  }
+  fn admit(take by: MaybeStaff<Text>, _: (), edit tx: Tx) -> Viewer { Viewer.of(by, edit tx) }
 }
 
 // Narrows the view to one department. Someone else's gets 404, as if it didn't exist.

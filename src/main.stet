@@ -11,6 +11,7 @@ import server/http
 import ./access { Role }
 import ./accounts
 import ./database
+import ./drill_down
 import ./reports
 import ./invoices
 import ./orders
@@ -26,6 +27,7 @@ fn add_routes(edit router: http.Router<Text>) {
   orders.add_routes(edit router)
   invoices.add_routes(edit router)
   reports.add_routes(edit router)
+  drill_down.add_routes(edit router)
   router.health("/healthz", () => true)
 }
 

@@ -12,15 +12,18 @@ import ./outlook { Progress }
 import ./subtotals { Breakdown, FiledLine }
 
 pub fn add_routes(edit router: http.Router<Text>) {
-  router.with(http.Options { cpu: 5s }, group => {
+  router.with(limits(), group => {
     group.query("GET /reports/:year", report_year)
     group.query("GET /reports/:year/:department", report_department)
   })
 }
 
-data When is http.Query { as_of: Day? }
+// A report adds up a whole year's orders.
+pub fn limits() -> http.Options { http.Options { cpu: 5s } }
 
-fn When.day(self) -> Day { @as_of else time.date(Clock.now()) }
+pub data When is http.Query { as_of: Day? }
+
+pub fn When.day(self) -> Day { @as_of else time.date(Clock.now()) }
 
 data Report is Json { year: Year, as_of: Day, breakdown: Flat<Breakdown> }
 

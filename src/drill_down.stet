@@ -1,0 +1,105 @@
+// One line of a report: its months, and the documents that its figures add up.
+import error
+import format { Flat }
+import json { Json }
+import sql { Row }
+import time { Year, YearMonth }
+import server/db { Page, Tx }
+import server/http
+import server/verbs { Verbs }
+import ./access { Viewer }
+import ./books { Books, LineKey, OrderStatus }
+import ./directory { Paging }
+import ./figures { Figures }
+import ./invoices { Invoice }
+import ./money { Money }
+import ./names { Code, Day }
+import ./orders { Order }
+import ./outlook { Line, Progress }
+import ./reports { When }
+import ./revisions { Revision }
+
+pub fn add_routes(edit router: http.Router<Text>) {
+  router.with(reports.limits(), group => {
+    group.query("GET /reports/:year/:department/:category", show_line)
+    group.query("GET /reports/:year/:department/:category/revisions", list_revisions)
+    group.query("GET /reports/:year/:department/:category/orders", list_orders)
+    group.query("GET /reports/:year/:department/:category/invoices", list_invoices)
+  })
+}
+
+// The books of the line that the path names, for a caller who may see it.
+check OpenLine { key: LineKey, books: Books }
+
+data LinePath { year: Year, department: Code, category: Code, when: When }
+
+OpenLine is verbs.Caller<Text> {
+  checks = ["own_departments"]
+
+  fn admit(take by: http.MaybeStaff<Text>, path: LinePath, edit tx: Tx) -> OpenLine {
+    viewer = Viewer.of(by, edit tx).only(path.department)
+    category = error.found(
+      tx.one<Text>("select code from {access.categories()} where code = {path.category}")
+    )
+
+    OpenLine {
+      key: LineKey { department: path.department, category },
+      books: Books { viewer, year: path.year, as_of: path.when.day(), category },
+    }
+  }
+}
+
+data MonthShown {
+  month: YearMonth,
+  original_plan: Money,
+  revisions: Money,
+  budget: Money,
+  remaining_plan: Money,
+}
+
+data LineShown is Json { year: Year, as_of: Day, total: Figures, months: List<MonthShown> }
+
+fn show_line(open: OpenLine, edit tx: Tx) -> LineShown {
+  (year, as_of) = (open.books.year, open.books.as_of)
+  line = open.books.lines(edit tx).get(open.key) else Line {}  // Nothing may be filed under it yet.
+  progress = Progress.on(as_of, year)
+  remaining = line.remaining_plan(progress)
+
+  months = List.filled_by(12, index => MonthShown {
+    month: YearMonth { year, month: index + 1 },
+    original_plan: line.original_plan[index],
+    revisions: line.budget[index] - line.original_plan[index],
+    budget: line.budget[index],
+    remaining_plan: remaining[index],
+  })
+
+  LineShown { year, as_of, total: line.figures(progress), months }
+}
+
+// Documents are listed in the order in which they were loaded.
+data Numbered<T> { id: Int, document: T }
+Numbered<T: Row> is Row
+
+fn list_revisions(open: OpenLine, edit tx: Tx, paging: Paging) -> Page<Revision> {
+  page = tx.page<Numbered<Revision>>(open.books.revisions(), "id", paging.page())
+  Page { items: page.items.map(item => item.document), next: page.next }
+}
+
+fn list_invoices(open: OpenLine, edit tx: Tx, paging: Paging) -> Page<Invoice> {
+  page = tx.page<Numbered<Invoice>>(open.books.invoices(), "id", paging.page())
+  Page { items: page.items.map(item => item.document), next: page.next }
+}
+
+data OrderShown is Json { order: Flat<Order>, billed: Money, committed: Money, closed_on: Day? }
+
+fn list_orders(open: OpenLine, edit tx: Tx, paging: Paging) -> Page<OrderShown> {
+  page = tx.page<OrderStatus>(open.books.orders(), "id", paging.page())
+  items = page.items.map(status => OrderShown {
+    order: Flat(status.order),
+    billed: status.billed,
+    committed: status.committed(),
+    closed_on: status.closed_on,
+  })
+
+  Page { items, next: page.next }
+}
