@@ -1,0 +1,85 @@
+// A slow, plain version of one line of the report for 2027, written from the rules in README.md. It
+// calls none of the program's code, and counts in whole cents.
+
+// The 15th of a month, or its last day.
+pub data Day { month: Int, is_last: Bool }
+
+fn Day.is_by(self, as_of: Day) -> Bool { (@month, @is_last) <= (as_of.month, as_of.is_last) }
+
+pub data Span { first: Int, last: Int }
+pub data Revision { month: Int, cents: Int, day: Day }
+pub data Order { span: Span, cents: Int, day: Day, closed: Day? = none }
+pub data Invoice { span: Span, cents: Int, day: Day, order: Int? }
+
+pub data Line {
+  monthly_plan: Int,
+  revisions: List<Revision> = [],
+  orders: List<Order> = [],
+  invoices: List<Invoice> = [],
+}
+
+fn Line.budget_of(self, month: Int, as_of: Day) -> Int {
+  @monthly_plan + @revisions
+    .filter(each => each.month == month and each.day.is_by(as_of))
+    .sum(each => each.cents)
+}
+
+pub fn Line.is_ever_below_zero(self) -> Bool {
+  @revisions.any(each => @budget_of(each.month, each.day) < 0)
+}
+
+fn Line.committed_by(self, number: Int, as_of: Day) -> Int {
+  order = @orders[number]
+  if not order.day.is_by(as_of) { return 0 }
+  if order.closed is some(day) and day.is_by(as_of) { return 0 }
+  bills = @invoices.filter(each => each.order == some(number) and each.day.is_by(as_of))
+  (order.cents - bills.sum(each => each.cents)).clamp(0, order.cents)
+}
+
+// Returns each of the report's amounts, by its name.
+pub fn Line.amounts(self, as_of: Day) -> Map<Text, Int> {
+  var needs = Map<Span, Int>(), spent = 0, committed = 0
+  for invoice in @invoices.filter(each => each.day.is_by(as_of)) {
+    spent += invoice.cents
+    needs.get_or_insert(invoice.span, 0) += invoice.cents
+  }
+
+  for number, order in @orders {
+    committed += @committed_by(number, as_of)
+    needs.get_or_insert(order.span, 0) += @committed_by(number, as_of)
+  }
+
+  // Each cent of each month goes to whichever cost for that month ends first.
+  var budget = 0, to_date = 0, remaining = 0
+  for month in 1..=12 {
+    for _ in 0..@budget_of(month, as_of) {
+      budget += 1
+      if month <= as_of.month { to_date += 1 }
+
+      takers = needs.keys().filter(span => span.first <= month <= span.last and needs[span] > 0)
+      if takers.min_by(span => span.last) is some(span) {
+        needs[span] -= 1
+      } else if not Day { month, is_last: true }.is_by(as_of) {
+        remaining += 1
+      }
+    }
+  }
+
+  Map.of_pairs([
+    ("original_plan", 12 * @monthly_plan),
+    ("revisions", budget - 12 * @monthly_plan),
+    ("budget", budget),
+    ("budget_to_date", to_date),
+    ("spent", spent),
+    ("gap", spent - to_date),
+    ("committed", committed),
+    ("remaining_plan", remaining),
+    ("outlook", spent + committed + remaining),
+    ("headroom", budget - spent - committed - remaining),
+  ])
+}
+
+pub fn label(amounts: Map<Text, Int>) -> Str {
+  if amounts["outlook"] > amounts["budget"] { return "overspending" }
+  if amounts["spent"] > amounts["budget_to_date"] { "timing" } else { "on_track" }
+}
