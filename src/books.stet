@@ -39,22 +39,29 @@ fn Books.placed_orders(self) -> sql.Rows<Orders> {
     """)
 }
 
-// An order, and what had become of it by the day of the books.
-pub data OrderStatus is Row { id: Int, order: Order, billed: Money, closed_on: Day? }
+// An order's amount, and what had become of it by the day of the books.
+pub data Balance is Row { amount: OrderAmount, billed: Money, closed_on: Day? }
 
-pub fn OrderStatus.committed(self) -> NotNegative {
-  commitment.open_amount(@order.amount, @billed, @closed_on is not none)
+pub fn Balance.committed(self) -> NotNegative {
+  commitment.open_amount(@amount, @billed, @closed_on is not none)
 }
 
+pub data OrderStatus is Row { id: Int, order: Order, billed: Money, closed_on: Day? }
+
+pub fn OrderStatus.balance(self) -> Balance {
+  Balance { amount: @order.amount, billed: @billed, closed_on: @closed_on }
+}
+
+// Each subquery can only be answered well by one index. With joins, or with the year in a subquery,
+// Postgres chose a quadratic plan just after a large load, when its statistics were out of date.
 pub fn Books.orders(self) -> sql.Rows<OrderStatus> {
   """
-    select purchase_order.*, coalesce(bills.billed, 0) as billed, closing.closed_on
-    from {@placed_orders()}
-    left join (
-      select order_number, sum(amount) as billed from {@invoices()} group by order_number
-    ) as bills on bills.order_number = purchase_order.number
-    left join {@viewer.closings()}
-      on closing.key = purchase_order.key and closing.closed_on <= {@as_of}
+    select placed.*,
+      (select coalesce(sum(amount), 0) from {@viewer.invoices()}
+        where order_number = placed.number and invoiced_on <= {@as_of}) as billed,
+      (select closed_on from {@viewer.closings()}
+        where key = placed.key and closed_on <= {@as_of}) as closed_on
+    from (select * from {@placed_orders()}) as placed
     """
 }
 
@@ -62,6 +69,14 @@ pub data LineKey is Row { department: Text, category: Text }
 
 data Revised is Row { line: LineKey, month: YearMonth, amount: Money }
 data Billed is Row { line: LineKey, first_month: YearMonth, last_month: YearMonth, amount: Money }
+
+// A report holds all of a year's orders at once, so it leaves out their texts.
+data Promised is Row {
+  line: LineKey,
+  first_month: YearMonth,
+  last_month: YearMonth,
+  balance: Balance,
+}
 
 // Returns each line that has a plan or a document.
 pub fn Books.lines(self, edit tx: Tx) -> Map<LineKey, Line> {
@@ -94,14 +109,15 @@ pub fn Books.lines(self, edit tx: Tx) -> Map<LineKey, Line> {
   }
 
   // What an order has been billed is in the invoices above, so only the rest of it is added here.
-  for status in tx.all<OrderStatus>("select * from {@orders()}") {
-    order = status.order
-    line = LineKey { department: order.department, category: order.category }
-    lines.get_or_insert(line, Line {}).add(Cost {
-      first_month: order.first_month.month,
-      last_month: order.last_month.month,
+  for promised in tx.all<Promised>("""
+    select department, category, first_month, last_month, amount, billed, closed_on
+    from {@orders()}
+    """) {
+    lines.get_or_insert(promised.line, Line {}).add(Cost {
+      first_month: promised.first_month.month,
+      last_month: promised.last_month.month,
       spent: 0,
-      committed: status.committed(),
+      committed: promised.balance.committed(),
     })
   }
 

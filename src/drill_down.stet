@@ -97,7 +97,7 @@ fn list_orders(open: OpenLine, edit tx: Tx, paging: Paging) -> Page<OrderShown> 
   items = page.items.map(status => OrderShown {
     order: Flat(status.order),
     billed: status.billed,
-    committed: status.committed(),
+    committed: status.balance().committed(),
     closed_on: status.closed_on,
   })
 

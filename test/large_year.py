@@ -1,0 +1,63 @@
+#!/usr/bin/env python3
+"""Loads a large organization's year, and times its reports. The argument is how many orders."""
+import sys
+import time
+
+from service import running
+
+order_count = int(sys.argv[1]) if len(sys.argv) > 1 else 10_000
+departments = [f"department-{n}" for n in range(200)]
+categories = [f"category-{n}" for n in range(50)]
+lines = [{"department": d, "category": c} for d in departments for c in categories]
+
+
+def timed(what, action):
+    start = time.monotonic()
+    result = action()
+    print(f"{what}: {time.monotonic() - start:.2f} s", flush=True)
+    return result
+
+
+def order(n):
+    month = f"2027-{1 + n // len(lines) % 12:02}"
+    return {**lines[n % len(lines)], "number": f"PO-{n}", "supplier": "Acme", "amount": 100,
+            "first_month": month, "ordered_on": "2027-01-05", "description": "Some goods " * 8}
+
+
+def invoice(n):
+    return {**lines[n // 2 % len(lines)], "number": f"A-{n}", "supplier": "Acme", "amount": 30,
+            "order": f"PO-{n // 2}", "invoiced_on": "2027-02-10"}
+
+
+def revision(n):
+    return {**lines[n], "reference": f"R-{n}", "month": "2027-12", "amount": -1,
+            "approved_on": "2027-01-20", "approved_by": "The board"}
+
+
+with running() as server:
+    for kind, codes in [("departments", departments), ("categories", categories)]:
+        for code in codes:
+            server.ok("PUT", f"/{kind}/{code}", {"name": code})
+
+    for kind, items in {
+        "plans": [{**line, "year": 2027, "annual": 12_000} for line in lines],
+        "revisions": [revision(n) for n in range(len(lines))],
+        "orders": [order(n) for n in range(order_count)],
+        "invoices": [invoice(n) for n in range(2 * order_count)],
+        "closings": [{"order": f"PO-{n}", "closed_on": "2027-03-01"} for n in range(0, order_count, 2)],
+    }.items():
+        assert timed(f"{len(items)} {kind}", lambda: server.load(kind, items)) == len(items)
+
+    def report(path):
+        return timed(path, lambda: server.ok("GET", f"{path}?as_of=2027-03-31"))
+
+    year = report("/reports/2027")
+    total = year["total"]
+    assert total["budget"] == 11_999 * len(lines)
+    assert (total["spent"], total["committed"]) == (60 * order_count, 20 * order_count)
+    for subtotals in [year["departments"], year["categories"]]:
+        assert sum(each["total"]["outlook"] for each in subtotals) == total["outlook"]
+
+    assert report("/reports/2027/department-0")["total"] == year["departments"][0]["total"]
+    for beneath in ["", "/revisions", "/orders", "/invoices"]:
+        report(f"/reports/2027/department-0/category-0{beneath}")

@@ -1,0 +1,57 @@
+#!/usr/bin/env python3
+"""Sends the largest load of each kind to two copies of the server at once, and then restarts."""
+from concurrent.futures import ThreadPoolExecutor
+from decimal import Decimal
+
+from service import running
+
+LARGEST = Decimal("9999999999.99")
+CODE = "x" * 40
+FILED = {"department": CODE, "category": CODE}
+
+
+def text(number, size=100):
+    """Returns `size` characters that differ from each other, and take 12 bytes each in JSON."""
+    return "".join(chr(0x20000 + (number * 7919 + at * at * 31) % 40000) for at in range(size))
+
+
+def document(n, **fields):
+    return {**FILED, "amount": float(LARGEST), "description": text(n, 500), **fields}
+
+
+numbers = range(1000)
+loads = {
+    "plans": [{**FILED, "year": 2027 + n, "months": [float(LARGEST)] * 12} for n in numbers],
+    "revisions": [
+        document(n, reference=text(n), month="2027-06", approved_on="2027-01-01", approved_by=text(n))
+        for n in numbers
+    ],
+    "orders": [
+        document(n, number=text(n), supplier=text(n), first_month="2027-06", ordered_on="2027-01-01")
+        for n in numbers
+    ],
+    "invoices": [
+        document(n, number=text(n), supplier=text(n + 1), order=text(n), invoiced_on="2027-02-01")
+        for n in numbers
+    ],
+    "closings": [{"order": text(n), "closed_on": "2027-03-01"} for n in numbers],
+}
+
+with running(0) as first, running(1) as second, ThreadPoolExecutor() as pool:
+    first.ok("PUT", f"/departments/{CODE}", {"name": text(0)})
+    first.ok("PUT", f"/categories/{CODE}", {"name": text(0)})
+    for kind, items in loads.items():
+        assert first.call("POST", f"/{kind}", {"items": items + items[:1]})[0] == 400
+        added = pool.map(lambda server: server.load(kind, items), [first, second])
+        assert sorted(added) == [0, 1000], kind
+
+with running() as server:
+    total = server.ok("GET", "/reports/2027?as_of=2027-02-28")["total"]
+    assert (total["budget"], total["spent"], total["committed"]) == (1012 * LARGEST, 1000 * LARGEST, 0)
+    assert total["label"] == "timing"
+
+    for kind in ["revisions", "orders", "invoices"]:
+        path = f"/reports/2027/{CODE}/{CODE}/{kind}?as_of=2027-02-28"
+        page = server.ok("GET", path)
+        items = page["items"] + server.ok("GET", f"{path}&after={page['next']}")["items"]
+        assert [item["description"] for item in items] == [text(n, 500) for n in numbers]
