@@ -2,19 +2,27 @@
 import json { Json }
 import sql { Row }
 import server/auth
-import server/db { Tx }
+import server/db { Page, Tx }
 import server/http { Created, Staff }
 import server/row
 import server/verbs { Verbs }
 import ./access { Role }
+import ./directory { Paging }
 import ./names { Name }
 
 pub fn add_routes(edit router: http.Router<Text>) {
+  router.query("GET /accounts", list_accounts)
   router.change("POST /accounts", add_account)
 
   // A token is never stored, so a retry can't be sent the same one. It gets a new one.
   router.change("POST /accounts/:id/token", replace_token, key: :ignored)
   router.change("DELETE /accounts/:id/token", revoke_token)
+}
+
+data Account is Json, Row { id: Int, name: Text, role: Role }
+
+fn list_accounts(finance: Staff<Text>, edit tx: Tx, paging: Paging) -> Page<Account> {
+  tx.page<Account>(access.all_accounts(finance), "id", paging.page())
 }
 
 data NewAccount is Json { name: Name, role: Role }
