@@ -66,8 +66,21 @@ pub fn new_among<T: Equal + Copy>(sent: [Keyed<T>], stored: Map<Text, T>) -> Lis
     }
   }
 
+  // There's no other reason to refuse a load.
+  claim succeeds
+    or (any i in 0..sent.size {
+      any j in 0..i { sent[i].key == sent[j].key }
+    })
+    or any item in sent {
+      stored.get(item.key) is some(earlier) and earlier != item.document
+    }
+
   var seen = Set<Text>()
   for index, item in sent {
+    invariant every key in seen {
+      any j in 0..index { sent[j].key == key }
+    }
+
     invariant every j in 0..index { seen.has(sent[j].key) }
     invariant every i in 0..index {
       every j in 0..i { sent[i].key != sent[j].key }

@@ -30,29 +30,39 @@ spec fn cents(shown: Figures, column: Column) -> Int {
   }
 }
 
-// A line's figures, and the code of the department or category that they count toward.
-pub data Part { code: Text, figures: Figures }
+pub data FiledLine { department: Text, category: Text, figures: Figures }
 
-pub fn total(parts: [Part]) -> Figures {
-  claim every column: Column {
-    cents(result, column) == parts.sum(part => cents(part.figures, column))
+type Grouping = department | category
+
+fn FiledLine.code(self, grouping: Grouping) -> Text {
+  match grouping {
+    :department => @department
+    :category => @category
   }
+}
+
+spec fn sum_of(lines: [FiledLine], column: Column) -> Int {
+  lines.sum(line => cents(line.figures, column))
+}
+
+fn total(lines: [FiledLine]) -> Figures {
+  claim every column: Column { cents(result, column) == sum_of(lines, column) }
 
   // The harm: an overrun that no line beneath explains.
   claim if result.label == :overspending {
-    any part in parts { part.figures.label == :overspending }
+    any line in lines { line.figures.label == :overspending }
   }
 
   sum = Figures(Basis {
-    original_plan: parts.sum(part => part.figures.original_plan),
-    revisions: parts.sum(part => part.figures.revisions),
-    budget_to_date: parts.sum(part => part.figures.budget_to_date),
-    spent: parts.sum(part => part.figures.spent),
-    committed: parts.sum(part => part.figures.committed),
-    remaining_plan: parts.sum(part => part.figures.remaining_plan),
+    original_plan: lines.sum(line => line.figures.original_plan),
+    revisions: lines.sum(line => line.figures.revisions),
+    budget_to_date: lines.sum(line => line.figures.budget_to_date),
+    spent: lines.sum(line => line.figures.spent),
+    committed: lines.sum(line => line.figures.committed),
+    remaining_plan: lines.sum(line => line.figures.remaining_plan),
   })
 
-  prove cents(sum, :headroom) == parts.sum(part => cents(part.figures, :headroom))
+  prove cents(sum, :headroom) == lines.sum(line => cents(line.figures, :headroom))
   sum
 }
 
@@ -61,39 +71,35 @@ pub fn total(parts: [Part]) -> Figures {
 pub data Subtotal is Json { code: Text, total: Figures, overspending_lines: Int }
 
 // Returns a subtotal for each code, in the order of the codes.
-pub fn by_code(parts: [Part]) -> List<Subtotal> {
+fn by_code(lines: [FiledLine], grouping: Grouping) -> List<Subtotal> {
   // Each is the sum of the lines that have its code.
   claim every column: Column {
     every subtotal in result {
       cents(subtotal.total, column)
-        == parts.filter(part => part.code == subtotal.code).sum(part => cents(part.figures, column))
+        == sum_of(lines.filter(line => line.code(grouping) == subtotal.code), column)
     }
   }
 
   // Between them, they count each line once.
   claim every column: Column {
-    result.sum(subtotal => cents(subtotal.total, column))
-      == parts.sum(part => cents(part.figures, column))
+    result.sum(subtotal => cents(subtotal.total, column)) == sum_of(lines, column)
   }
 
-  groups = parts.group_by(part => part.code)
+  groups = lines.group_by(line => line.code(grouping))
   subtotals = groups.entry_list().map(group => Subtotal {
     code: group.key,
     total: total(group.value),
-    overspending_lines: group.value.count(part => part.figures.label == :overspending),
+    overspending_lines: group.value.count(line => line.figures.label == :overspending),
   })
 
   prove every column: Column {
-    subtotals.sum(subtotal => cents(subtotal.total, column))
-      == parts.sum(part => cents(part.figures, column))
+    subtotals.sum(subtotal => cents(subtotal.total, column)) == sum_of(lines, column)
   } by {
-    sum_by_groups(parts, part => part.code, groups, part => cents(part.figures, column))
+    sum_by_groups(lines, line => line.code(grouping), groups, line => cents(line.figures, column))
   }
 
   subtotals.sorted_by(subtotal => subtotal.code[..])
 }
-
-pub data FiledLine { department: Text, category: Text, figures: Figures }
 
 pub data Breakdown is Json {
   total: Figures,
@@ -103,22 +109,27 @@ pub data Breakdown is Json {
 
 pub fn break_down(lines: [FiledLine]) -> Breakdown {
   claim every column: Column {
-    cents(result.total, column) == lines.sum(line => cents(line.figures, column))
+    cents(result.total, column) == sum_of(lines, column)
+      and cents(result.total, column) == result.departments.sum(each => cents(each.total, column))
+      and cents(result.total, column) == result.categories.sum(each => cents(each.total, column))
   }
 
   claim every column: Column {
-    cents(result.total, column) == result.departments.sum(each => cents(each.total, column))
+    every each in result.departments {
+      cents(each.total, column)
+        == sum_of(lines.filter(line => line.department == each.code), column)
+    }
   }
 
   claim every column: Column {
-    cents(result.total, column) == result.categories.sum(each => cents(each.total, column))
+    every each in result.categories {
+      cents(each.total, column) == sum_of(lines.filter(line => line.category == each.code), column)
+    }
   }
 
-  by_department = lines.map(line => Part { code: line.department, figures: line.figures })
-  by_category = lines.map(line => Part { code: line.category, figures: line.figures })
   Breakdown {
-    total: total(by_department),
-    departments: by_code(by_department),
-    categories: by_code(by_category),
+    total: total(lines),
+    departments: by_code(lines, :department),
+    categories: by_code(lines, :category),
   }
 }

@@ -1,19 +1,23 @@
 import ./money { Money }
 
-fn part(code: Str, budget: Money, spent: Money) -> Part {
-  Part { code, figures: Figures(Basis { original_plan: budget, budget_to_date: budget, spent }) }
+fn line(code: Str, budget: Money, spent: Money) -> FiledLine {
+  FiledLine {
+    department: code,
+    category: "software",
+    figures: Figures(Basis { original_plan: budget, budget_to_date: budget, spent }),
+  }
 }
 
 test "one line's savings cover another's overrun, which is still counted" {
-  both = by_code([part("it", 100, 130), part("it", 100, 50)])[0]
+  both = by_code([line("it", 100, 130), line("it", 100, 50)], :department)[0]
   expect (both.total.spent, both.total.headroom, both.total.label) == (180, 20, :on_track)
   expect both.overspending_lines == 1
 }
 
 test "lines are grouped by their code, wherever they are in the list" {
-  groups = by_code([part("sales", 10, 1), part("it", 20, 2), part("sales", 30, 4)])
+  groups = by_code([line("sales", 10, 1), line("it", 20, 2), line("sales", 30, 4)], :department)
   expect groups.map(group => "{group.code} {group.total.spent}") == ["it 2.00", "sales 5.00"]
 }
 
 expect total([]) == Figures(Basis {})
-expect by_code([]).is_empty()
+expect by_code([], :category).is_empty()
