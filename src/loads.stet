@@ -77,14 +77,7 @@ pub fn new_among<T: Equal + Copy>(sent: [Keyed<T>], stored: Map<Text, T>) -> Lis
 
   var seen = Set<Text>()
   for index, item in sent {
-    invariant every key in seen {
-      any j in 0..index { sent[j].key == key }
-    }
-
     invariant every j in 0..index { seen.has(sent[j].key) }
-    invariant every i in 0..index {
-      every j in 0..i { sent[i].key != sent[j].key }
-    }
 
     if not seen.add(item.key) { fail bad_item(index, "is in this load twice") }
     if stored.get(item.key) is some(earlier) and earlier != item.document {

@@ -87,7 +87,5 @@ proof fn later_months_remain(budget: Monthly, remaining: Monthly, begun: MonthCo
   claim if every index in begun..12 { remaining[index] == budget[index] } {
     budget[..begun].sum(amount => amount.units) + remaining.sum(amount => amount.units)
       >= budget.sum(amount => amount.units)
-  } by {
-    cases begun
   }
 }
