@@ -23,3 +23,28 @@
 6. A load is saved whole or not at all, and what was loaded is never rewritten or lost.
 7. Once a line has its plan, its budget changes only by an approved revision, and no month's budget
    is ever below zero.
+
+## Other rules
+- A document counts from its own date on, and not from when it was loaded. So a post-dated one isn't
+  in today's report, and loading a back-dated one changes the reports of earlier days.
+- A report is as of the end of its day, so on its last day a month has ended.
+- An order or an invoice counts in the year of the months that it's for, whatever its date. One that
+  spans two years, departments or categories is loaded as several, each with its own number.
+- A revision is known by its reference, an order by its number, and an invoice by its supplier and
+  number, across all years. Case and surrounding spaces don't make a different one.
+- A number that comes twice in one load is refused, even if both items are the same.
+- An invoice against an order must have the order's department and category, and takes its months.
+  Its supplier and its date aren't compared with the order's.
+- An invoice that's more than its order, or that comes after the closing, is accepted as spending.
+- A credit note has to name an order or a month. Against an open order, it's committed again.
+- An order is closed once, not before its own date, and can't be reopened.
+- Nothing is edited. Mend a plan by a revision, an invoice by a credit note, and an order by closing it
+  on its own date and loading another.
+- A cut is refused if the month would be below zero as of any day, so it can't use money that was
+  approved after it.
+- A line may have revisions, orders or invoices without a plan. Its plan is then zero until it's loaded.
+- A subtotal is labeled by its own figures, so one line's savings can cover another's overrun.
+- A report leaves out a line with no plan and no documents, and a department or category with no lines.
+- A code is 1 to 40 lower-case letters, digits, dashes or underscores. A name or a number has up to 100
+  characters, and a description up to 500.
+- `ADMIN_TOKEN` can only be changed in the server's settings.
