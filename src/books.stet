@@ -1,7 +1,6 @@
 // The documents that a report counts: those of one year that its reader may see, as they stood at
 // the end of one day. A total and its drill-down both take their rows from here, so that they
 // agree.
-import arrays
 import sql { Row }
 import time { Year, YearMonth }
 import server/db { Tx }
@@ -11,7 +10,7 @@ import ./money { Money, NotNegative, OrderAmount }
 import ./names { Day }
 import ./orders { Order }
 import ./outlook { Line }
-import ./phasing { Cost }
+import ./phasing { Cost, Monthly }
 import ./plans { Plan }
 
 // With no category, they have them all.
@@ -82,7 +81,8 @@ data Promised is Row {
 pub fn Books.lines(self, edit tx: Tx) -> Map<LineKey, Line> {
   var lines = Map<LineKey, Line>()
   for plan in tx.all<Plan>("select * from {@plans()}") {
-    months = arrays.map(plan.months, amount => NotNegative(amount))
+    var months: Monthly = [0; 12]
+    for index, amount in plan.months { months[index] = amount }
     lines[LineKey { department: plan.department, category: plan.category }] = Line {
       original_plan: months,
       budget: months,
