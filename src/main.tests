@@ -122,6 +122,10 @@ fn expect_report(lines: [model.Line], as_of: Day) {
       expect sum_of(line, "months", name) == amounts[name]
     }
 
+    for index, cents in lines[at].remaining_plan(as_of) {
+      expect cents_at(line, "months.{index}.remaining_plan") == cents
+    }
+
     expect sum_of(finance().get("{path}/revisions{query}"), "items", "amount")
       == amounts["revisions"]
     expect sum_of(finance().get("{path}/orders{query}"), "items", "committed")

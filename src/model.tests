@@ -36,33 +36,68 @@ fn Line.committed_by(self, number: Int, as_of: Day) -> Int {
   (order.cents - bills.sum(each => each.cents)).clamp(0, order.cents)
 }
 
-// Returns each of the report's amounts, by its name.
-pub fn Line.amounts(self, as_of: Day) -> Map<Text, Int> {
-  var needs = Map<Span, Int>(), spent = 0, committed = 0
+// Returns what each run of months needs of the plan, after all the credit notes.
+fn Line.needs(self, as_of: Day) -> Map<Span, Int> {
+  var needs = Map<Span, Int>()
   for invoice in @invoices.filter(each => each.day.is_by(as_of)) {
-    spent += invoice.cents
     needs.get_or_insert(invoice.span, 0) += invoice.cents
   }
 
   for number, order in @orders {
-    committed += @committed_by(number, as_of)
     needs.get_or_insert(order.span, 0) += @committed_by(number, as_of)
   }
 
+  // The run that ends first goes first, and on a tie the one that starts later.
+  var spans = List<Span>()
+  for last in 1..=12 {
+    for first in reverse 1..=last {
+      if needs.has(Span { first, last }) { spans.push(Span { first, last }) }
+    }
+  }
+
+  // Each cent of a surplus cancels a cent of the first cost that has one of its months.
+  for credit in spans {
+    while needs[credit] < 0 {
+      lowered = spans.first_where(span => {
+        needs[span] > 0 and max(span.first, credit.first) <= min(span.last, credit.last)
+      }) else break
+
+      needs[lowered] -= 1
+      needs[credit] += 1
+    }
+  }
+
+  needs
+}
+
+// Returns each month's remaining plan, with January's first.
+pub fn Line.remaining_plan(self, as_of: Day) -> List<Int> {
   // Each cent of each month goes to whichever cost for that month ends first.
-  var budget = 0, to_date = 0, remaining = 0
+  var needs = @needs(as_of), remaining = List.filled(12, 0)
   for month in 1..=12 {
     for _ in 0..@budget_of(month, as_of) {
-      budget += 1
-      if month <= as_of.month { to_date += 1 }
-
       takers = needs.keys().filter(span => span.first <= month <= span.last and needs[span] > 0)
       if takers.min_by(span => span.last) is some(span) {
         needs[span] -= 1
       } else if not Day { month, is_last: true }.is_by(as_of) {
-        remaining += 1
+        remaining[month - 1] += 1
       }
     }
+  }
+
+  remaining
+}
+
+// Returns each of the report's amounts, by its name.
+pub fn Line.amounts(self, as_of: Day) -> Map<Text, Int> {
+  spent = @invoices.filter(each => each.day.is_by(as_of)).sum(each => each.cents)
+  remaining = @remaining_plan(as_of).sum()
+
+  var committed = 0, budget = 0, to_date = 0
+  for number in 0..@orders.size { committed += @committed_by(number, as_of) }
+  for month in 1..=12 {
+    budget += @budget_of(month, as_of)
+    if month <= as_of.month { to_date += @budget_of(month, as_of) }
   }
 
   Map.of_pairs([

@@ -1,4 +1,6 @@
+import random
 import time { Month }
+import ./model
 
 fn billed(month: Month, spent: Money) -> Cost {
   Cost { first_month: month, last_month: month, spent, committed: 0 }
@@ -46,6 +48,22 @@ test "a month's unused plan remains until the month ends" {
 test "spending with no plan is overspending, and an empty line is on track" {
   expect Line { costs: [billed(12, 0.01)] }.figures(end_of_february).label == :overspending
   expect Line {}.figures(end_of_february).label == :on_track
+}
+
+// Half of the documents are credit notes, so that several often compete for the same bills.
+test "bills and credits for any months leave each month what the plain model does" (seed: u32) {
+  var rng = random.new(seed)
+  day = model.Day { month: 1, is_last: false }
+  var line = Line { budget: [0.1; 12] }, plain = model.Line { monthly_plan: 10 }
+  for _ in 0..12 {
+    first = 1 + rng.below(12)
+    (last, cents) = (first + rng.below(13 - first), rng.below(61) - 30)
+    line.add(Cost { first_month: first, last_month: last, spent: Money.units(cents), committed: 0 })
+    plain.invoices.push(model.Invoice { span: model.Span { first, last }, cents, day, order: none })
+
+    remaining = line.remaining_plan(Progress { begun: 1, ended: 0 })
+    expect remaining.map(amount => amount.units) == plain.remaining_plan(day)
+  }
 }
 
 fn progress_of(day: Str) -> (Int, Int) {

@@ -11,7 +11,17 @@ pub data Cost { first_month: Month, last_month: Month, spent: Money, committed: 
 
 spec fn covers(cost: Cost, index: Int) -> Bool { cost.first_month <= index + 1 <= cost.last_month }
 spec fn need_of(cost: Cost) -> Int { max(cost.spent.units + cost.committed.units, 0) }
+spec fn surplus_of(cost: Cost) -> Int { max(-cost.spent.units - cost.committed.units, 0) }
 spec fn cents(months: [NotNegative]) -> Int { months.sum(amount => amount.units) }
+
+spec fn share_a_month(a: Cost, b: Cost) -> Bool {
+  max(a.first_month, b.first_month) <= min(a.last_month, b.last_month)
+}
+
+// What the costs that share a month with a credit come to.
+spec fn refundable(costs: [Cost], credit: Cost) -> Int {
+  costs.sum(cost => if share_a_month(cost, credit) { need_of(cost) } else { 0 })
+}
 
 // Takes a cost from its own months, earliest first, as far as they have anything left.
 fn take_cost(edit unused: Monthly, cost: Cost) {
@@ -44,6 +54,12 @@ pub fn unused_budget(budget: Monthly, costs: [Cost]) -> Monthly {
 
   // No more of the budget is taken than was billed or promised.
   claim cents(budget) - cents(result) <= costs.sum(cost => need_of(cost))
+
+  // The harm: money that a credit has refunded still uses up the plan, and so hides an overrun.
+  claim every credit in costs {
+    cents(budget) - cents(result)
+      <= costs.sum(cost => need_of(cost)) - min(surplus_of(credit), refundable(costs, credit))
+  }
 
   // Those that end first go first. Then all the costs fit, if there's any way for them to.
   in_turn = costs.sorted_by(cost => cost.last_month)
