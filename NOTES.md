@@ -1,16 +1,7 @@
 # Notes
 
 ## Open questions about the spec
-1. **What is "the remaining plan"?** If it were the whole plan of the months to come, then spending
-   above the plan to date could never fit the year, and no early bill would ever be timing. So each
-   order and invoice says which months of the plan it's for, and the remaining plan is the part of
-   the months that haven't ended which no order or invoice has taken. An invoice that names no
-   month and no order is for the month of its date, so it's never taken for an early one.
-2. **Is spending below the plan a gap?** It's shown as a negative gap, but it isn't called timing.
-   It's `on_track`, unless the outlook is over the budget, which is always `overspending`.
-3. **Does the plan of a month that has ended carry forward?** No. What nobody billed or ordered is
-   taken as saved. So a late bill with no order isn't foreseen until it's loaded.
-4. **When does the year begin?** On 1 January. There's one organization, and one currency.
+None.
 
 ## Rules that must always hold
 1. No cent counts twice. An invoice against an order lowers the open commitment by what it bills,
@@ -23,8 +14,18 @@
 6. A load is saved whole or not at all, and what was loaded is never rewritten or lost.
 7. Once a line has its plan, its budget changes only by an approved revision, and no month's budget
    is ever below zero.
+8. Money that a credit note has refunded, under README.md's rule, no longer uses up any of the plan.
+9. A credit is used only once, and no month's remaining plan is ever more than its budget.
 
 ## Other rules
+- Each order and invoice says which months of the plan it's for, and the remaining plan is the part
+  of the months that haven't ended which no order or invoice has taken. An invoice that names no
+  month and no order is for the month of its date, so it's never taken for an early one.
+- Spending below the plan is shown as a negative gap, but it isn't called timing. It's `on_track`,
+  unless the outlook is over the budget, which is always `overspending`.
+- The plan of a month that has ended doesn't carry forward. What nobody billed or ordered is taken
+  as saved. So a late bill with no order isn't foreseen until it's loaded.
+- The year begins on 1 January. There's one organization, and one currency.
 - A document counts from its own date on, and not from when it was loaded. So a post-dated one isn't
   in today's report, and loading a back-dated one changes the reports of earlier days.
 - A report is as of the end of its day, so on its last day a month has ended.

@@ -66,6 +66,25 @@ test "bills and credits for any months leave each month what the plain model doe
   }
 }
 
+data Document { from: Month, to: Month, cents: i8 }
+
+// The harm: a credit that's used twice, or that turns an early bill into overspending.
+test "a credit note never takes plan, or gives back more than it's for" (
+  documents: List<Document>,
+) {
+  var line = Line { budget: [0.1; 12] }
+  for document in documents {
+    before = line.figures(end_of_february)
+    (first_month, last_month) = (min(document.from, document.to), max(document.from, document.to))
+    line.add(Cost { first_month, last_month, spent: Money.units(document.cents), committed: 0 })
+
+    after = line.figures(end_of_february)
+    if document.cents < 0 {
+      expect after.remaining_plan >= before.remaining_plan and after.outlook <= before.outlook
+    }
+  }
+}
+
 fn progress_of(day: Str) -> (Int, Int) {
   progress = Progress.on(Date.read(day) else panic("that's a date"), 2028)
   (progress.begun, progress.ended)

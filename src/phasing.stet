@@ -9,9 +9,18 @@ pub type Monthly = [NotNegative; 12]
 // What's been billed and what's still promised, for the plan of these months.
 pub data Cost { first_month: Month, last_month: Month, spent: Money, committed: NotNegative }
 
+// Below zero, this is a surplus of credit.
+fn Cost.net(self) -> Money { @spent + @committed }
+
+fn Cost.overlaps(self, other: Cost) -> Bool {
+  @first_month <= other.last_month and other.first_month <= @last_month
+}
+
 spec fn covers(cost: Cost, index: Int) -> Bool { cost.first_month <= index + 1 <= cost.last_month }
 spec fn need_of(cost: Cost) -> Int { max(cost.spent.units + cost.committed.units, 0) }
 spec fn surplus_of(cost: Cost) -> Int { max(-cost.spent.units - cost.committed.units, 0) }
+spec fn needs(costs: [Cost]) -> Int { costs.sum(cost => need_of(cost)) }
+spec fn surpluses(costs: [Cost]) -> Int { costs.sum(cost => surplus_of(cost)) }
 spec fn cents(months: [NotNegative]) -> Int { months.sum(amount => amount.units) }
 
 spec fn share_a_month(a: Cost, b: Cost) -> Bool {
@@ -34,7 +43,7 @@ fn take_cost(edit unused: Monthly, cost: Cost) {
     if covers(cost, index) { unused[index] == 0 }
   }
 
-  var need = max(cost.spent + cost.committed, 0)
+  var need = max(cost.net(), 0)
   for index in cost.first_month - 1..cost.last_month {
     taken = min(need, unused[index])
     unused[index] -= taken
@@ -42,8 +51,62 @@ fn take_cost(edit unused: Monthly, cost: Cost) {
   }
 }
 
-// Returns what no cost has taken of each month's budget. A credit only offsets the rest of its own
-// Cost, so pass one Cost for each run of months.
+// Each run keeps its months, and no cost or surplus has grown or gone past zero.
+spec fn only_lowered(before: [Cost], after: [Cost]) -> Bool {
+  after.size == before.size and every at in 0..before.size {
+    after[at].first_month == before[at].first_month
+      and after[at].last_month == before[at].last_month
+      and need_of(after[at]) <= need_of(before[at])
+      and surplus_of(after[at]) <= surplus_of(before[at])
+  }
+}
+
+// Nothing is left of the credit, or else of any cost that it could lower.
+spec fn is_settled(costs: [Cost], credit: Cost) -> Bool {
+  surplus_of(credit) == 0
+    or every cost in costs { need_of(cost) == 0 or not share_a_month(cost, credit) }
+}
+
+// Moves any surplus of `costs[credit]` to the costs that share a month with it, in their order.
+fn move_surplus(edit costs: [Cost], credit: Int) {
+  require 0 <= credit < costs.size
+  claim only_lowered(old costs, costs)
+  claim is_settled(costs, costs[credit])
+  claim needs(old costs) - needs(costs) == surpluses(old costs) - surpluses(costs)
+
+  for at in 0..costs.size {
+    invariant only_lowered(old costs, costs)
+    invariant is_settled(costs[..at], costs[credit])
+    invariant needs(old costs) - needs(costs) == surpluses(old costs) - surpluses(costs)
+
+    if costs[credit].net() >= 0 { return }
+    if costs[at].net() > 0 and costs[at].overlaps(costs[credit]) {
+      refund = min(-costs[credit].net(), costs[at].net())
+      costs[at].spent -= refund
+      costs[credit].spent += refund
+    }
+  }
+}
+
+// Counts each surplus, in order, as if it had named the months of the costs that it lowers.
+fn apply_credits(edit costs: [Cost]) {
+  claim only_lowered(old costs, costs)
+  claim every credit in costs { is_settled(costs, credit) }
+
+  // A credit is used only once: the costs fall by just what the surpluses do.
+  claim needs(old costs) - needs(costs) == surpluses(old costs) - surpluses(costs)
+
+  for credit in 0..costs.size {
+    invariant only_lowered(old costs, costs)
+    invariant every done in 0..credit { is_settled(costs, costs[done]) }
+    invariant needs(old costs) - needs(costs) == surpluses(old costs) - surpluses(costs)
+
+    move_surplus(edit costs, credit)
+  }
+}
+
+// Returns what no cost has taken of each month's budget. Pass one Cost for each run of months, so
+// that a credit is netted with its own run before it lowers any other.
 pub fn unused_budget(budget: Monthly, costs: [Cost]) -> Monthly {
   claim every index in 0..12 { result[index] <= budget[index] }
 
@@ -53,22 +116,55 @@ pub fn unused_budget(budget: Monthly, costs: [Cost]) -> Monthly {
   }
 
   // No more of the budget is taken than was billed or promised.
-  claim cents(budget) - cents(result) <= costs.sum(cost => need_of(cost))
+  claim cents(budget) - cents(result) <= needs(costs)
 
   // The harm: money that a credit has refunded still uses up the plan, and so hides an overrun.
   claim every credit in costs {
     cents(budget) - cents(result)
-      <= costs.sum(cost => need_of(cost)) - min(surplus_of(credit), refundable(costs, credit))
+      <= needs(costs) - min(surplus_of(credit), refundable(costs, credit))
   }
 
   // Those that end first go first. Then all the costs fit, if there's any way for them to.
-  in_turn = costs.sorted_by(cost => cost.last_month)
+  // Credits are applied in the same order, and on a tie the run that starts later goes first.
+  var in_turn = costs.sorted_by(cost => (cost.last_month, -cost.first_month))
+  spec before = in_turn
+  apply_credits(edit in_turn)
+  prove every credit in costs {
+    needs(in_turn) <= needs(costs) - min(surplus_of(credit), refundable(costs, credit))
+  } by {
+    refund_is_made(before, in_turn, credit)
+  }
+
   var unused = budget
   for at, cost in in_turn {
-    invariant cents(budget) - cents(unused) <= in_turn[..at].sum(each => need_of(each))
+    invariant cents(budget) - cents(unused) <= needs(in_turn[..at])
 
     take_cost(edit unused, cost)
   }
 
   unused
+}
+
+// Either the credit was all used, or all that it could refund is gone.
+proof fn refund_is_made(before: [Cost], after: [Cost], credit: Cost) {
+  require before.has(credit), only_lowered(before, after)
+  require every each in after { is_settled(after, each) }
+  require needs(before) - needs(after) == surpluses(before) - surpluses(after)
+  claim needs(before) - needs(after) >= min(surplus_of(credit), refundable(before, credit))
+
+  parts_fall_no_more(before, after, credit)
+}
+
+// Since nothing grows, no part of a total falls by more than the total does.
+proof fn parts_fall_no_more(before: [Cost], after: [Cost], credit: Cost) {
+  require only_lowered(before, after)
+  claim refundable(before, credit) - refundable(after, credit) <= needs(before) - needs(after)
+  claim surpluses(after) <= surpluses(before)
+  claim every at in 0..before.size {
+    surplus_of(before[at]) - surplus_of(after[at]) <= surpluses(before) - surpluses(after)
+  }
+
+  if before.size > 0 {
+    parts_fall_no_more(before[..before.size - 1], after[..after.size - 1], credit)
+  }
 }

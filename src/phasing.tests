@@ -23,6 +23,21 @@ test "a credit doesn't add to a month's budget" {
   expect unused_budget(flat, [billed(3, 3, -40)]) == flat
 }
 
+test "a surplus lowers what's only ordered too" {
+  ordered = Cost { first_month: 4, last_month: 6, spent: 0, committed: 300 }
+  expect unused_budget(flat, [ordered, billed(6, 6, -100)])[3..6] == [0, 0, 100]
+}
+
+test "the plan may come back in another month than the credit names" {
+  expect unused_budget(flat, [billed(4, 6, 300), billed(4, 4, -100)])[3..6] == [0, 0, 100]
+}
+
+// If the longer credit went first, April's would find nothing left to lower.
+test "the surplus that ends first goes first" {
+  costs = [billed(4, 5, -100), billed(4, 4, -100), billed(3, 4, 100), billed(5, 5, 100)]
+  expect unused_budget(flat, costs) == flat
+}
+
 data Piece { month: Month, before: Month, after: Month, cents: u8, spare: u8 }
 
 // Each piece is planned in one month, and billed for a run of months that includes it.
