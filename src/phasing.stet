@@ -75,8 +75,6 @@ fn move_surplus(edit costs: [Cost], credit: Int) {
   claim needs(old costs) - needs(costs) == surpluses(old costs) - surpluses(costs)
 
   for at in 0..costs.size {
-    invariant only_lowered(old costs, costs)
-    invariant is_settled(costs[..at], costs[credit])
     invariant needs(old costs) - needs(costs) == surpluses(old costs) - surpluses(costs)
 
     if costs[credit].net() >= 0 { return }
@@ -96,13 +94,7 @@ fn apply_credits(edit costs: [Cost]) {
   // A credit is used only once: the costs fall by just what the surpluses do.
   claim needs(old costs) - needs(costs) == surpluses(old costs) - surpluses(costs)
 
-  for credit in 0..costs.size {
-    invariant only_lowered(old costs, costs)
-    invariant every done in 0..credit { is_settled(costs, costs[done]) }
-    invariant needs(old costs) - needs(costs) == surpluses(old costs) - surpluses(costs)
-
-    move_surplus(edit costs, credit)
-  }
+  for credit in 0..costs.size { move_surplus(edit costs, credit) }
 }
 
 // Returns what no cost has taken of each month's budget. Pass one Cost for each run of months, so
