@@ -45,6 +45,10 @@ spec fn sum_of(lines: [FiledLine], column: Column) -> Int {
   lines.sum(line => cents(line.figures, column))
 }
 
+spec fn overruns(lines: [FiledLine]) -> Int {
+  lines.count(line => line.figures.label == :overspending)
+}
+
 fn total(lines: [FiledLine]) -> Figures {
   claim every column: Column { cents(result, column) == sum_of(lines, column) }
 
@@ -83,6 +87,15 @@ fn by_code(lines: [FiledLine], grouping: Grouping) -> List<Subtotal> {
   // Between them, they count each line once.
   claim every column: Column {
     result.sum(subtotal => cents(subtotal.total, column)) == sum_of(lines, column)
+  }
+
+  claim every subtotal in result {
+    subtotal.overspending_lines
+      == overruns(lines.filter(line => line.code(grouping) == subtotal.code))
+  }
+
+  claim every line in lines {
+    any subtotal in result { subtotal.code == line.code(grouping) }
   }
 
   groups = lines.group_by(line => line.code(grouping))
@@ -124,6 +137,24 @@ pub fn break_down(lines: [FiledLine]) -> Breakdown {
   claim every column: Column {
     every each in result.categories {
       cents(each.total, column) == sum_of(lines.filter(line => line.category == each.code), column)
+    }
+  }
+
+  claim every each in result.departments {
+    each.overspending_lines == overruns(lines.filter(line => line.department == each.code))
+  }
+
+  claim every each in result.categories {
+    each.overspending_lines == overruns(lines.filter(line => line.category == each.code))
+  }
+
+  // The harm: other lines' savings hide an overrun, so that nothing in the report points to it.
+  claim every line in lines {
+    if line.figures.label == :overspending {
+      result.departments.any(each => each.code == line.department and each.overspending_lines > 0)
+        and result.categories.any(
+          each => each.code == line.category and each.overspending_lines > 0
+        )
     }
   }
 
