@@ -83,24 +83,21 @@ pub fn Books.lines(self, edit tx: Tx) -> Map<LineKey, Line> {
   for plan in tx.all<Plan>("select * from {@plans()}") {
     var months: Monthly = [0; 12]
     for index, amount in plan.months { months[index] = amount }
-    lines[LineKey { department: plan.department, category: plan.category }] = Line {
-      original_plan: months,
-      budget: months,
-    }
+    lines[LineKey { department: plan.department, category: plan.category }] = Line(months)
   }
 
   for revised in tx.all<Revised>("""
     select department, category, month, sum(amount) as amount from {@revisions()}
     group by department, category, month
     """) {
-    lines.get_or_insert(revised.line, Line {}).budget[revised.month.month - 1] += revised.amount
+    lines.get_or_insert(revised.line, Line()).budget[revised.month.month - 1] += revised.amount
   }
 
   for billed in tx.all<Billed>("""
     select department, category, first_month, last_month, sum(amount) as amount from {@invoices()}
     group by department, category, first_month, last_month
     """) {
-    lines.get_or_insert(billed.line, Line {}).add(Cost {
+    lines.get_or_insert(billed.line, Line()).add(Cost {
       first_month: billed.first_month.month,
       last_month: billed.last_month.month,
       spent: billed.amount,
@@ -113,7 +110,7 @@ pub fn Books.lines(self, edit tx: Tx) -> Map<LineKey, Line> {
     select department, category, first_month, last_month, amount, billed, closed_on
     from {@orders()}
     """) {
-    lines.get_or_insert(promised.line, Line {}).add(Cost {
+    lines.get_or_insert(promised.line, Line()).add(Cost {
       first_month: promised.first_month.month,
       last_month: promised.last_month.month,
       spent: 0,

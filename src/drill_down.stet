@@ -61,7 +61,7 @@ data LineShown is Json { year: Year, as_of: Day, total: Figures, months: List<Mo
 
 fn show_line(open: OpenLine, edit tx: Tx) -> LineShown {
   (year, as_of) = (open.books.year, open.books.as_of)
-  line = open.books.lines(edit tx).get(open.key) else Line {}  // Nothing may be filed under it yet.
+  line = open.books.lines(edit tx).get(open.key) else Line()  // Nothing may be filed under it yet.
   progress = Progress.on(as_of, year)
   remaining = line.remaining_plan(progress)
 

@@ -1,5 +1,5 @@
 // The year to date and the year-end outlook of one line, which is one department's one category.
-import time { Date, Year }
+import time { Date, Month, Year }
 import ./figures { Basis, Figures }
 import ./money { Money, NotNegative }
 import ./phasing { Cost, Monthly }
@@ -17,11 +17,30 @@ pub fn Progress.on(day: Date, year: Year) -> Progress {
   Progress { begun: day.month, ended: if is_last_day { day.month } else { day.month - 1 } }
 }
 
-// `budget` is the plan with its revisions. There's one Cost for each run of months.
-pub data Line {
-  original_plan: Monthly = [0; 12],
-  budget: Monthly = [0; 12],
-  costs: List<Cost> = [],
+pub type Line {
+  pub readonly original_plan: Monthly = [0; 12],
+  pub budget: Monthly = [0; 12],  // This is the plan with its revisions.
+  pub readonly costs: List<Cost> = [],
+}
+  // There's one cost for each run of months, so a credit is always netted with its own run first.
+  claim @costs.all_distinct(cost => (cost.first_month, cost.last_month))
+
+pub fn Line.new(plan: Monthly = [0; 12]) -> Line {
+  claim result.original_plan == plan and result.budget == plan and result.costs.is_empty()
+
+  Line { original_plan: plan, budget: plan }
+}
+
+spec fn is_for(cost: Cost, first: Month, last: Month) -> Bool {
+  cost.first_month == first and cost.last_month == last
+}
+
+spec fn spent_for(costs: [Cost], first: Month, last: Month) -> Int {
+  costs.sum(cost => if is_for(cost, first, last) { cost.spent.units } else { 0 })
+}
+
+spec fn committed_for(costs: [Cost], first: Month, last: Month) -> Int {
+  costs.sum(cost => if is_for(cost, first, last) { cost.committed.units } else { 0 })
 }
 
 // Adds a cost to the one that's for the same months, if there is one.
@@ -30,6 +49,19 @@ pub fn Line.add(edit self, cost: Cost) {
     == (old @costs).sum(each => each.spent.units) + cost.spent.units
   claim @costs.sum(each => each.committed.units)
     == (old @costs).sum(each => each.committed.units) + cost.committed.units
+
+  // It all goes to the cost's own run of months, and every other run stays as it was.
+  claim every first: Month {
+    every last: Month {
+      spent_for(@costs, first, last) == spent_for(old @costs + [cost], first, last)
+        and committed_for(@costs, first, last) == committed_for(old @costs + [cost], first, last)
+    }
+  }
+
+  // No run appears that nothing was added for.
+  claim every each in @costs {
+    is_for(each, cost.first_month, cost.last_month) or (old @costs).has(each)
+  }
 
   at = @costs.find_where(each => {
     each.first_month == cost.first_month and each.last_month == cost.last_month
