@@ -1,5 +1,7 @@
 // Matches costs with the months of the plan that they're for. This is what tells an early bill from
 // an extra one: an early bill takes a later month's plan, and an extra one finds none left to take.
+part proofs/credits
+
 import time { Month }
 import ./money { Money, NotNegative }
 
@@ -97,6 +99,40 @@ fn apply_credits(edit costs: [Cost]) {
   for credit in 0..costs.size { move_surplus(edit costs, credit) }
 }
 
+spec fn ends_in_order(costs: [Cost]) -> Bool {
+  every later in 0..costs.size {
+    every at in 0..later { costs[at].last_month <= costs[later].last_month }
+  }
+}
+
+// Returns the costs as the credits leave them, in the order in which they take the plan.
+fn after_credits(costs: [Cost]) -> List<Cost> {
+  claim ends_in_order(result)
+  claim every each in result {
+    any cost in costs {
+      cost.first_month == each.first_month and cost.last_month == each.last_month
+    }
+  }
+
+  claim needs(result) <= needs(costs)
+  claim every credit in costs {
+    needs(result) <= needs(costs) - min(surplus_of(credit), refundable(costs, credit))
+  }
+
+  // Those that end first go first. Then all the costs fit, if there's any way for them to.
+  // Credits are applied in the same order, and on a tie the run that starts later goes first.
+  var in_turn = costs.sorted_by(cost => (cost.last_month, -cost.first_month))
+  spec before = in_turn
+  apply_credits(edit in_turn)
+  prove every credit in costs {
+    needs(in_turn) <= needs(costs) - min(surplus_of(credit), refundable(costs, credit))
+  } by {
+    refund_is_made(before, in_turn, credit)
+  }
+
+  in_turn
+}
+
 // Returns what no cost has taken of each month's budget. Pass one Cost for each run of months, so
 // that a credit is netted with its own run before it lowers any other.
 pub fn unused_budget(budget: Monthly, costs: [Cost]) -> Monthly {
@@ -116,17 +152,7 @@ pub fn unused_budget(budget: Monthly, costs: [Cost]) -> Monthly {
       <= needs(costs) - min(surplus_of(credit), refundable(costs, credit))
   }
 
-  // Those that end first go first. Then all the costs fit, if there's any way for them to.
-  // Credits are applied in the same order, and on a tie the run that starts later goes first.
-  var in_turn = costs.sorted_by(cost => (cost.last_month, -cost.first_month))
-  spec before = in_turn
-  apply_credits(edit in_turn)
-  prove every credit in costs {
-    needs(in_turn) <= needs(costs) - min(surplus_of(credit), refundable(costs, credit))
-  } by {
-    refund_is_made(before, in_turn, credit)
-  }
-
+  in_turn = after_credits(costs)
   var unused = budget
   for at, cost in in_turn {
     invariant cents(budget) - cents(unused) <= needs(in_turn[..at])
@@ -135,28 +161,4 @@ pub fn unused_budget(budget: Monthly, costs: [Cost]) -> Monthly {
   }
 
   unused
-}
-
-// Either the credit was all used, or all that it could refund is gone.
-proof fn refund_is_made(before: [Cost], after: [Cost], credit: Cost) {
-  require before.has(credit), only_lowered(before, after)
-  require every each in after { is_settled(after, each) }
-  require needs(before) - needs(after) == surpluses(before) - surpluses(after)
-  claim needs(before) - needs(after) >= min(surplus_of(credit), refundable(before, credit))
-
-  parts_fall_no_more(before, after, credit)
-}
-
-// Since nothing grows, no part of a total falls by more than the total does.
-proof fn parts_fall_no_more(before: [Cost], after: [Cost], credit: Cost) {
-  require only_lowered(before, after)
-  claim refundable(before, credit) - refundable(after, credit) <= needs(before) - needs(after)
-  claim surpluses(after) <= surpluses(before)
-  claim every at in 0..before.size {
-    surplus_of(before[at]) - surplus_of(after[at]) <= surpluses(before) - surpluses(after)
-  }
-
-  if before.size > 0 {
-    parts_fall_no_more(before[..before.size - 1], after[..after.size - 1], credit)
-  }
 }
