@@ -1,6 +1,6 @@
 // Matches costs with the months of the plan that they're for. This is what tells an early bill from
 // an extra one: an early bill takes a later month's plan, and an extra one finds none left to take.
-part proofs/credits
+part proofs/credits, proofs/matching
 
 import time { Month }
 import ./money { Money, NotNegative }
@@ -10,6 +10,7 @@ pub type Monthly = [NotNegative; 12]
 
 // What's been billed and what's still promised, for the plan of these months.
 pub data Cost { first_month: Month, last_month: Month, spent: Money, committed: NotNegative }
+  where first_month <= last_month
 
 // Below zero, this is a surplus of credit.
 fn Cost.net(self) -> Money { @spent + @committed }
@@ -34,6 +35,48 @@ spec fn refundable(costs: [Cost], credit: Cost) -> Int {
   costs.sum(cost => if share_a_month(cost, credit) { need_of(cost) } else { 0 })
 }
 
+// The total from January to `month`.
+spec fn cents_by(months: [NotNegative], month: Int) -> Int {
+  cents(months[..min(max(month, 0), months.size)])
+}
+
+// What the costs come to that have no month outside this run.
+spec fn needs_between(costs: [Cost], first: Int, last: Int) -> Int {
+  costs.sum(cost => if first <= cost.first_month and cost.last_month <= last {
+    need_of(cost)
+  } else {
+    0
+  })
+}
+
+// How far those costs are over the run's budget.
+spec fn excess(budget: [NotNegative], costs: [Cost], first: Int, last: Int) -> Int {
+  max(needs_between(costs, first, last) - (cents_by(budget, last) - cents_by(budget, first - 1)), 0)
+}
+
+// How much of the costs can't fit the budget, however each is spread over its own months. That's
+// the largest total excess, of all the ways to cut the year into runs of months.
+spec fn shortfall(budget: [NotNegative], costs: [Cost]) -> Int {
+  worst_excess(budget, costs, 12, 12)
+}
+
+// The same for the months up to `last`, where the final run starts in `first` or earlier.
+spec fn worst_excess(budget: [NotNegative], costs: [Cost], first: Int, last: Int) -> Int {
+  opaque
+
+  if first < 1 { return 0 }
+  cut_here = worst_excess(budget, costs, first - 1, first - 1) + excess(budget, costs, first, last)
+  max(cut_here, worst_excess(budget, costs, first - 1, last))
+}
+
+spec fn needs_no_more(less: [Cost], more: [Cost]) -> Bool {
+  every first in 1..13 {
+    every last in first..13 {
+      needs_between(less, first, last) <= needs_between(more, first, last)
+    }
+  }
+}
+
 // Takes a cost from its own months, earliest first, as far as they have anything left.
 fn take_cost(edit unused: Monthly, cost: Cost) {
   claim every index in 0..12 { unused[index] <= (old unused)[index] }
@@ -43,6 +86,13 @@ fn take_cost(edit unused: Monthly, cost: Cost) {
   // It's all taken, unless its months have run out.
   claim cents(old unused) - cents(unused) == need_of(cost) or every index in 0..12 {
     if covers(cost, index) { unused[index] == 0 }
+  }
+
+  // By each month, it has taken all that it needs or all that there was.
+  claim every month in 0..13 {
+    room =
+      cents_by(old unused, min(month, cost.last_month)) - cents_by(old unused, cost.first_month - 1)
+    cents_by(old unused, month) - cents_by(unused, month) == min(need_of(cost), max(room, 0))
   }
 
   var need = max(cost.net(), 0)
@@ -138,6 +188,13 @@ fn after_credits(costs: [Cost]) -> List<Cost> {
 pub fn unused_budget(budget: Monthly, costs: [Cost]) -> Monthly {
   claim every index in 0..12 { result[index] <= budget[index] }
 
+  // By the end of each month, the costs have taken all that can fit so far, and no more. So this
+  // gives every month to the cent.
+  claim every end in 0..13 {
+    cents(budget[..end]) - cents(result[..end])
+      == needs(after_credits(costs)) - shortfall(budget[..end], after_credits(costs))
+  }
+
   // A month keeps its budget unless a cost is for that month.
   claim every index in 0..12 {
     result[index] == budget[index] or any cost in costs { covers(cost, index) }
@@ -156,8 +213,19 @@ pub fn unused_budget(budget: Monthly, costs: [Cost]) -> Monthly {
   var unused = budget
   for at, cost in in_turn {
     invariant cents(budget) - cents(unused) <= needs(in_turn[..at])
+    invariant every month in 0..13 {
+      cents_by(unused, month) == left_by(budget, in_turn[..at], month)
+    }
 
     take_cost(edit unused, cost)
+  }
+
+  prove every end in 0..13 {
+    cents(budget[..end]) - cents(unused[..end])
+      == needs(in_turn) - shortfall(budget[..end], in_turn)
+  } by {
+    all_that_fits_is_taken(budget, in_turn, end)
+    prove cents_by(unused, end) == left_by(budget, in_turn, end)
   }
 
   unused
