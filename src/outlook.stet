@@ -101,6 +101,9 @@ pub fn Line.figures(self, progress: Progress) -> Figures {
     any cost in @costs { cost.last_month > progress.begun }
   }
 
+  // Nor is it overspending when the bills and orders fit their months, however early they came.
+  claim if phasing.all_fit(@budget, @costs) { result.label != :overspending }
+
   remaining = @remaining_plan(progress)
   proof later_months_remain(@budget, remaining, progress.begun)
 

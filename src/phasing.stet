@@ -69,6 +69,13 @@ spec fn worst_excess(budget: [NotNegative], costs: [Cost], first: Int, last: Int
   max(cut_here, worst_excess(budget, costs, first - 1, last))
 }
 
+// No run of months is billed or promised for more than its budget.
+pub spec fn all_fit(budget: [NotNegative], costs: [Cost]) -> Bool {
+  every first in 1..13 {
+    every last in first..13 { excess(budget, costs, first, last) == 0 }
+  }
+}
+
 spec fn needs_no_more(less: [Cost], more: [Cost]) -> Bool {
   every first in 1..13 {
     every last in first..13 {
@@ -164,7 +171,8 @@ fn after_credits(costs: [Cost]) -> List<Cost> {
     }
   }
 
-  claim needs(result) <= needs(costs)
+  claim needs(result) <= needs(costs) and needs_no_more(result, costs)
+  claim needs(costs) - needs(result) == surpluses(costs) - surpluses(result)
   claim every credit in costs {
     needs(result) <= needs(costs) - min(surplus_of(credit), refundable(costs, credit))
   }
@@ -209,7 +217,16 @@ pub fn unused_budget(budget: Monthly, costs: [Cost]) -> Monthly {
       <= needs(costs) - min(surplus_of(credit), refundable(costs, credit))
   }
 
+  // The harm: a bill that fits is counted both as spent and as plan that's still to be spent.
+  claim if all_fit(budget, costs) {
+    cents(budget) - cents(result) >= costs.sum(cost => cost.spent.units + cost.committed.units)
+  }
+
   in_turn = after_credits(costs)
+  proof worst_grows(budget, in_turn, costs, 12, 12)
+  proof no_excess(budget, costs, 12, 12)
+  prove needs(costs) - surpluses(costs)
+    == costs.sum(cost => cost.spent.units + cost.committed.units)
   var unused = budget
   for at, cost in in_turn {
     invariant cents(budget) - cents(unused) <= needs(in_turn[..at])
@@ -228,5 +245,8 @@ pub fn unused_budget(budget: Monthly, costs: [Cost]) -> Monthly {
     prove cents_by(unused, end) == left_by(budget, in_turn, end)
   }
 
+  prove cents(budget[..12]) - cents(unused[..12])
+    == needs(in_turn) - shortfall(budget[..12], in_turn)
+  prove cents(budget) - cents(unused) >= needs(in_turn) - shortfall(budget, costs)
   unused
 }

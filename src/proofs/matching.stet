@@ -163,6 +163,16 @@ proof fn worst_grows(budget: [NotNegative], less: [Cost], more: [Cost], first: I
   }
 }
 
+proof fn no_excess(budget: [NotNegative], costs: [Cost], first: Int, last: Int) {
+  require first <= last <= 12
+  claim if all_fit(budget, costs) { worst_excess(budget, costs, first, last) == 0 }
+
+  if first > 0 {
+    no_excess(budget, costs, first - 1, first - 1)
+    no_excess(budget, costs, first - 1, last)
+  }
+}
+
 // If the last cost is short, then the run from the last barrier to its end is over its budget.
 proof fn at_most_the_shortfall(budget: [NotNegative], costs: [Cost], month: Int) {
   require 0 <= month <= 12, ends_in_order(costs)
