@@ -110,6 +110,29 @@ fn take_cost(edit unused: Monthly, cost: Cost) {
   }
 }
 
+// Any of the year's months, which needn't be a run.
+spec data Months { indexes: List<Int> }
+
+spec fn is_within(cost: Cost, months: Months) -> Bool {
+  every index in 0..12 {
+    if covers(cost, index) { months.indexes.has(index) }
+  }
+}
+
+spec fn touches(cost: Cost, months: Months) -> Bool {
+  any index in 0..12 { covers(cost, index) and months.indexes.has(index) }
+}
+
+spec fn owed_in(cost: Cost, months: Months) -> Int {
+  (if is_within(cost, months) { need_of(cost) } else { 0 })
+    - if touches(cost, months) { surplus_of(cost) } else { 0 }
+}
+
+// The costs that are wholly for these months, less each surplus that has one of them, counted once.
+spec fn unrefundable(costs: [Cost], months: Months) -> Int {
+  costs.sum(cost => owed_in(cost, months))
+}
+
 // Each run keeps its months, and no cost or surplus has grown or gone past zero.
 spec fn only_lowered(before: [Cost], after: [Cost]) -> Bool {
   after.size == before.size and every at in 0..before.size {
@@ -133,14 +156,30 @@ fn move_surplus(edit costs: [Cost], credit: Int) {
   claim is_settled(costs, costs[credit])
   claim needs(old costs) - needs(costs) == surpluses(old costs) - surpluses(costs)
 
+  // It lowers no cost that shares no month with it.
+  claim every at, cost in old costs { costs[at] == cost or share_a_month(cost, costs[credit]) }
+  claim every months: Months {
+    unrefundable(costs, months) >= unrefundable(old costs, months)
+  }
+
   for at in 0..costs.size {
     invariant needs(old costs) - needs(costs) == surpluses(old costs) - surpluses(costs)
+    invariant every months: Months {
+      unrefundable(costs, months) >= unrefundable(old costs, months)
+    }
 
     if costs[credit].net() >= 0 { return }
     if costs[at].net() > 0 and costs[at].overlaps(costs[credit]) {
       refund = min(-costs[credit].net(), costs[at].net())
+      spec before = costs
       costs[at].spent -= refund
       costs[credit].spent += refund
+      prove is_refund(before, costs, credit, at, refund.units)
+      prove every months: Months {
+        unrefundable(costs, months) >= unrefundable(before, months)
+      } by {
+        refund_in_months(before, costs, credit, at, refund.units, months)
+      }
     }
   }
 }
@@ -152,6 +191,10 @@ fn apply_credits(edit costs: [Cost]) {
 
   // A credit is used only once: the costs fall by just what the surpluses do.
   claim needs(old costs) - needs(costs) == surpluses(old costs) - surpluses(costs)
+
+  claim every months: Months {
+    unrefundable(costs, months) >= unrefundable(old costs, months)
+  }
 
   for credit in 0..costs.size { move_surplus(edit costs, credit) }
 }
@@ -176,6 +219,9 @@ fn after_credits(costs: [Cost]) -> List<Cost> {
   claim every credit in costs {
     needs(result) <= needs(costs) - min(surplus_of(credit), refundable(costs, credit))
   }
+
+  // The costs of any months fall by no more than the surpluses that share one of them do.
+  claim every months: Months { unrefundable(result, months) >= unrefundable(costs, months) }
 
   // Those that end first go first. Then all the costs fit, if there's any way for them to.
   // Credits are applied in the same order, and on a tie the run that starts later goes first.
@@ -217,6 +263,13 @@ pub fn unused_budget(budget: Monthly, costs: [Cost]) -> Monthly {
       <= needs(costs) - min(surplus_of(credit), refundable(costs, credit))
   }
 
+  // The harm: plan comes back for a credit that's used twice, or for a cost that shares no month
+  // with it. What no credit can reach still takes the plan, unless it never fit.
+  claim cents(budget) - cents(result) >= needs(costs) - surpluses(costs) - shortfall(budget, costs)
+  claim every months: Months {
+    cents(budget) - cents(result) >= unrefundable(costs, months) - shortfall(budget, costs)
+  }
+
   // The harm: a bill that fits is counted both as spent and as plan that's still to be spent.
   claim if all_fit(budget, costs) {
     cents(budget) - cents(result) >= costs.sum(cost => cost.spent.units + cost.committed.units)
@@ -225,6 +278,10 @@ pub fn unused_budget(budget: Monthly, costs: [Cost]) -> Monthly {
   in_turn = after_credits(costs)
   proof worst_grows(budget, in_turn, costs, 12, 12)
   proof no_excess(budget, costs, 12, 12)
+  prove every months: Months { needs(in_turn) >= unrefundable(costs, months) } by {
+    prove needs(in_turn) >= unrefundable(in_turn, months)
+  }
+
   prove needs(costs) - surpluses(costs)
     == costs.sum(cost => cost.spent.units + cost.committed.units)
   var unused = budget
