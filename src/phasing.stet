@@ -133,6 +133,36 @@ spec fn unrefundable(costs: [Cost], months: Months) -> Int {
   costs.sum(cost => owed_in(cost, months))
 }
 
+// Some cents of one run's surplus, set against another's cost. Both are known by their positions.
+spec data Refund { credit: Int, cost: Int, cents: Int }
+
+spec fn given_by(refunds: [Refund], at: Int) -> Int {
+  refunds.sum(refund => if refund.credit == at { refund.cents } else { 0 })
+}
+
+spec fn given_to(refunds: [Refund], at: Int) -> Int {
+  refunds.sum(refund => if refund.cost == at { refund.cents } else { 0 })
+}
+
+// One way to share the surpluses out, in any order.
+spec data Sharing { refunds: List<Refund> }
+
+spec fn refunded(sharing: Sharing) -> Int { sharing.refunds.sum(refund => refund.cents) }
+
+// Each refund is for a cost that shares a month with its credit, and neither goes past zero.
+spec fn is_allowed(sharing: Sharing, costs: [Cost]) -> Bool {
+  (every refund in sharing.refunds {
+    0 <= refund.credit < costs.size
+      and 0 <= refund.cost < costs.size
+      and refund.cents >= 0
+      and share_a_month(costs[refund.cost], costs[refund.credit])
+  })
+    and every at, cost in costs {
+      given_by(sharing.refunds, at) <= surplus_of(cost)
+        and given_to(sharing.refunds, at) <= need_of(cost)
+    }
+}
+
 // Each run keeps its months, and no cost or surplus has grown or gone past zero.
 spec fn only_lowered(before: [Cost], after: [Cost]) -> Bool {
   after.size == before.size and every at in 0..before.size {
@@ -149,9 +179,16 @@ spec fn is_settled(costs: [Cost], credit: Cost) -> Bool {
     or every cost in costs { need_of(cost) == 0 or not share_a_month(cost, credit) }
 }
 
+spec fn ends_in_order(costs: [Cost]) -> Bool {
+  every later in 0..costs.size {
+    every at in 0..later { costs[at].last_month <= costs[later].last_month }
+  }
+}
+
 // Moves any surplus of `costs[credit]` to the costs that share a month with it, in their order.
 fn move_surplus(edit costs: [Cost], credit: Int) {
   require 0 <= credit < costs.size
+  proved require ends_in_order(costs), every at in 0..credit { is_settled(costs, costs[at]) }
   claim only_lowered(old costs, costs)
   claim is_settled(costs, costs[credit])
   claim needs(old costs) - needs(costs) == surpluses(old costs) - surpluses(costs)
@@ -162,7 +199,13 @@ fn move_surplus(edit costs: [Cost], credit: Int) {
     unrefundable(costs, months) >= unrefundable(old costs, months)
   }
 
+  claim wastes_no_credit(old costs, costs)
+
+  proof nothing_is_wasted_yet(costs)
   for at in 0..costs.size {
+    invariant only_lowered(old costs, costs)
+    invariant wastes_no_credit(old costs, costs)
+    invariant is_settled(costs[..at], costs[credit])
     invariant needs(old costs) - needs(costs) == surpluses(old costs) - surpluses(costs)
     invariant every months: Months {
       unrefundable(costs, months) >= unrefundable(old costs, months)
@@ -175,6 +218,8 @@ fn move_surplus(edit costs: [Cost], credit: Int) {
       costs[at].spent -= refund
       costs[credit].spent += refund
       prove is_refund(before, costs, credit, at, refund.units)
+      prove is_next(before, credit, at)
+      proof refund_wastes_none(old costs, before, costs, credit, at, refund.units)
       prove every months: Months {
         unrefundable(costs, months) >= unrefundable(before, months)
       } by {
@@ -186,6 +231,7 @@ fn move_surplus(edit costs: [Cost], credit: Int) {
 
 // Counts each surplus, in order, as if it had named the months of the costs that it lowers.
 fn apply_credits(edit costs: [Cost]) {
+  proved require ends_in_order(costs)
   claim only_lowered(old costs, costs)
   claim every credit in costs { is_settled(costs, credit) }
 
@@ -196,12 +242,17 @@ fn apply_credits(edit costs: [Cost]) {
     unrefundable(costs, months) >= unrefundable(old costs, months)
   }
 
-  for credit in 0..costs.size { move_surplus(edit costs, credit) }
-}
+  claim wastes_no_credit(old costs, costs)
 
-spec fn ends_in_order(costs: [Cost]) -> Bool {
-  every later in 0..costs.size {
-    every at in 0..later { costs[at].last_month <= costs[later].last_month }
+  proof nothing_is_wasted_yet(costs)
+  for credit in 0..costs.size {
+    invariant only_lowered(old costs, costs)
+    invariant wastes_no_credit(old costs, costs)
+    invariant every at in 0..credit { is_settled(costs, costs[at]) }
+
+    spec before = costs
+    move_surplus(edit costs, credit)
+    proof neither_wastes(old costs, before, costs)
   }
 }
 
@@ -223,6 +274,11 @@ fn after_credits(costs: [Cost]) -> List<Cost> {
   // The costs of any months fall by no more than the surpluses that share one of them do.
   claim every months: Months { unrefundable(result, months) >= unrefundable(costs, months) }
 
+  // No other way of sharing the surpluses out would refund more.
+  claim every sharing: Sharing {
+    if is_allowed(sharing, costs) { needs(result) <= needs(costs) - refunded(sharing) }
+  }
+
   // Those that end first go first. Then all the costs fit, if there's any way for them to.
   // Credits are applied in the same order, and on a tie the run that starts later goes first.
   var in_turn = costs.sorted_by(cost => (cost.last_month, -cost.first_month))
@@ -232,6 +288,14 @@ fn after_credits(costs: [Cost]) -> List<Cost> {
     needs(in_turn) <= needs(costs) - min(surplus_of(credit), refundable(costs, credit))
   } by {
     refund_is_made(before, in_turn, credit)
+  }
+
+  prove every months: Months { unrefundable(before, months) == unrefundable(costs, months) }
+  prove wastes_no_credit(costs, in_turn)
+  prove every sharing: Sharing {
+    if is_allowed(sharing, costs) { needs(in_turn) <= needs(costs) - refunded(sharing) }
+  } by {
+    no_sharing_refunds_more(costs, in_turn, sharing)
   }
 
   in_turn
@@ -261,6 +325,13 @@ pub fn unused_budget(budget: Monthly, costs: [Cost]) -> Monthly {
   claim every credit in costs {
     cents(budget) - cents(result)
       <= needs(costs) - min(surplus_of(credit), refundable(costs, credit))
+  }
+
+  // The same for any number of credits together, whichever bills they were meant for.
+  claim every sharing: Sharing {
+    if is_allowed(sharing, costs) {
+      cents(budget) - cents(result) <= needs(costs) - refunded(sharing)
+    }
   }
 
   // The harm: plan comes back for a credit that's used twice, or for a cost that shares no month
