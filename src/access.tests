@@ -1,9 +1,10 @@
+import codec
 import keys
 import server/access_test { Customer }
 import server/request_search
-import server/scenarios { anonymous }
+import server/scenarios { Reply, TestClient, anonymous }
 import ./harness {
-  add_manager, closing, finance, invoice, order, plan, revision, save, test_keys, with_server,
+  add_manager, closing, finance, invoice, load, order, plan, revision, save, test_keys, with_server,
 }
 
 with scenarios, Keys, keys.KeyChecks = test_keys()
@@ -38,6 +39,15 @@ fn set_up_department(name: Str) -> Customer {
     expect manager.get("/reports/2027{path}").status() == 200
   }
 
+  for (kind, key) in [
+    ("revisions", "r-{name}"),
+    ("orders", "po-{name}"),
+    ("invoices", json.encode(["acme", name])),
+  ] {
+    after = codec.hex(key.lower_ascii())
+    expect manager.get("/reports/2027{line}/{kind}?after={after}").status() == 200
+  }
+
   Customer { people: [manager], staff: [finance()], staff_only: finance_only }
 }
 
@@ -66,4 +76,109 @@ test "a stranger sees nothing, and nor does a manager who has lost the departmen
     expect ann.get("/reports/2027").json_at("total.spent") == "0.00"
     expect ann.get("/reports/2027/it/software/invoices").status() == 404
   })
+}
+
+// ## With and without another department
+// server/two_worlds tries every word in each part of a path, which is too many calls for the
+// reports. So the calls are listed here, and a new route needs adding to them.
+
+// Loads a document of each kind but the plan. The bill is far over any budget.
+fn file_documents(department: Str, name: Str) {
+  save("revisions", [revision("R-{name}", "5").named("department", department)])
+  save("orders", [order("PO-{name}", "100").named("department", department)])
+  save("closings", [closing("PO-{name}", "2027-02-20")])
+  save("invoices", [
+    invoice("A-{name}", "4000").named("department", department).named("order", "PO-{name}"),
+  ])
+}
+
+fn transcribed(call: Str, reply: Reply) -> Text { "{call}: {reply.status()} {reply.body}" }
+
+// Reads a list to its end, one item at a time.
+fn pages(reader: TestClient, path: Str, query: Str = "") -> List<Text> {
+  var replies = List<Text>(), after = ""
+  loop {
+    reply = reader.get("{path}?limit=1&after={after}&{query}")
+    replies.push(transcribed(path, reply))
+    if reply.status() != 200 { return replies }
+    after = json.parse(reply.body).at("next").opt_text() else return replies
+  }
+}
+
+// Calls every route, about the manager's own department and about others.
+fn every_reply(manager: TestClient) -> List<Text> {
+  var replies = ["/departments", "/categories", "/accounts"].flat_map(path => pages(manager, path))
+  for query in ["", "as_of=2027-01-31", "as_of=2027-12-31"] {
+    var reports: List<Text> = ["/reports/2027", "/reports/2028"]
+    for department in ["it", "sales", "hr"] {
+      reports.push("/reports/2027/{department}")
+      for category in ["software", "travel"] {
+        line = "/reports/2027/{department}/{category}"
+        reports.push(line)
+        for kind in ["revisions", "orders", "invoices"] {
+          replies += pages(manager, "{line}/{kind}", query)
+        }
+      }
+    }
+
+    replies += reports.map(path => transcribed(path, manager.get("{path}?{query}")))
+  }
+
+  // A cursor can be made up, to ask whether someone else has a document.
+  for (kind, key) in [("revisions", "r-hr"), ("orders", "po-hr"), ("invoices", `["acme","a-hr"]`)] {
+    path = "/reports/2027/it/software/{kind}?after="
+    expect manager.get(path + codec.hex(key.replace("hr", "1"))).status() == 200
+    replies.push(transcribed(path, manager.get(path + codec.hex(key))))
+  }
+
+  replies += pages(manager, "/departments/hr/managers")
+  writes = [
+    manager.put("/departments/hr", `{"name":"Mine"}`),
+    manager.put("/categories/travel", `{"name":"Mine"}`),
+    manager.put("/departments/hr/managers/2", ""),
+    manager.delete("/departments/hr/managers/3"),
+    manager.post("/accounts", `{"name":"bo","role":"manager"}`),
+    manager.post("/accounts/3/token", ""),
+    manager.delete("/accounts/3/token"),
+    load("plans", [plan("1").named("department", "hr")], manager),
+    load("revisions", [revision("R-hr", "1")], manager),
+    load("orders", [order("PO-hr", "1")], manager),
+    load("closings", [closing("PO-hr", "2027-02-21")], manager),
+    load("invoices", [invoice("A-hr", "1").named("order", "PO-hr")], manager),
+  ]
+
+  replies + writes.map(reply => transcribed("a write", reply))
+}
+
+fn replies_to_ann(has_others: Bool) -> List<Text> {
+  var replies = List<Text>()
+  with_server(() => {
+    ann = add_manager("ann", ["it"])
+    save("plans", [plan("1200")])
+    file_documents("it", "1")
+
+    // These come among Ann's, so that a counter which the departments share would show.
+    if has_others {
+      expect finance().put("/departments/hr", `{"name":"People"}`).status() == 204
+      _ = add_manager("bo", ["hr", "it"])
+      for other in ["hr", "sales"] {
+        theirs = plan("600").named("department", other)
+        save("plans", [theirs, theirs.named("category", "travel"), theirs.set("year", "2028")])
+        file_documents(other, other)
+      }
+    }
+
+    for name in ["2", "3"] { file_documents("it", name) }
+    replies = every_reply(ann)
+  })
+
+  replies
+}
+
+test "no reply to a manager depends on another department's books, or on whether it exists" {
+  set_time_limit(5m)
+  (alone, among_others) = (replies_to_ann(false), replies_to_ann(true))
+  expect alone.any(reply => reply.contains(`"number":"A-3"`))
+  expect among_others.size == alone.size
+  for at, reply in alone { expect among_others[at] == reply }
 }

@@ -6,6 +6,7 @@ import time { Year, YearMonth }
 import server/db { Tx }
 import ./access { Invoices, Orders, Plans, Revisions, Viewer }
 import ./commitment
+import ./document_pages { Numbered }
 import ./money { Money, NotNegative, OrderAmount }
 import ./names { Day }
 import ./orders { Order }
@@ -45,7 +46,7 @@ pub fn Balance.committed(self) -> NotNegative {
   commitment.open_amount(@amount, @billed, @closed_on is not none)
 }
 
-pub data OrderStatus is Row { id: Int, order: Order, billed: Money, closed_on: Day? }
+pub data OrderStatus is Row { order: Order, billed: Money, closed_on: Day? }
 
 pub fn OrderStatus.balance(self) -> Balance {
   Balance { amount: @order.amount, billed: @billed, closed_on: @closed_on }
@@ -53,7 +54,7 @@ pub fn OrderStatus.balance(self) -> Balance {
 
 // Each subquery can only be answered well by one index. With joins, or with the year in a subquery,
 // Postgres chose a quadratic plan just after a large load, when its statistics were out of date.
-pub fn Books.orders(self) -> sql.Rows<OrderStatus> {
+pub fn Books.orders(self) -> sql.Rows<Numbered<OrderStatus>> {
   """
     select placed.*,
       (select coalesce(sum(amount), 0) from {@viewer.invoices()}

@@ -10,6 +10,7 @@ import server/verbs { Verbs }
 import ./access { Viewer }
 import ./books { Books, LineKey, OrderStatus }
 import ./directory { Paging }
+import ./document_pages { Numbered }
 import ./figures { Figures }
 import ./invoices { Invoice }
 import ./money { Money }
@@ -76,24 +77,20 @@ fn show_line(open: OpenLine, edit tx: Tx) -> LineShown {
   LineShown { year, as_of, total: line.figures(progress), months }
 }
 
-// Documents are listed in the order in which they were loaded.
-data Numbered<T> { id: Int, document: T }
-Numbered<T: Row> is Row
-
 fn list_revisions(open: OpenLine, edit tx: Tx, paging: Paging) -> Page<Revision> {
-  page = tx.page<Numbered<Revision>>(open.books.revisions(), "id", paging.page())
-  Page { items: page.items.map(item => item.document), next: page.next }
+  listed: sql.Rows<Numbered<Revision>> = "select * from {open.books.revisions()}"
+  document_pages.read(edit tx, listed, open.books.viewer.revisions(), paging)
 }
 
 fn list_invoices(open: OpenLine, edit tx: Tx, paging: Paging) -> Page<Invoice> {
-  page = tx.page<Numbered<Invoice>>(open.books.invoices(), "id", paging.page())
-  Page { items: page.items.map(item => item.document), next: page.next }
+  listed: sql.Rows<Numbered<Invoice>> = "select * from {open.books.invoices()}"
+  document_pages.read(edit tx, listed, open.books.viewer.invoices(), paging)
 }
 
 data OrderShown is Json { order: Flat<Order>, billed: Money, committed: Money, closed_on: Day? }
 
 fn list_orders(open: OpenLine, edit tx: Tx, paging: Paging) -> Page<OrderShown> {
-  page = tx.page<OrderStatus>(open.books.orders(), "id", paging.page())
+  page = document_pages.read(edit tx, open.books.orders(), open.books.viewer.orders(), paging)
   items = page.items.map(status => OrderShown {
     order: Flat(status.order),
     billed: status.billed,

@@ -1,3 +1,4 @@
+import codec
 import keys
 import server/scenarios
 import ./harness {
@@ -46,6 +47,15 @@ test "documents come a page at a time, as they stood on the day" {
     expect last.int_at("items.size") == 1 and last.text_at("items.0.closed_on") == "2027-02-01"
     earlier = finance().get("{software}/orders?after={after}&as_of=2027-01-31")
     expect earlier.json_at("items.0.committed") == "3.00"
+  })
+}
+
+test "a cursor that names no document is refused" {
+  with_server(() => {
+    save("orders", [order("PO-1", "1")])
+    for cursor in ["x", "7", "00", "ff", codec.hex("po-2")] {
+      expect finance().get("{software}/orders?after={cursor}").status() == 400
+    }
   })
 }
 
