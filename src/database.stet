@@ -126,5 +126,35 @@ pub Migrations is db.Schema {
     ),
     db_rules.on_update("invoice_is_final", "invoice", "false"),
     db_rules.on_delete("invoice_is_kept", "invoice", "false"),
+    db.step(
+      "index_revision_by_month",
+      """
+        create index concurrently if not exists revision_by_month
+          on revision (department, category, month, id)
+        """,
+    ),
+    // No month's budget is below zero as of any day. This is asked of each month's first revision
+    // alone, so that a month with many is added up once. Finding that one by `exists`, and not by
+    // `min`, made test/many_cuts.py 20 times as slow.
+    db_rules.always(
+      "budget_is_not_negative",
+      "revision",
+      """
+        case when id > (
+          select min(other.id) from revision other
+          where other.department = revision.department and other.category = revision.category
+            and other.month = revision.month)
+        then true
+        else coalesce((
+          select -plan.months[right(revision.month, 2)::integer] from plan
+          where plan.year = revision.year and plan.department = revision.department
+            and plan.category = revision.category), 0)
+          <= all (
+            select sum(other.amount) over (order by other.approved_on) from revision other
+            where other.department = revision.department and other.category = revision.category
+              and other.month = revision.month)
+        end
+        """,
+    ).ignorable(),
   ]
 }

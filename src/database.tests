@@ -1,8 +1,11 @@
+import json
 import keys
 import sql
+import tasks
 import server/scenarios
 import server/test_db
 import ./harness { closing, invoice, order, plan, revision, save, test_keys, with_server }
+import ./money { Money }
 
 with scenarios, Keys, keys.KeyChecks = test_keys()
 
@@ -43,5 +46,58 @@ test "the database refuses to rewrite or delete a document, or to misfile an inv
         """)
         == (department == "sales")
     }
+  })
+}
+
+// This goes past the route and its own check.
+fn can_revise(
+  amount: Money,
+  day: Str,
+  month: Str = "2027-06",
+  department: Str = "it",
+  category: Str = "software",
+) -> Bool {
+  key = "{amount} {day} {month} {department} {category}"
+  not is_refused("""
+    insert into revision (key, reference, department, category, month, amount, approved_on,
+      approved_by, description)
+    values ({key}, {key}, {department}, {category}, {month}, {amount}, {day}::date, 'Nobody', '')
+    """)
+}
+
+test "the database refuses to cut more than that very month's plan" {
+  with_server(() => {
+    only_june = [0, 0, 0, 0, 0, 100, 0, 0, 0, 0, 0, 0]
+    save("plans", [plan("0").without("annual").set("months", json.encode(only_june))])
+    expect can_revise(50, "2027-01-01")
+    for month in ["2027-05", "2027-07", "2028-06"] {
+      expect not can_revise(-0.01, "2027-02-01", month)
+    }
+
+    expect not can_revise(-0.01, "2027-02-01", department: "sales")
+    expect not can_revise(-0.01, "2027-02-01", category: "travel")
+    expect not can_revise(-150.01, "2027-02-01")
+    expect can_revise(-150, "2027-02-01")
+  })
+}
+
+test "the database refuses a cut that leaves a month below zero on any day" {
+  with_server(() => {
+    expect can_revise(100, "2027-02-10")
+    expect not can_revise(-100, "2027-02-09")
+    expect can_revise(-100, "2027-02-20")
+    expect can_revise(100, "2027-02-25")
+    expect not can_revise(-1, "2027-02-15")
+
+    // Only the end of a day counts, so a cut may come before the raise that covers it.
+    save("revisions", [revision("down", "-5"), revision("up", "5")])
+  })
+}
+
+test "of several cuts at once, the database keeps only those that fit" {
+  with_server(() => {
+    save("plans", [plan("1200")])
+    saved = tasks.map_index(4, i => can_revise(-40, "2027-02-1{i}"))
+    expect saved.count(is_saved => is_saved) == 2
   })
 }

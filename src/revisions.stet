@@ -48,7 +48,8 @@ fn load_revisions(finance: Staff<Text>, edit tx: Tx, load: Load<Revision>) -> Lo
 }
 
 // Returns which of these revisions are cuts to a month whose budget is below zero on some day. A
-// report can be as of any day, so a cut can't rely on money that was approved after it.
+// report can be as of any day, so a cut can't rely on money that was approved after it. The
+// database keeps the same rule, but it can't say which item is at fault.
 fn overdrawing(finance: Staff<Text>, edit tx: Tx, keys: [Text]) -> Set<Text> {
   revisions = access.all_revisions(finance)
   Set.of(tx.all<Text>("""

@@ -1,0 +1,31 @@
+#!/usr/bin/env python3
+"""Cuts one month to zero, a cent at a time. The argument is how many cuts."""
+import datetime
+import sys
+import time
+
+from service import running
+
+count = int(sys.argv[1]) if len(sys.argv) > 1 else 10_000
+FILED = {"department": "it", "category": "software"}
+
+
+def cut(n):
+    """Each is dated before the last, so that it changes the budget of all their days."""
+    day = datetime.date(2027, 5, 31) - datetime.timedelta(days=n)
+    return {**FILED, "reference": f"R-{n}", "month": "2027-06", "amount": -0.01,
+            "approved_on": day.isoformat(), "approved_by": "The board"}
+
+
+with running() as server:
+    server.ok("PUT", "/departments/it", {"name": "IT"})
+    server.ok("PUT", "/categories/software", {"name": "Software"})
+    server.load("plans", [{**FILED, "year": 2027, "months": [count / 100] * 12}])
+
+    start = time.monotonic()
+    assert server.load("revisions", [cut(n) for n in range(count)]) == count
+    print(f"{count} cuts: {time.monotonic() - start:.2f} s", flush=True)
+
+    status, refusal = server.call("POST", "/revisions", {"items": [cut(count)]})
+    assert (status, refusal["code"]) == (409, "below_zero")
+    assert server.ok("GET", "/reports/2027/it/software?as_of=2027-05-31")["months"][5]["budget"] == 0
