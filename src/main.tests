@@ -1,159 +1,273 @@
 // Loads random documents into both the server and a plain model, and compares every level of the
-// report.
+// report, for each reader.
 import keys
 import random
 import time
-import server/scenarios { Reply }
-import ./harness { Item, finance, load, save, test_keys, with_server }
+import server/scenarios { Reply, TestClient }
+import ./harness { Item, add_manager, finance, load, save, test_keys, with_server }
 import ./model { Day, Span }
 import ./money
 
 with scenarios, Keys, keys.KeyChecks = test_keys()
 
-const filings: List<(Text, Text)> = [("it", "software"), ("it", "travel"), ("sales", "travel")]
+const years: List<Int> = [2027, 2028]
 
-fn Item.filed_at(self, at: Int) -> Item {
-  @named("department", filings[at].0).named("category", filings[at].1)
+const filings: List<(Text, Text)> = [
+  ("it", "software"),
+  ("it", "travel"),
+  ("sales", "travel"),
+  ("hr", "software"),
+]
+
+data Filed { department: Text, category: Text, line: model.Line }
+
+fn Filed.path(self) -> Text { "{@line.year}/{@department}/{@category}" }
+fn Filed.order_number(self, number: Int) -> Text { "{@path()}/{number}" }
+
+fn Item.under(self, filed: Filed) -> Item {
+  @named("department", filed.department).named("category", filed.category)
 }
 
 fn dollars(cents: Int) -> Text { "{money.Money.units(cents)}" }
-fn month_text(month: Int) -> Text { "2027-{month.zero_pad(2)}" }
+fn month_text(year: Int, month: Int) -> Text { "{year}-{month.zero_pad(2)}" }
 
 fn day_text(day: Day) -> Text {
-  month = time.YearMonth { year: 2027, month: day.month }
-  if day.is_last { "{month.last_day()}" } else { "{month}-15" }
+  month = time.YearMonth { year: day.year, month: day.month }
+  match day.of_month {
+    :first => "{month}-01"
+    :fifteenth => "{month}-15"
+    :last => "{month.last_day()}"
+  }
 }
 
-fn Item.for_span(self, span: Span) -> Item {
-  @named("first_month", month_text(span.first)).named("last_month", month_text(span.last))
+fn Item.for_span(self, year: Int, span: Span) -> Item {
+  @named("first_month", month_text(year, span.first))
+    .named("last_month", month_text(year, span.last))
 }
 
-// Documents are dated early in the year, so that many bills come before their months.
-fn any_day(edit rng: random.Rng) -> Day {
-  Day { month: 1 + rng.below(3), is_last: rng.below(2) == 0 }
+// ## Random documents
+
+fn day_in(edit rng: random.Rng, year: Int, month: Int) -> Day {
+  Day { year, month, of_month: model.DayOfMonth.all[rng.below(3)] }
+}
+
+// Half are early in the year, so that many bills come before their months, and many dates tie.
+fn any_day(edit rng: random.Rng, year: Int) -> Day {
+  (dated, month): (Int, Int) = match rng.below(10) {
+    0 => (year - 1, 11 + rng.below(2))
+    1 => (year + 1, 1 + rng.below(2))
+    2..=4 => (year, 1 + rng.below(12))
+    else => (year, 1 + rng.below(3))
+  }
+
+  day_in(edit rng, dated, month)
+}
+
+// Most are among the first few, so that documents often meet.
+fn any_month(edit rng: random.Rng, few: Int) -> Int {
+  most = if rng.below(3) == 0 { 12 } else { few }
+  1 + rng.below(most)
 }
 
 fn any_span(edit rng: random.Rng) -> Span {
-  first = 1 + rng.below(6)
+  first = any_month(edit rng, 6)
   Span { first, last: if rng.below(2) == 0 { first } else { first + rng.below(13 - first) } }
 }
 
-fn revise(edit rng: random.Rng, edit line: model.Line, at: Int, name: Str) {
+fn add_plan(edit rng: random.Rng, edit filed: Filed) {
+  if not filed.line.plan.is_empty() { return }
+
+  monthly = 10 * rng.below(3)
+  even = harness.plan(dollars(12 * monthly)).under(filed).set("year", "{filed.line.year}")
+  if rng.below(3) == 0 {
+    filed.line.plan = List.filled(12, monthly)
+    save("plans", [even])
+  } else {
+    filed.line.plan = List.filled_by(12, _ => max(rng.below(30) - 8, 0))
+    months = filed.line.plan.map(cents => dollars(cents)).join(",")
+    save("plans", [even.without("annual").set("months", "[{months}]")])
+  }
+}
+
+fn revise(edit rng: random.Rng, edit filed: Filed, name: Str) {
   new = model.Revision {
-    month: 1 + rng.below(3),
+    month: any_month(edit rng, 3),
     cents: rng.below(25) - 15,
-    day: any_day(edit rng),
+    day: any_day(edit rng, filed.line.year),
   }
 
   item = harness.revision(name, dollars(new.cents))
-    .filed_at(at)
-    .named("month", month_text(new.month))
+    .under(filed)
+    .named("month", month_text(filed.line.year, new.month))
     .named("approved_on", day_text(new.day))
 
-  line.revisions.push(new)
-  is_refused = line.is_ever_below_zero()
+  filed.line.revisions.push(new)
+  is_refused = filed.line.is_ever_below_zero()
   expect load("revisions", [item]).status() == if is_refused { 409 } else { 200 }
-  if is_refused { _ = line.revisions.pop() }
+  if is_refused { _ = filed.line.revisions.pop() }
 }
 
-fn place(edit rng: random.Rng, edit line: model.Line, at: Int) {
-  new = model.Order { span: any_span(edit rng), cents: 1 + rng.below(30), day: any_day(edit rng) }
-  item = harness.order("{at}-{line.orders.size}", dollars(new.cents)).filed_at(at)
-  save("orders", [item.for_span(new.span).named("ordered_on", day_text(new.day))])
-  line.orders.push(new)
-}
-
-fn close(edit rng: random.Rng, edit line: model.Line, at: Int) {
-  number = line.orders.find_where(order => order.closed is none) else return
-  day = Day { month: line.orders[number].day.month + rng.below(2), is_last: true }
-  save("closings", [harness.closing("{at}-{number}", day_text(day))])
-  line.orders[number].closed = day
-}
-
-fn bill(edit rng: random.Rng, edit line: model.Line, at: Int, name: Str) {
-  (cents, day) = (rng.below(25) - 5, any_day(edit rng))
-  item = harness.invoice(name, dollars(cents)).filed_at(at).named("invoiced_on", day_text(day))
-  if line.orders.is_empty() or rng.below(2) == 0 {
-    span = any_span(edit rng)
-    save("invoices", [item.for_span(span)])
-    line.invoices.push(model.Invoice { span, cents, day, order: none })
-  } else {
-    number = rng.below(line.orders.size)
-    save("invoices", [item.named("order", "{at}-{number}")])
-    line.invoices.push(model.Invoice { span: line.orders[number].span, cents, day, order: number })
+fn place(edit rng: random.Rng, edit filed: Filed) {
+  year = filed.line.year
+  new = model.Order {
+    span: any_span(edit rng),
+    cents: 1 + rng.below(30),
+    day: any_day(edit rng, year),
   }
+
+  item = harness.order(filed.order_number(filed.line.orders.size), dollars(new.cents)).under(filed)
+  save("orders", [item.for_span(year, new.span).named("ordered_on", day_text(new.day))])
+  filed.line.orders.push(new)
 }
+
+fn close(edit rng: random.Rng, edit filed: Filed) {
+  number = filed.line.orders.find_where(order => order.closed is none) else return
+  (placed, drawn) = (filed.line.orders[number].day, any_day(edit rng, filed.line.year))
+  day = if placed.is_by(drawn) { drawn } else { placed }
+  save("closings", [harness.closing(filed.order_number(number), day_text(day))])
+  filed.line.orders[number].closed = day
+}
+
+fn bill(edit rng: random.Rng, edit filed: Filed, name: Str) {
+  (cents, day) = (rng.below(25) - 5, any_day(edit rng, filed.line.year))
+  var item = harness.invoice(name, dollars(cents)).under(filed).named("invoiced_on", day_text(day))
+
+  // One that names no order and no months is for the month of its date.
+  var new = model.Invoice {
+    span: Span { first: day.month, last: day.month },
+    cents,
+    day,
+    order: none,
+  }
+
+  if not filed.line.orders.is_empty() and rng.below(2) == 0 {
+    number = rng.below(filed.line.orders.size)
+    item = item.named("order", filed.order_number(number))
+    new.span = filed.line.orders[number].span
+    new.order = number
+  } else if cents < 0 or day.year != filed.line.year or rng.below(4) > 0 {
+    new.span = any_span(edit rng)
+    item = item.for_span(filed.line.year, new.span)
+  }
+
+  save("invoices", [item])
+  filed.line.invoices.push(new)
+}
+
+// Some lines get their plan after their documents, and some never do.
+fn load_any_books(edit rng: random.Rng) -> List<Filed> {
+  var lines = years.flat_map(year => {
+    filings.map(((department, category)) => Filed {
+      department,
+      category,
+      line: model.Line { year },
+    })
+  })
+
+  for edit filed in lines {
+    if rng.below(4) > 0 { add_plan(edit rng, edit filed) }
+  }
+
+  for step in 0..11 * lines.size {
+    at = rng.below(lines.size)
+    match rng.below(17) {
+      0 => add_plan(edit rng, edit lines[at])
+      1..=4 => revise(edit rng, edit lines[at], "R-{step}")
+      5..=8 => place(edit rng, edit lines[at])
+      9 | 10 => close(edit rng, edit lines[at])
+      else => bill(edit rng, edit lines[at], "A-{step}")
+    }
+  }
+
+  lines
+}
+
+// ## Comparing
 
 fn cents_at(reply: Reply, path: Str) -> Int {
   reply.json_at(path).replace(".", "").to_int() else panic("an amount has two decimal places")
-}
-
-fn expect_total(reply: Reply, path: Str, beneath: [Map<Text, Int>]) {
-  var sums = Map<Text, Int>()
-  for amounts in beneath {
-    for name, cents in amounts { sums.get_or_insert(name, 0) += cents }
-  }
-
-  for name, cents in sums { expect cents_at(reply, "{path}.{name}") == cents }
-  expect reply.text_at("{path}.label") == model.label(sums)
 }
 
 fn sum_of(reply: Reply, list: Str, field: Str) -> Int {
   List.filled_by(reply.int_at("{list}.size"), i => cents_at(reply, "{list}.{i}.{field}")).sum()
 }
 
-fn expect_report(lines: [model.Line], as_of: Day) {
-  query = "?as_of={day_text(as_of)}"
-  expected = lines.map(line => line.amounts(as_of))
-  report = finance().get("/reports/2027{query}")
-  expect_total(report, "total", expected)
-  expect_total(report, "departments.0.total", expected[..2])
-  expect_total(report, "departments.1.total", expected[2..])
-  expect_total(report, "categories.0.total", expected[..1])
-  expect_total(report, "categories.1.total", expected[1..])
-  expect report.int_at("departments.0.overspending_lines")
-    == expected[..2].count(amounts => model.label(amounts) == "overspending")
-
-  for at, amounts in expected {
-    path = "/reports/2027/{filings[at].0}/{filings[at].1}"
-    line = finance().get("{path}{query}")
-    expect_total(line, "total", expected[at..at + 1])
-    for name in ["original_plan", "revisions", "budget", "remaining_plan"] {
-      expect sum_of(line, "months", name) == amounts[name]
-    }
-
-    for index, cents in lines[at].remaining_plan(as_of) {
-      expect cents_at(line, "months.{index}.remaining_plan") == cents
-    }
-
-    expect sum_of(finance().get("{path}/revisions{query}"), "items", "amount")
-      == amounts["revisions"]
-    expect sum_of(finance().get("{path}/orders{query}"), "items", "committed")
-      == amounts["committed"]
-    expect sum_of(finance().get("{path}/invoices{query}"), "items", "amount") == amounts["spent"]
+fn expect_total(reply: Reply, path: Str, beneath: [Filed], as_of: Day) {
+  var sums = model.Line { year: as_of.year }.amounts(as_of)  // These are all zero.
+  for filed in beneath {
+    for name, cents in filed.line.amounts(as_of) { sums[name] += cents }
   }
+
+  for name, cents in sums { expect cents_at(reply, "{path}.{name}") == cents }
+  expect reply.text_at("{path}.label") == model.label(sums)
+}
+
+fn expect_subtotals(report: Reply, list: Str, groups: Map<Text, List<Filed>>, as_of: Day) {
+  expect report.int_at("{list}.size") == groups.size
+  for at, code in groups.keys().sorted() {
+    expect report.text_at("{list}.{at}.code") == code
+    expect_total(report, "{list}.{at}.total", groups[code], as_of)
+    expect report.int_at("{list}.{at}.overspending_lines")
+      == groups[code].count(filed => model.label(filed.line.amounts(as_of)) == "overspending")
+  }
+}
+
+fn expect_report(report: Reply, lines: [Filed], as_of: Day) {
+  shown = lines.filter(filed => filed.line.is_reported(as_of))
+  expect_total(report, "total", shown, as_of)
+  expect_subtotals(report, "departments", shown.group_by(filed => filed.department), as_of)
+  expect_subtotals(report, "categories", shown.group_by(filed => filed.category), as_of)
+}
+
+fn expect_line(client: TestClient, filed: Filed, as_of: Day) {
+  (path, query) = ("/reports/{filed.path()}", "?as_of={day_text(as_of)}")
+  (shown, amounts) = (client.get(path + query), filed.line.amounts(as_of))
+  expect_total(shown, "total", [filed], as_of)
+  for name in ["original_plan", "revisions", "budget", "remaining_plan"] {
+    expect sum_of(shown, "months", name) == amounts[name]
+  }
+
+  for index, cents in filed.line.remaining_plan(as_of) {
+    expect cents_at(shown, "months.{index}.remaining_plan") == cents
+    expect cents_at(shown, "months.{index}.budget") == filed.line.budget_of(index + 1, as_of)
+  }
+
+  expect sum_of(client.get("{path}/revisions{query}"), "items", "amount") == amounts["revisions"]
+  expect sum_of(client.get("{path}/orders{query}"), "items", "committed") == amounts["committed"]
+  expect sum_of(client.get("{path}/invoices{query}"), "items", "amount") == amounts["spent"]
+}
+
+data Reader { client: TestClient, departments: List<Text> }
+
+fn Reader.expect_year(self, lines: [Filed], year: Int, as_of: Day) {
+  query = "?as_of={day_text(as_of)}"
+  theirs = lines.filter(filed => filed.line.year == year and @departments.has(filed.department))
+  expect_report(@client.get("/reports/{year}{query}"), theirs, as_of)
+  for department, beneath in theirs.group_by(filed => filed.department) {
+    expect_report(@client.get("/reports/{year}/{department}{query}"), beneath, as_of)
+  }
+
+  for filed in theirs { expect_line(@client, filed, as_of) }
 }
 
 test "every level of the report agrees with a plain model" (seed: u32) {
   set_time_limit(5m)
   with_server(() => {
+    expect finance().put("/departments/hr", `{"name":"People"}`).status() == 204
+    readers = [
+      Reader { client: finance(), departments: ["hr", "it", "sales"] },
+      Reader { client: add_manager("ann", ["it"]), departments: ["it"] },
+      Reader { client: add_manager("bo", ["hr", "sales"]), departments: ["hr", "sales"] },
+    ]
+
     var rng = random.new(seed)
-    var lines = List.filled_by(filings.size, _ => model.Line { monthly_plan: 10 * rng.below(3) })
-    for at, line in lines {
-      save("plans", [harness.plan(dollars(12 * line.monthly_plan)).filed_at(at)])
-    }
+    lines = load_any_books(edit rng)
+    for year in years {
+      for reader in readers { reader.expect_year(lines, year, any_day(edit rng, year)) }
 
-    for step in 0..30 {
-      at = rng.below(filings.size)
-      match rng.below(8) {
-        0 | 1 => revise(edit rng, edit lines[at], at, "R-{step}")
-        2 | 3 => place(edit rng, edit lines[at], at)
-        4 => close(edit rng, edit lines[at], at)
-        else => bill(edit rng, edit lines[at], at, "A-{step}")
-      }
+      // By March, most of the documents count.
+      month = 3 + rng.below(10)
+      readers[0].expect_year(lines, year, day_in(edit rng, year, month))
     }
-
-    expect_report(lines, any_day(edit rng))
-    expect_report(lines, Day { month: 3 + rng.below(10), is_last: rng.below(2) == 0 })
   })
 }

@@ -1,10 +1,12 @@
-// A slow, plain version of one line of the report for 2027, written from the rules in README.md. It
+// A slow, plain version of one line of a report, written from the rules in README.md. It
 // calls none of the program's code, and counts in whole cents.
 
-// The 15th of a month, or its last day.
-pub data Day { month: Int, is_last: Bool }
+pub type DayOfMonth = first | fifteenth | last
+pub data Day { year: Int, month: Int, of_month: DayOfMonth }
 
-fn Day.is_by(self, as_of: Day) -> Bool { (@month, @is_last) <= (as_of.month, as_of.is_last) }
+pub fn Day.is_by(self, as_of: Day) -> Bool {
+  (@year, @month, Int(@of_month)) <= (as_of.year, as_of.month, Int(as_of.of_month))
+}
 
 pub data Span { first: Int, last: Int }
 pub data Revision { month: Int, cents: Int, day: Day }
@@ -12,16 +14,25 @@ pub data Order { span: Span, cents: Int, day: Day, closed: Day? = none }
 pub data Invoice { span: Span, cents: Int, day: Day, order: Int? }
 
 pub data Line {
-  monthly_plan: Int,
+  year: Int,
+  plan: List<Int> = [],  // This is empty until it's loaded.
   revisions: List<Revision> = [],
   orders: List<Order> = [],
   invoices: List<Invoice> = [],
 }
 
-fn Line.budget_of(self, month: Int, as_of: Day) -> Int {
-  @monthly_plan + @revisions
-    .filter(each => each.month == month and each.day.is_by(as_of))
-    .sum(each => each.cents)
+pub fn Line.is_reported(self, as_of: Day) -> Bool {
+  not @plan.is_empty()
+    or @revisions.any(each => each.day.is_by(as_of))
+    or @orders.any(each => each.day.is_by(as_of))
+    or @invoices.any(each => each.day.is_by(as_of))
+}
+
+pub fn Line.budget_of(self, month: Int, as_of: Day) -> Int {
+  (@plan.get(month - 1) else 0)
+    + @revisions
+      .filter(each => each.month == month and each.day.is_by(as_of))
+      .sum(each => each.cents)
 }
 
 pub fn Line.is_ever_below_zero(self) -> Bool {
@@ -79,7 +90,7 @@ pub fn Line.remaining_plan(self, as_of: Day) -> List<Int> {
       takers = needs.keys().filter(span => span.first <= month <= span.last and needs[span] > 0)
       if takers.min_by(span => span.last) is some(span) {
         needs[span] -= 1
-      } else if not Day { month, is_last: true }.is_by(as_of) {
+      } else if not Day { year: @year, month, of_month: :last }.is_by(as_of) {
         remaining[month - 1] += 1
       }
     }
@@ -97,12 +108,14 @@ pub fn Line.amounts(self, as_of: Day) -> Map<Text, Int> {
   for number in 0..@orders.size { committed += @committed_by(number, as_of) }
   for month in 1..=12 {
     budget += @budget_of(month, as_of)
-    if month <= as_of.month { to_date += @budget_of(month, as_of) }
+    if Day { year: @year, month, of_month: :first }.is_by(as_of) {
+      to_date += @budget_of(month, as_of)
+    }
   }
 
   Map.of_pairs([
-    ("original_plan", 12 * @monthly_plan),
-    ("revisions", budget - 12 * @monthly_plan),
+    ("original_plan", @plan.sum()),
+    ("revisions", budget - @plan.sum()),
     ("budget", budget),
     ("budget_to_date", to_date),
     ("spent", spent),

@@ -53,8 +53,11 @@ test "spending with no plan is overspending, and an empty line is on track" {
 // Half of the documents are credit notes, so that several often compete for the same bills.
 test "bills and credits for any months leave each month what the plain model does" (seed: u32) {
   var rng = random.new(seed)
-  day = model.Day { month: 1, is_last: false }
-  var line = Line { budget: [0.1; 12] }, plain = model.Line { monthly_plan: 10 }
+  day = model.Day { year: 2027, month: 1, of_month: :fifteenth }
+  is_even = rng.below(2) == 0
+  plan = List.filled_by(12, _ => if is_even { 10 } else { Int(rng.below(21)) })
+  var line = Line(), plain = model.Line { year: 2027, plan }
+  for index, cents in plan { line.budget[index] = Money.units(cents) }
   for _ in 0..12 {
     first = 1 + rng.below(12)
     (last, cents) = (first + rng.below(13 - first), rng.below(61) - 30)
