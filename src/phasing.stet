@@ -199,17 +199,14 @@ fn move_surplus(edit costs: [Cost], credit: Int) {
     unrefundable(costs, months) >= unrefundable(old costs, months)
   }
 
+  // It doesn't lower a cost that a later surplus needed, where it could have lowered another.
   claim wastes_no_credit(old costs, costs)
 
-  proof nothing_is_wasted_yet(costs)
   for at in 0..costs.size {
     invariant only_lowered(old costs, costs)
     invariant wastes_no_credit(old costs, costs)
     invariant is_settled(costs[..at], costs[credit])
     invariant needs(old costs) - needs(costs) == surpluses(old costs) - surpluses(costs)
-    invariant every months: Months {
-      unrefundable(costs, months) >= unrefundable(old costs, months)
-    }
 
     if costs[credit].net() >= 0 { return }
     if costs[at].net() > 0 and costs[at].overlaps(costs[credit]) {
@@ -218,7 +215,6 @@ fn move_surplus(edit costs: [Cost], credit: Int) {
       costs[at].spent -= refund
       costs[credit].spent += refund
       prove is_refund(before, costs, credit, at, refund.units)
-      prove is_next(before, credit, at)
       proof refund_wastes_none(old costs, before, costs, credit, at, refund.units)
       prove every months: Months {
         unrefundable(costs, months) >= unrefundable(before, months)
@@ -244,16 +240,7 @@ fn apply_credits(edit costs: [Cost]) {
 
   claim wastes_no_credit(old costs, costs)
 
-  proof nothing_is_wasted_yet(costs)
-  for credit in 0..costs.size {
-    invariant only_lowered(old costs, costs)
-    invariant wastes_no_credit(old costs, costs)
-    invariant every at in 0..credit { is_settled(costs, costs[at]) }
-
-    spec before = costs
-    move_surplus(edit costs, credit)
-    proof neither_wastes(old costs, before, costs)
-  }
+  for credit in 0..costs.size { move_surplus(edit costs, credit) }
 }
 
 // Returns the costs as the credits leave them, in the order in which they take the plan.

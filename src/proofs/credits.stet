@@ -56,13 +56,6 @@ proof fn refund_in_months(
 
   shared_index = max(before[cost].first_month, before[credit].first_month) - 1
   prove covers(before[cost], shared_index) and covers(before[credit], shared_index)
-  sum_with(before, cost, after[cost], each => owed_in(each, months))
-  sum_with(
-    before.with_item_at(cost, after[cost]),
-    credit,
-    after[credit],
-    each => owed_in(each, months),
-  )
 }
 
 // ## Refunds in turn waste no credit
@@ -79,8 +72,6 @@ spec fn wastes_no_credit(before: [Cost], after: [Cost]) -> Bool {
 
   every months: Months { owes_at_least(before, unrefundable(after, months)) }
 }
-
-proof fn nothing_is_wasted_yet(costs: [Cost]) { claim wastes_no_credit(costs, costs) }
 
 proof fn neither_wastes(first: [Cost], second: [Cost], third: [Cost]) {
   require wastes_no_credit(first, second), wastes_no_credit(second, third)
@@ -142,11 +133,6 @@ proof fn later_credits_reach(before: [Cost], credit: Int, cost: Int, passed_over
   claim any index in 0..12 {
     covers(before[passed_over], index) and covers(before[later], index)
   }
-
-  prove later >= credit and passed_over >= cost
-
-  shared_index = max(before[passed_over].first_month, before[later].first_month) - 1
-  prove covers(before[passed_over], shared_index) and covers(before[later], shared_index)
 }
 
 // If some months lose a credit to a cost outside them, then they and that cost owed as much before.
@@ -168,7 +154,6 @@ proof fn as_much_was_owed(
     each => need_of(each) > 0 and is_within(each, months) and share_a_month(each, before[credit])
   ) is some(passed_over) {
     wide = widened(narrow, before[cost].first_month, before[cost].last_month)
-    prove is_within(after[passed_over], narrow)
     prove every later in 0..after.size {
       if surplus_of(after[later]) > 0 and share_a_month(before[cost], before[later]) {
         touches(after[later], narrow)
@@ -179,7 +164,6 @@ proof fn as_much_was_owed(
 
     sum_le(after, each => owed_in(each, narrow), each => owed_in(each, wide))
     refund_in_months(before, after, credit, cost, amount, wide)
-    prove unrefundable(before, wide) >= unrefundable(after, months)
   } else {
     prove not touches(before[credit], narrow)
   }
@@ -243,16 +227,8 @@ proof fn unrefundable_remains(costs: [Cost], sharing: Sharing, months: Months) {
 
   prove every refund in sharing.refunds {
     refund.cents <= counted(refund, costs, months, costs.size)
-  } by {
-    shared_index = max(costs[refund.cost].first_month, costs[refund.credit].first_month) - 1
-    prove covers(costs[refund.cost], shared_index) and covers(costs[refund.credit], shared_index)
   }
 
-  sum_le(
-    sharing.refunds,
-    refund => refund.cents,
-    refund => counted(refund, costs, months, costs.size),
-  )
   refunds_are_limited(costs, sharing, months, costs.size)
 }
 

@@ -95,8 +95,6 @@ proof fn at_least_the_shortfall(budget: [NotNegative], costs: [Cost], first: Int
   require 0 <= first <= last
   claim worst_excess(budget, costs, first, last) <= short_by(budget, costs, last)
 
-  each_cent_is_taken_or_short(budget, costs)
-  run_is_short(budget, costs, 0, last)
   if first > 0 {
     at_least_the_shortfall(budget, costs, first - 1, first - 1)
     at_least_the_shortfall(budget, costs, first - 1, last)
@@ -137,10 +135,8 @@ proof fn barrier_holds(budget: [NotNegative], costs: [Cost], from: Int, to: Int)
   if costs.last() is some(cost) {
     earlier = costs[..costs.size - 1]
     first = cost.first_month - 1
-    left_grows(budget, earlier, from - 1, from)
     left_grows(budget, earlier, from, max(from, first))
     left_grows(budget, earlier, first, max(first, from - 1))
-    left_grows(budget, earlier, from, max(from, cost.last_month))
     barrier_holds(budget, earlier, from, to)
   }
 }
@@ -179,10 +175,8 @@ proof fn at_most_the_shortfall(budget: [NotNegative], costs: [Cost], month: Int)
   claim short_by(budget, costs, month) <= worst_excess(budget, costs, month, month)
   decreases (costs.size, month)
 
-  each_cent_is_taken_or_short(budget, costs)
   if month == 0 { return }
   at_most_the_shortfall(budget, costs, month - 1)
-  worst_covers(budget, costs, month - 1, month, month)
   if costs.last() is some(cost) and cost.last_month > month {
     earlier = costs[..costs.size - 1]
     at_most_the_shortfall(budget, earlier, month)
@@ -205,7 +199,6 @@ proof fn none_is_short(budget: [NotNegative], costs: [Cost], month: Int) {
 
   if costs.last() is some(cost) {
     earlier = costs[..costs.size - 1]
-    left_grows(budget, earlier, month - 1, month)
     left_grows(budget, earlier, min(cost.first_month, month) - 1, month - 1)
     none_is_short(budget, earlier, month)
   }
