@@ -10,7 +10,8 @@ None.
 3. A gap is called timing only when spending, commitments and the remaining plan still fit the
    year's budget. If they don't fit, I'm told that it's overspending.
 4. A bill that only came early isn't called overspending.
-5. A manager sees only their own departments, even in a total, and only finance loads anything.
+5. A manager sees only their own departments, even in a total, a refusal or a page's `next`, and only
+   finance loads anything.
 6. A load is saved whole or not at all, and what was loaded is never rewritten or lost.
 7. Once a line has its plan, its budget changes only by an approved revision, and no month's budget
    is ever below zero.
@@ -46,6 +47,8 @@ None.
 - A line may have revisions, orders or invoices without a plan. Its plan is then zero until it's loaded.
 - A subtotal is labeled by its own figures, so one line's savings can cover another's overrun.
 - A report leaves out a line with no plan and no documents, and a department or category with no lines.
+- A line's documents are listed in the order in which they were loaded. An `after` that names none of
+  that department's documents is refused.
 - A code is 1 to 40 lower-case letters, digits, dashes or underscores. A name or a number has up to 100
   characters, and a description up to 500.
 - `ADMIN_TOKEN` can only be changed in the server's settings.

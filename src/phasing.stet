@@ -360,6 +360,7 @@ pub fn unused_budget(budget: Monthly, costs: [Cost]) -> Monthly {
     prove cents_by(unused, end) == left_by(budget, in_turn, end)
   }
 
+  // For the whole year, they take no less than if the credits had eased no shortfall.
   prove cents(budget[..12]) - cents(unused[..12])
     == needs(in_turn) - shortfall(budget[..12], in_turn)
   prove cents(budget) - cents(unused) >= needs(in_turn) - shortfall(budget, costs)
