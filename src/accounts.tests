@@ -1,6 +1,7 @@
 import keys
+import tasks
 import server/scenarios
-import ./harness { add_manager, finance, test_keys, with_server }
+import ./harness { add_manager, add_to_finance, finance, test_keys, with_server, with_token }
 
 with scenarios, Keys, keys.KeyChecks = test_keys()
 
@@ -31,9 +32,21 @@ test "only finance lists the accounts" {
 
 test "an account in finance sees every department, and can load" {
   with_server(() => {
-    id = finance().post("/accounts", `{"name":"fay","role":"finance"}`).int_at("id")
-    fay = harness.with_token("fay", finance().post("/accounts/{id}/token", "").text_at("token"))
+    fay = add_to_finance("fay")
     expect fay.get("/departments").int_at("items.size") == 2
     expect harness.load("plans", [harness.plan("1200")], by: fay).int_at("added") == 1
+  })
+}
+
+test "someone in finance can't outlast their revocation by replacing their token at that moment" {
+  with_server(() => {
+    gus = add_to_finance("gus")
+    for id in 3..11 {  // Either call may win, so this tries several times.
+      (fay, path) = (add_to_finance("fay {id}"), "/accounts/{id}/token")
+      (revoked, replaced) = tasks.all(() => gus.delete(path), () => fay.post(path, ""))
+      expect revoked.status() == 204
+      expect replaced.status() == 401
+        or with_token("fay", replaced.text_at("token")).get("/accounts").status() == 401
+    }
   })
 }

@@ -34,6 +34,10 @@ pub fn with_token(name: Str, token: Str) -> TestClient {
 
 pub fn finance() -> TestClient { with_token("admin", admin_token) }
 
+pub fn with_new_token(name: Str, id: Int) -> TestClient {
+  with_token(name, finance().post("/accounts/{id}/token", "").text_at("token"))
+}
+
 // The first account that's added has the id 2.
 pub fn add_manager(name: Str, departments: [Str]) -> TestClient {
   body = json.object().text("name", name).text("role", "manager").finish()
@@ -42,7 +46,12 @@ pub fn add_manager(name: Str, departments: [Str]) -> TestClient {
     expect finance().put("/departments/{department}/managers/{id}", "").status() == 204
   }
 
-  with_token(name, finance().post("/accounts/{id}/token", "").text_at("token"))
+  with_new_token(name, id)
+}
+
+pub fn add_to_finance(name: Str) -> TestClient {
+  body = json.object().text("name", name).text("role", "finance").finish()
+  with_new_token(name, finance().post("/accounts", body).int_at("id"))
 }
 
 // ## Documents
