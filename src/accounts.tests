@@ -50,3 +50,67 @@ test "someone in finance can't outlast their revocation by replacing their token
     }
   })
 }
+
+// ## Two changes of tokens at once
+// Fay's account is 2, and Gus's is 3. Both are in finance.
+
+data TokenCall { caller: Int, account: Int, is_revoking: Bool }
+
+// `holders` says which token of each account works: its first, a call's, or none.
+data Outcome { statuses: List<Int>, holders: Map<Int, Text> }
+
+fn one_after_another(calls: [TokenCall], turns: [Int]) -> Outcome {
+  var statuses = List.filled(2, 401)
+  var holders: Map<Int, Text> = Map.of_pairs([(2, "first"), (3, "first")])
+  for turn in turns {
+    call = calls[turn]
+    if holders[call.caller] != "first" { continue }
+    statuses[turn] = if call.is_revoking { 204 } else { 201 }
+    holders[call.account] = if call.is_revoking { "" } else { "call {turn}" }
+  }
+
+  Outcome { statuses, holders }
+}
+
+fn at_once(calls: [TokenCall]) -> Outcome {
+  clients = Map.of([2, 3], id => (id, harness.with_new_token("account {id}", id)))
+  replies = tasks.map(calls, call => {
+    (client, path) = (clients[call.caller], "/accounts/{call.account}/token")
+    if call.is_revoking { client.delete(path) } else { client.post(path, "") }
+  })
+
+  var holders = Map<Int, Text>()
+  for id, client in clients {
+    holders[id] = if is_let_in(client) { "first" } else { "" }
+  }
+
+  for turn, reply in replies {
+    if reply.status() == 201 and is_let_in(with_token("new", reply.text_at("token"))) {
+      holders[calls[turn].account] += "call {turn}"
+    }
+  }
+
+  Outcome { statuses: replies.map(reply => reply.status()), holders }
+}
+
+fn is_let_in(client: scenarios.TestClient) -> Bool { client.get("/accounts").status() == 200 }
+
+test "any two changes of tokens at once end as if one had come after the other" {
+  set_time_limit(2m)
+  var calls = List<TokenCall>()
+  for caller in [2, 3] {
+    for account in [2, 3] {
+      for is_revoking in [true, false] { calls.push(TokenCall { caller, account, is_revoking }) }
+    }
+  }
+
+  with_server(() => {
+    for name in ["fay", "gus"] { _ = add_to_finance(name) }
+    for first in calls {
+      for second in calls {
+        pair = [first, second]
+        expect [one_after_another(pair, [0, 1]), one_after_another(pair, [1, 0])].has(at_once(pair))
+      }
+    }
+  })
+}
