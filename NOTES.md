@@ -17,6 +17,8 @@ None.
    is ever below zero.
 8. Money that a credit note has refunded, under README.md's rule, no longer uses up any of the plan.
 9. A credit is used only once, and no month's remaining plan is ever more than its budget.
+10. A token that's been revoked or replaced can do nothing more. A request that's under way either
+    counts as having come first, or is refused.
 
 ## Other rules
 - Each order and invoice says which months of the plan it's for, and the remaining plan is the part

@@ -7,7 +7,7 @@ import keys
 import sql { Row }
 import server/auth
 import server/db { Tx }
-import server/http { MaybeStaff, Staff }
+import server/http { MaybeStaff, SignedIn, Staff }
 import server/tables
 import server/verbs
 
@@ -19,31 +19,64 @@ pub Role is Json
 pub Role is Row
 
 // The first migration adds this account, which is in finance.
-const admin_id: Str = "1"
+const admin_id = 1
+
+// Whose token a request came with. ADMIN_TOKEN has no hash.
+pub type Bearer { account: Int, token_hash: [u8; 32]? }
+
+fn Bearer.account_id(self) -> Text { "{@account}" }
 
 data TokenOwner is Row { id: Int, role: Role }
 
 // The admin's token is a setting. Every other is stored, as its hash.
-pub fn sign_in(request: http.SignInRequest, admin_token: keys.Key) -> auth.SignIn<Text> {
+pub fn sign_in(request: http.SignInRequest, admin_token: keys.Key) -> auth.SignIn<Bearer> {
   proof = auth.verify_key("ADMIN_TOKEN", request.bearer(), admin_token) catch e {
     return auth.key_unavailable(e)
   }
 
   if proof is not none {
-    return auth.by_proof_lookup(proof, _ => :found(copy admin_id, Int(Role.finance)))
+    return auth.by_proof_lookup_with_id(
+      proof,
+      _ => :found(Bearer { account: admin_id, token_hash: none }, Int(Role.finance)),
+      Bearer.account_id,
+    )
   }
 
-  auth.by_hash(request.bearer(), hash => {
-    owner = Accounts.whole().find_by_token<TokenOwner>("token_hash", hash) else return :unknown
-    :found("{owner.id}", Int(owner.role))
-  })
+  auth.by_hash_with_id(request.bearer(), find_bearer, Bearer.account_id)
+}
+
+fn find_bearer(take hash: [u8; 32]) -> auth.LookupResult<Bearer> {
+  owner = Accounts.whole().find_by_token<TokenOwner>("token_hash", hash) else return :unknown
+  :found(Bearer { account: owner.id, token_hash: hash }, Int(owner.role))
+}
+
+// `sign_in` runs before the request's transaction, and the token may have been revoked since.
+fn check_token(user: SignedIn<Bearer>, edit tx: Tx) {
+  hash = user.id.token_hash else return
+  own = Accounts.readable(user.owner())
+  if tx.one<Int>("select id from {own} where token_hash = {hash}") is none {
+    fail error.new(401, "sign in to do this")
+  }
+}
+
+// Someone in finance, whose token still works.
+pub check Finance { staff: Staff<Bearer> }
+
+pub Finance is verbs.Caller<Bearer> {
+  checks = ["current_token"]
+
+  fn admit(take by: Staff<Bearer>, _: (), edit tx: Tx) -> Finance {
+    check_token(http.caller_of_staff(by), edit tx)
+    Finance { staff: by }
+  }
 }
 
 // Someone who reads, and the departments that they may see. A manager's are read in the request's
 // own transaction, so they lose a department as soon as it's taken from them.
 pub check Viewer { codes: List<Text> }
 
-pub fn Viewer.of(user: MaybeStaff<Text>, edit tx: Tx) -> Viewer {
+pub fn Viewer.of(user: MaybeStaff<Bearer>, edit tx: Tx) -> Viewer {
+  check_token(user.caller, edit tx)
   if user.staff is not none {
     return Viewer { codes: tx.all<Text>("select code from {Departments.rows()}") }
   }
@@ -51,9 +84,9 @@ pub fn Viewer.of(user: MaybeStaff<Text>, edit tx: Tx) -> Viewer {
   Viewer { codes: tx.all<Text>("select department from {Managers.readable(user.caller.owner())}") }
 }
 
-pub Viewer is verbs.Caller<Text> {
-  checks = ["own_departments"]
-  fn admit(take by: MaybeStaff<Text>, _: (), edit tx: Tx) -> Viewer { Viewer.of(by, edit tx) }
+pub Viewer is verbs.Caller<Bearer> {
+  checks = ["current_token", "own_departments"]
+  fn admit(take by: MaybeStaff<Bearer>, _: (), edit tx: Tx) -> Viewer { Viewer.of(by, edit tx) }
 }
 
 // Narrows the view to one department. Someone else's gets 404, as if it didn't exist.
@@ -145,13 +178,19 @@ pub fn Viewer.closings(self) -> sql.Rows<Closings> {
 
 pub type Whole<T> = sql.Writable<T, sql.Everyone>
 
-pub fn all_accounts(finance: Staff<Text>) -> Whole<Accounts> { Accounts.whole().for_staff(finance) }
-pub fn all_departments(_: Staff<Text>) -> Whole<Departments> { Departments.rows() }
-pub fn all_categories(_: Staff<Text>) -> Whole<Categories> { Categories.rows() }
-pub fn all_managers(finance: Staff<Text>) -> Whole<Managers> { Managers.whole().for_staff(finance) }
+pub fn all_accounts(finance: Finance) -> Whole<Accounts> {
+  Accounts.whole().for_staff(finance.staff)
+}
 
-pub fn all_plans(_: Staff<Text>) -> Whole<Plans> { Plans.rows() }
-pub fn all_revisions(_: Staff<Text>) -> Whole<Revisions> { Revisions.rows() }
-pub fn all_orders(_: Staff<Text>) -> Whole<Orders> { Orders.rows() }
-pub fn all_closings(_: Staff<Text>) -> Whole<Closings> { Closings.rows() }
-pub fn all_invoices(_: Staff<Text>) -> Whole<Invoices> { Invoices.rows() }
+pub fn all_departments(_: Finance) -> Whole<Departments> { Departments.rows() }
+pub fn all_categories(_: Finance) -> Whole<Categories> { Categories.rows() }
+
+pub fn all_managers(finance: Finance) -> Whole<Managers> {
+  Managers.whole().for_staff(finance.staff)
+}
+
+pub fn all_plans(_: Finance) -> Whole<Plans> { Plans.rows() }
+pub fn all_revisions(_: Finance) -> Whole<Revisions> { Revisions.rows() }
+pub fn all_orders(_: Finance) -> Whole<Orders> { Orders.rows() }
+pub fn all_closings(_: Finance) -> Whole<Closings> { Closings.rows() }
+pub fn all_invoices(_: Finance) -> Whole<Invoices> { Invoices.rows() }

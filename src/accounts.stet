@@ -3,14 +3,14 @@ import json { Json }
 import sql { Row }
 import server/auth
 import server/db { Page, Tx }
-import server/http { Created, Staff }
+import server/http { Created }
 import server/row
 import server/verbs { Verbs }
-import ./access { Role }
+import ./access { Bearer, Finance, Role }
 import ./directory { Paging }
 import ./names { Name }
 
-pub fn add_routes(edit router: http.Router<Text>) {
+pub fn add_routes(edit router: http.Router<Bearer>) {
   router.query("GET /accounts", list_accounts)
   router.change("POST /accounts", add_account)
 
@@ -21,14 +21,14 @@ pub fn add_routes(edit router: http.Router<Text>) {
 
 data Account is Json, Row { id: Int, name: Text, role: Role }
 
-fn list_accounts(finance: Staff<Text>, edit tx: Tx, paging: Paging) -> Page<Account> {
+fn list_accounts(finance: Finance, edit tx: Tx, paging: Paging) -> Page<Account> {
   tx.page<Account>(access.all_accounts(finance), "id", paging.page())
 }
 
 data NewAccount is Json { name: Name, role: Role }
 data Added is Json, Row { id: Int }
 
-fn add_account(finance: Staff<Text>, edit tx: Tx, new: NewAccount) -> Created<Added> {
+fn add_account(finance: Finance, edit tx: Tx, new: NewAccount) -> Created<Added> {
   Created(row.required(tx.execute_one<Added>("""
     insert into {access.all_accounts(finance)} (name, role) values ({new.name}, {new.role})
     returning *
@@ -36,7 +36,7 @@ fn add_account(finance: Staff<Text>, edit tx: Tx, new: NewAccount) -> Created<Ad
 }
 
 // The account's last token stops working. `must_change` fails with 404 if no row matches.
-fn replace_token(finance: Staff<Text>, edit tx: Tx, id: Int) -> http.Response {
+fn replace_token(finance: Finance, edit tx: Tx, id: Int) -> http.Response {
   token = auth.new_token()
   tx.must_change(
     "update {access.all_accounts(finance)} set token_hash = {token.hash} where id = {id}"
@@ -44,6 +44,6 @@ fn replace_token(finance: Staff<Text>, edit tx: Tx, id: Int) -> http.Response {
   http.json_with_token(201, "token", token)
 }
 
-fn revoke_token(finance: Staff<Text>, edit tx: Tx, id: Int) {
+fn revoke_token(finance: Finance, edit tx: Tx, id: Int) {
   tx.must_change("update {access.all_accounts(finance)} set token_hash = null where id = {id}")
 }

@@ -3,14 +3,14 @@ import error
 import json { Json }
 import sql { Row }
 import server/db { Page, Tx }
-import server/http { SignedIn, Staff }
+import server/http
 import server/owned
 import server/verbs { Verbs }
-import ./access { Viewer }
+import ./access { Bearer, Finance, Viewer }
 import ./loads
 import ./names { Code, Name }
 
-pub fn add_routes(edit router: http.Router<Text>) {
+pub fn add_routes(edit router: http.Router<Bearer>) {
   router.query("GET /departments", list_departments)
   router.change("PUT /departments/:department", put_department)
   router.query("GET /categories", list_categories)
@@ -31,38 +31,33 @@ fn list_departments(viewer: Viewer, edit tx: Tx, paging: Paging) -> Page<Entry> 
 }
 
 // Adds the department, or renames it.
-fn put_department(finance: Staff<Text>, edit tx: Tx, department: Code, naming: Naming) {
+fn put_department(finance: Finance, edit tx: Tx, department: Code, naming: Naming) {
   tx.execute("""
     insert into {access.all_departments(finance)} (code, name) values ({department}, {naming.name})
     on conflict (code) do update set name = excluded.name
     """)
 }
 
-fn list_categories(_: SignedIn<Text>, edit tx: Tx, paging: Paging) -> Page<Entry> {
+fn list_categories(_: Viewer, edit tx: Tx, paging: Paging) -> Page<Entry> {
   tx.page<Entry>(access.categories(), "code", paging.page())
 }
 
 // Adds the category, or renames it.
-fn put_category(finance: Staff<Text>, edit tx: Tx, category: Code, naming: Naming) {
+fn put_category(finance: Finance, edit tx: Tx, category: Code, naming: Naming) {
   tx.execute("""
     insert into {access.all_categories(finance)} (code, name) values ({category}, {naming.name})
     on conflict (code) do update set name = excluded.name
     """)
 }
 
-fn find_department(finance: Staff<Text>, edit tx: Tx, department: Code) -> Text {
+fn find_department(finance: Finance, edit tx: Tx, department: Code) -> Text {
   departments = access.all_departments(finance)
   error.found(tx.one<Text>("select code from {departments} where code = {department}"))
 }
 
 data Manager is Json, Row { id: Int, name: Text }
 
-fn list_managers(
-  finance: Staff<Text>,
-  edit tx: Tx,
-  department: Code,
-  paging: Paging,
-) -> Page<Manager> {
+fn list_managers(finance: Finance, edit tx: Tx, department: Code, paging: Paging) -> Page<Manager> {
   code = find_department(finance, edit tx, department)
   managers: sql.Rows<Manager> = """
     select account.id, account.name
@@ -73,7 +68,7 @@ fn list_managers(
   tx.page<Manager>(managers, "id", paging.page())
 }
 
-fn assign_manager(finance: Staff<Text>, edit tx: Tx, department: Code, account: Int) {
+fn assign_manager(finance: Finance, edit tx: Tx, department: Code, account: Int) {
   code = find_department(finance, edit tx, department)
   id = error.found(
     tx.one<Int>("select id from {access.all_accounts(finance)} where id = {account}")
@@ -84,7 +79,7 @@ fn assign_manager(finance: Staff<Text>, edit tx: Tx, department: Code, account: 
     """)
 }
 
-fn unassign_manager(finance: Staff<Text>, edit tx: Tx, department: Code, account: Int) {
+fn unassign_manager(finance: Finance, edit tx: Tx, department: Code, account: Int) {
   tx.must_change("""
     delete from {access.all_managers(finance)}
     where account_id = {account} and department = {department}
@@ -94,7 +89,7 @@ fn unassign_manager(finance: Staff<Text>, edit tx: Tx, department: Code, account
 // The codes that a load's documents may be filed under.
 pub type Filing { departments: Set<Text>, categories: Set<Text> }
 
-pub fn Filing.read(finance: Staff<Text>, edit tx: Tx) -> Filing {
+pub fn Filing.read(finance: Finance, edit tx: Tx) -> Filing {
   Filing {
     departments: Set.of(tx.all<Text>("select code from {access.all_departments(finance)}")),
     categories: Set.of(tx.all<Text>("select code from {access.categories()}")),

@@ -7,7 +7,7 @@ import time { Year, YearMonth }
 import server/db { Page, Tx }
 import server/http
 import server/verbs { Verbs }
-import ./access { Viewer }
+import ./access { Bearer, Viewer }
 import ./books { Books, LineKey, OrderStatus }
 import ./directory { Paging }
 import ./document_pages { Numbered }
@@ -20,7 +20,7 @@ import ./outlook { Line, Progress }
 import ./reports { When }
 import ./revisions { Revision }
 
-pub fn add_routes(edit router: http.Router<Text>) {
+pub fn add_routes(edit router: http.Router<Bearer>) {
   router.with(reports.limits(), group => {
     group.query("GET /reports/:year/:department/:category", show_line)
     group.query("GET /reports/:year/:department/:category/revisions", list_revisions)
@@ -34,10 +34,10 @@ check OpenLine { key: LineKey, books: Books }
 
 data LinePath { year: Year, department: Code, category: Code, when: When }
 
-OpenLine is verbs.Caller<Text> {
-  checks = ["own_departments"]
+OpenLine is verbs.Caller<Bearer> {
+  checks = ["current_token", "own_departments"]
 
-  fn admit(take by: http.MaybeStaff<Text>, path: LinePath, edit tx: Tx) -> OpenLine {
+  fn admit(take by: http.MaybeStaff<Bearer>, path: LinePath, edit tx: Tx) -> OpenLine {
     viewer = Viewer.of(by, edit tx).only(path.department)
     category = error.found(
       tx.one<Text>("select code from {access.categories()} where code = {path.category}")

@@ -3,16 +3,16 @@ import json { Json }
 import sql { Row }
 import time { YearMonth }
 import server/db { Tx }
-import server/http { Staff }
+import server/http
 import server/verbs { Verbs }
-import ./access
+import ./access { Bearer, Finance }
 import ./directory { Filing }
 import ./loads { Keyed, Load, Loaded }
 import ./money { Amount }
 import ./names { Code, Day, Description, Name }
 import ./orders { Order }
 
-pub fn add_routes(edit router: http.Router<Text>) {
+pub fn add_routes(edit router: http.Router<Bearer>) {
   router.with(loads.limits(), group => group.change("POST /invoices", load_invoices))
 }
 
@@ -103,7 +103,7 @@ fn NewInvoice.checked(self, index: Int, filing: Filing, known: Map<Text, Order>)
   Keyed { key: json.encode([names.key(@supplier), names.key(@number)]), document: invoice }
 }
 
-fn load_invoices(finance: Staff<Text>, edit tx: Tx, load: Load<NewInvoice>) -> Loaded {
+fn load_invoices(finance: Finance, edit tx: Tx, load: Load<NewInvoice>) -> Loaded {
   filing = Filing.read(finance, edit tx)
   order_keys = load.items.filter_map(item => item.order.map(number => names.key(number)))
   known = orders.find(finance, edit tx, order_keys)

@@ -8,7 +8,7 @@ import system
 import server/config
 import server/db { Db, Tx }
 import server/http
-import ./access { Role }
+import ./access { Bearer, Role }
 import ./accounts
 import ./database
 import ./drill_down
@@ -19,7 +19,7 @@ import ./revisions
 import ./plans
 import ./directory
 
-fn add_routes(edit router: http.Router<Text>) {
+fn add_routes(edit router: http.Router<Bearer>) {
   accounts.add_routes(edit router)
   directory.add_routes(edit router)
   plans.add_routes(edit router)

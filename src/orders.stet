@@ -3,15 +3,15 @@ import json { Json }
 import sql { Row }
 import time { YearMonth }
 import server/db { Tx }
-import server/http { Staff }
+import server/http
 import server/verbs { Verbs }
-import ./access
+import ./access { Bearer, Finance }
 import ./directory { Filing }
 import ./loads { Keyed, Load, Loaded }
 import ./money { OrderAmount }
 import ./names { Code, Day, Description, Name }
 
-pub fn add_routes(edit router: http.Router<Text>) {
+pub fn add_routes(edit router: http.Router<Bearer>) {
   router.with(loads.limits(), group => {
     group.change("POST /orders", load_orders)
     group.change("POST /closings", load_closings)
@@ -64,12 +64,12 @@ fn NewOrder.checked(self, index: Int, filing: Filing) -> Keyed<Order> {
 }
 
 // Returns the stored orders that have these keys.
-pub fn find(finance: Staff<Text>, edit tx: Tx, keys: [Text]) -> Map<Text, Order> {
+pub fn find(finance: Finance, edit tx: Tx, keys: [Text]) -> Map<Text, Order> {
   orders = access.all_orders(finance)
   loads.by_key(tx.all<Keyed<Order>>("select * from {orders} where key = any({keys})"))
 }
 
-fn load_orders(finance: Staff<Text>, edit tx: Tx, load: Load<NewOrder>) -> Loaded {
+fn load_orders(finance: Finance, edit tx: Tx, load: Load<NewOrder>) -> Loaded {
   filing = Filing.read(finance, edit tx)
   var sent = List<Keyed<Order>>()
   for index, item in load.items { sent.push(item.checked(index, filing)) }
@@ -85,7 +85,7 @@ fn load_orders(finance: Staff<Text>, edit tx: Tx, load: Load<NewOrder>) -> Loade
 data NewClosing is Json { order: Name, closed_on: Day }
 data Closing is Row { closed_on: Day }
 
-fn load_closings(finance: Staff<Text>, edit tx: Tx, load: Load<NewClosing>) -> Loaded {
+fn load_closings(finance: Finance, edit tx: Tx, load: Load<NewClosing>) -> Loaded {
   sent = load.items.map(item => {
     Keyed { key: names.key(item.order), document: Closing { closed_on: item.closed_on } }
   })

@@ -3,15 +3,15 @@ import json { Json }
 import sql { Row }
 import time { Year }
 import server/db { Tx }
-import server/http { Staff }
+import server/http
 import server/verbs { Verbs }
-import ./access
+import ./access { Bearer, Finance }
 import ./directory { Filing }
 import ./loads { Keyed, Load, Loaded }
 import ./money { Money, PlanAmount }
 import ./names { Code }
 
-pub fn add_routes(edit router: http.Router<Text>) {
+pub fn add_routes(edit router: http.Router<Bearer>) {
   router.with(loads.limits(), group => group.change("POST /plans", load_plans))
 }
 
@@ -53,7 +53,7 @@ fn NewPlan.checked(self, index: Int, filing: Filing) -> Keyed<Plan> {
   Keyed { key: plan.key(), document: plan }
 }
 
-fn load_plans(finance: Staff<Text>, edit tx: Tx, load: Load<NewPlan>) -> Loaded {
+fn load_plans(finance: Finance, edit tx: Tx, load: Load<NewPlan>) -> Loaded {
   filing = Filing.read(finance, edit tx)
   var sent = List<Keyed<Plan>>()
   for index, item in load.items { sent.push(item.checked(index, filing)) }

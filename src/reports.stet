@@ -5,13 +5,13 @@ import time { Year }
 import server/db { Tx }
 import server/http
 import server/verbs { Verbs }
-import ./access { Viewer }
+import ./access { Bearer, Viewer }
 import ./books { Books }
 import ./names { Code, Day }
 import ./outlook { Progress }
 import ./subtotals { Breakdown, FiledLine }
 
-pub fn add_routes(edit router: http.Router<Text>) {
+pub fn add_routes(edit router: http.Router<Bearer>) {
   router.with(limits(), group => {
     group.query("GET /reports/:year", report_year)
     group.query("GET /reports/:year/:department", report_department)

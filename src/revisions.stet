@@ -4,15 +4,15 @@ import json { Json }
 import sql { Row }
 import time { YearMonth }
 import server/db { Tx }
-import server/http { Staff }
+import server/http
 import server/verbs { Verbs }
-import ./access
+import ./access { Bearer, Finance }
 import ./directory { Filing }
 import ./loads { Keyed, Load, Loaded }
 import ./money { Amount }
 import ./names { Code, Day, Description, Name }
 
-pub fn add_routes(edit router: http.Router<Text>) {
+pub fn add_routes(edit router: http.Router<Bearer>) {
   router.with(loads.limits(), group => group.change("POST /revisions", load_revisions))
 }
 
@@ -27,7 +27,7 @@ pub data Revision is Json, Row {
   description: Description = "",
 }
 
-fn load_revisions(finance: Staff<Text>, edit tx: Tx, load: Load<Revision>) -> Loaded {
+fn load_revisions(finance: Finance, edit tx: Tx, load: Load<Revision>) -> Loaded {
   filing = Filing.read(finance, edit tx)
   for index, item in load.items { filing.check(index, item.department, item.category) }
 
@@ -50,7 +50,7 @@ fn load_revisions(finance: Staff<Text>, edit tx: Tx, load: Load<Revision>) -> Lo
 // Returns which of these revisions are cuts to a month whose budget is below zero on some day. A
 // report can be as of any day, so a cut can't rely on money that was approved after it. The
 // database keeps the same rule, but it can't say which item is at fault.
-fn overdrawing(finance: Staff<Text>, edit tx: Tx, keys: [Text]) -> Set<Text> {
+fn overdrawing(finance: Finance, edit tx: Tx, keys: [Text]) -> Set<Text> {
   revisions = access.all_revisions(finance)
   Set.of(tx.all<Text>("""
     select key from (
