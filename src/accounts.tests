@@ -51,6 +51,14 @@ test "someone in finance can't outlast their revocation by replacing their token
   })
 }
 
+test "finance isn't told that the admin's token has ended, since that's a setting" {
+  with_server(() => {
+    fay = add_to_finance("fay")
+    expect fay.delete("/accounts/1/token").status() == 409
+    expect fay.post("/accounts/1/token", "").status() == 409
+  })
+}
+
 // ## Two changes of tokens at once
 // Fay's account is 2, and Gus's is 3. Both are in finance.
 
