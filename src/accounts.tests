@@ -59,6 +59,18 @@ test "finance isn't told that the admin's token has ended, since that's a settin
   })
 }
 
+test "any account's token stops working just when a change of it succeeds" {
+  with_server(() => {
+    holders = [finance(), add_to_finance("fay"), add_manager("ann", [])]
+    (gus, is_revoking) = (add_to_finance("gus"), each(true, false))
+    for index, holder in holders {
+      path = "/accounts/{index + 1}/token"
+      reply = if is_revoking { gus.delete(path) } else { gus.post(path, "") }
+      expect holder.get("/departments").status() == if reply.status() < 300 { 401 } else { 200 }
+    }
+  })
+}
+
 // ## Two changes of tokens at once
 // Fay's account is 2, and Gus's is 3. Both are in finance.
 
