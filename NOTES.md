@@ -53,4 +53,5 @@ None.
   that department's documents is refused.
 - A code is 1 to 40 lower-case letters, digits, dashes or underscores. A name or a number has up to 100
   characters, and a description up to 500.
-- `ADMIN_TOKEN` can only be changed in the server's settings.
+- `ADMIN_TOKEN` is the first account's only token, and can only be changed in the server's settings.
+  A request to replace or revoke it gets 409.

@@ -19,7 +19,7 @@ pub Role is Json
 pub Role is Row
 
 // The first migration adds this account, which is in finance.
-const admin_id = 1
+pub const admin_id = 1
 
 // Whose token a request came with. ADMIN_TOKEN has no hash.
 pub type Bearer { account: Int, token_hash: [u8; 32]? }

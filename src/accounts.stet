@@ -1,4 +1,5 @@
 // Finance adds accounts, and hands out their tokens.
+import error
 import json { Json }
 import sql { Row }
 import server/auth
@@ -35,8 +36,16 @@ fn add_account(finance: Finance, edit tx: Tx, new: NewAccount) -> Created<Added>
     """)))
 }
 
+// ADMIN_TOKEN would go on working, whatever was stored.
+fn check_token_is_stored(id: Int) {
+  if id == access.admin_id {
+    fail error.conflict("this account's token is the setting ADMIN_TOKEN", code: "admin_token")
+  }
+}
+
 // The account's last token stops working. `must_change` fails with 404 if no row matches.
 fn replace_token(finance: Finance, edit tx: Tx, id: Int) -> http.Response {
+  check_token_is_stored(id)
   token = auth.new_token()
   tx.must_change(
     "update {access.all_accounts(finance)} set token_hash = {token.hash} where id = {id}"
@@ -45,5 +54,6 @@ fn replace_token(finance: Finance, edit tx: Tx, id: Int) -> http.Response {
 }
 
 fn revoke_token(finance: Finance, edit tx: Tx, id: Int) {
+  check_token_is_stored(id)
   tx.must_change("update {access.all_accounts(finance)} set token_hash = null where id = {id}")
 }

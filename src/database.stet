@@ -156,5 +156,7 @@ pub Migrations is db.Schema {
         end
         """,
     ).ignorable(),
+    // The admin's only token is ADMIN_TOKEN, and no route could revoke a stored one.
+    db.step("clear_admin_token", "update account set token_hash = null where id = 1").ignorable(),
   ]
 }
