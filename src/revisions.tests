@@ -56,3 +56,19 @@ test "of several cuts at once, only those that fit are saved" {
     expect statuses.sorted() == [200, 200, 409, 409]
   })
 }
+
+test "a refusal names the cut at fault, and not one that's stored or that fits" {
+  with_server(() => {
+    save("plans", [plan("1200")])
+    (stored, too_much) = (revision("stored", "-70"), revision("too much", "-60"))
+    save("revisions", [stored])
+    expect load("revisions", [stored, too_much]).text_at("field") == "items[1]"
+
+    small = revision("small", "-1").named("approved_on", "2027-01-01")
+    expect load("revisions", [small, too_much]).text_at("field") == "items[1]"
+
+    raise = revision("raise", "500").named("approved_on", "2027-02-10")
+    covered = revision("covered", "-400").named("approved_on", "2027-02-20")
+    expect load("revisions", [covered, raise, too_much]).text_at("field") == "items[2]"
+  })
+}
