@@ -1,8 +1,10 @@
 import keys
+import random
 import tasks
 import server/scenarios
 import server/test_db
 import ./harness { load, plan, revision, save, test_keys, with_server }
+import ./model
 
 with scenarios, Keys, keys.KeyChecks = test_keys()
 
@@ -71,4 +73,55 @@ test "a refusal names the cut at fault, and not one that's stored or that fits" 
     covered = revision("covered", "-400").named("approved_on", "2027-02-20")
     expect load("revisions", [covered, raise, too_much]).text_at("field") == "items[2]"
   })
+}
+
+// ## Random loads
+
+fn any_revision(edit rng: random.Rng) -> model.Revision {
+  day = model.Day { year: 2027, month: 1 + rng.below(3), of_month: :first }
+  model.Revision { month: 5 + rng.below(2), cents: rng.below(31) - 18, day }
+}
+
+fn as_item(number: Int, drawn: model.Revision) -> harness.Item {
+  revision("R-{number}", "{money.Money.units(drawn.cents)}")
+    .named("month", "2027-0{drawn.month}")
+    .named("approved_on", "2027-0{drawn.day.month}-01")
+}
+
+// Each load repeats all that's stored, as an export of the whole year would.
+test "no other item does more to overdraw a month than the one that's named" (seed: u32) {
+  set_time_limit(2m)
+  with_server(() => {
+    save("plans", [plan("1.20")])
+    var rng = random.new(seed), line = model.Line { year: 2027, plan: List.filled(12, 10) }
+    for _ in 0..10 {
+      stored = line.revisions.size
+      for _ in 0..5 { line.revisions.push(any_revision(edit rng)) }
+      items = List.filled_by(line.revisions.size, at => as_item(at, line.revisions[at]))
+      reply = load("revisions", items)
+      if line.is_ever_below_zero() {
+        expect_worst_named(reply.text_at("field"), line, stored)
+        line.revisions.truncate(stored)
+      } else {
+        expect reply.int_at("added") == 5
+      }
+    }
+  })
+}
+
+// Without the named item, its month's first day below zero is as good as without any other.
+fn expect_worst_named(field: Str, line: model.Line, stored: Int) {
+  named = field.trim_prefix("items[").trim_suffix("]").to_int() else panic("it names an item")
+  expect named >= stored
+
+  month = line.revisions[named].month
+  short_days = line.revisions.map(each => each.day).filter(day => line.budget_of(month, day) < 0)
+  first = short_days.min_by(day => day.month) else panic("its month is overdrawn")
+  budgets_without = List.filled_by(line.revisions.size, at => {
+    var rest = copy line
+    _ = rest.revisions.remove(at)
+    rest.budget_of(month, first)
+  })
+
+  expect budgets_without[stored..].all(budget => budget <= budgets_without[named])
 }
