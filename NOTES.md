@@ -45,7 +45,7 @@ None.
 - Nothing is edited. Mend a plan by a revision, an invoice by a credit note, and an order by closing it
   on its own date and loading another.
 - A cut is refused if the month would be below zero as of any day, so it can't use money that was
-  approved after it.
+  approved after it. The refusal names the largest new cut that's approved by its month's first such day.
 - A line may have revisions, orders or invoices without a plan. Its plan is then zero until it's loaded.
 - A subtotal is labeled by its own figures, so one line's savings can cover another's overrun.
 - A report leaves out a line with no plan and no documents, and a department or category with no lines.

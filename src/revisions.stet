@@ -39,24 +39,27 @@ fn load_revisions(finance: Finance, edit tx: Tx, load: Load<Revision>) -> Loaded
   added = loads.new_among(sent, loads.by_key(stored))
   _ = tx.insert_all(revisions, added)
 
-  overdrawn = overdrawing(finance, edit tx, keys)
-  if keys.find_where(key => overdrawn.has(key)) is some(index) {
+  if worst_cut(finance, edit tx, added.map(item => item.key)) is some(key) {
+    index = keys.find(key) else panic("what was added was sent")
     fail loads.about(index, error.conflict("takes a month's budget below zero", code: "below_zero"))
   }
 
   Loaded(sent.size, added.size)
 }
 
-// Returns which of these revisions are cuts to a month whose budget is below zero on some day. A
-// report can be as of any day, so a cut can't rely on money that was approved after it. The
-// database keeps the same rule, but it can't say which item is at fault.
-fn overdrawing(finance: Finance, edit tx: Tx, keys: [Text]) -> Set<Text> {
+// If these new revisions take a month below zero, returns the key of the largest cut among them
+// that's approved by the first such day. A report can be as of any day, so a cut can't rely on
+// money that was approved after it. The database keeps the same rule, but it can't say which item
+// is at fault.
+fn worst_cut(finance: Finance, edit tx: Tx, keys: [Text]) -> Text? {
   revisions = access.all_revisions(finance)
-  Set.of(tx.all<Text>("""
+  tx.one<Text>("""
     select key from (
-      select key, amount, min(budget) over (partition by department, category, month) as lowest
+      select id, key, amount, approved_on,
+        min(approved_on) filter (where budget < 0)
+          over (partition by department, category, month) as overdrawn_on
       from (
-        select key, amount, department, category, month,
+        select id, key, amount, approved_on, department, category, month,
           coalesce(plan.months[right(month, 2)::int], 0) + sum(amount)
             over (partition by department, category, month order by approved_on) as budget
         from {revisions} left join {access.all_plans(finance)} using (year, department, category)
@@ -64,6 +67,7 @@ fn overdrawing(finance: Finance, edit tx: Tx, keys: [Text]) -> Set<Text> {
           select year, department, category from {revisions} where key = any({keys}))
       ) as running
     ) as months
-    where amount < 0 and lowest < 0
-    """))
+    where approved_on <= overdrawn_on and key = any({keys})
+    order by amount, id limit 1
+    """)
 }
