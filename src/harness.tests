@@ -58,7 +58,7 @@ pub fn add_to_finance(name: Str) -> TestClient {
 // Each is filed under it and software, unless the test says otherwise.
 
 // An item of a load, as the JSON of each field.
-pub type Item { fields: Map<Text, Text> = Map() }
+pub type Item { pub readonly fields: Map<Text, Text> = Map() }
 
 pub fn Item.set(self, name: Str, value_json: Str) -> Item {
   var item = self
