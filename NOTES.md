@@ -52,6 +52,6 @@ None.
 - A line's documents are listed in the order in which they were loaded. An `after` that names none of
   that department's documents is refused.
 - A code is 1 to 40 lower-case letters, digits, dashes or underscores. A name or a number has up to 100
-  characters, and a description up to 500.
+  characters, and a description up to 500. None may have a zero byte.
 - `ADMIN_TOKEN` is the first account's only token, and can only be changed in the server's settings.
   A request to replace or revoke it gets 409.

@@ -9,11 +9,14 @@ pub type Code = Text
   where 1 <= it.size <= 40 and it.bytes.all(byte => code_letters.has(byte)),
     "must be 1 to 40 lower-case letters, digits, dashes or underscores"
 
-pub type Name = Text
+// Postgres refuses a text with a zero byte.
+pub type Storable = Text where not it.bytes.has(0), "can't have a zero byte"
+
+pub type Name = Storable
   where it.char_count() <= 100 and not unicode.trim(it).is_empty(),
     "must be 1 to 100 characters, and not blank"
 
-pub type Description = Text where it.char_count() <= 500, "must be at most 500 characters"
+pub type Description = Storable where it.char_count() <= 500, "must be at most 500 characters"
 
 // Postgres has no year 0.
 pub type Day = Date where it.year >= 1, "must be in the year 1 or later"
