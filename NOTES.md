@@ -1,7 +1,19 @@
 # Notes
 
 ## Open questions about the spec
-None.
+1. **Should a report take a day that hasn't come?** It does, and takes the unbilled plan of the months
+   up to then as saved. So a line that's overspending today can be `on_track` as of 31 December. It
+   could refuse such a day, or count only the months that have really ended.
+2. **Must an invoice's supplier be its order's?** They aren't compared, so a mistyped order number
+   lowers another supplier's commitment, and can hide an overrun. Comparing them would also refuse a
+   bill from a supplier who has changed its name.
+3. **Do spaces inside a name, or characters that can't be seen, make another document?** They do, so
+   a bill that's loaded again with two spaces in its supplier's name counts twice. Ignoring them would
+   need a migration of the stored keys, and a decision about any that then collide.
+4. **Should an invoice that names no order be matched to its supplier's open order?** It isn't, so
+   that money is both spent and committed until the order is closed.
+5. **How many orders can a year have?** The whole report fails at a million (see README.md). More
+   would need a higher memory limit, or commitments that are added up in SQL, which no proof covers.
 
 ## Rules that must always hold
 1. No cent counts twice. An invoice against an order lowers the open commitment by what it bills,
@@ -42,10 +54,12 @@ None.
 - An invoice that's more than its order, or that comes after the closing, is accepted as spending.
 - A credit note has to name an order or a month. Against an open order, it's committed again.
 - An order is closed once, not before its own date, and can't be reopened.
-- Nothing is edited. Mend a plan by a revision, an invoice by a credit note, and an order by closing it
-  on its own date and loading another.
+- Nothing is edited. Mend a plan by a revision, and an invoice by a credit note that names its order,
+  or its months if it has none. Mend an order by closing it on its own date, and loading another for
+  what's still unbilled.
 - A cut is refused if the month would be below zero as of any day, so it can't use money that was
-  approved after it. The refusal names the largest new cut that's approved by its month's first such day.
+  approved after it. The refusal names the largest new cut that's approved by the first day on which
+  its month is below zero.
 - A line may have revisions, orders or invoices without a plan. Its plan is then zero until it's loaded.
 - A subtotal is labeled by its own figures, so one line's savings can cover another's overrun.
 - A report leaves out a line with no plan and no documents, and a department or category with no lines.
