@@ -155,3 +155,59 @@ test "a credit lowers a bill no further than zero" {
     expect_at_every_level("-100.00 1100.00 1000.00 200.00 on_track")
   })
 }
+
+// ## Days that haven't come
+
+// The line plans 100 a month, and is billed 150 on 3 January.
+fn overspend_january(year: Int) {
+  save("plans", [plan("1200").set("year", "{year}")])
+  save("invoices", [invoice("A-1", "150").named("invoiced_on", "{year}-01-03")])
+}
+
+test "asking about the year's end doesn't hide an overrun" {
+  with_server(() => {
+    overspend_january(2090)
+    for level in ["", "/it", "/it/software"] {
+      late = finance().get("/reports/2090{level}?as_of=2090-12-31")
+      expect late.text_at("as_of") == "2090-12-31"
+      expect total_of(late, "budget_to_date spent remaining_plan outlook label")
+        == "1200.00 150.00 1100.00 1250.00 overspending"
+
+      early = finance().get("/reports/2090{level}?as_of=2090-01-02")
+      expect total_of(early, "spent remaining_plan label") == "0.00 1200.00 on_track"
+    }
+
+    department = finance().get("/reports/2090/it?as_of=2090-12-31")
+    expect department.int_at("departments.0.overspending_lines") == 1
+    line = finance().get("/reports/2090/it/software?as_of=2090-12-31")
+    expect line.json_at("months.0.remaining_plan") == "0.00"
+    for index in 1..12 {
+      expect line.json_at("months.{index}.remaining_plan") == "100.00"
+    }
+  })
+}
+
+test "the unused plan of months that have really ended is saved" {
+  with_server(() => {
+    overspend_january(2020)
+    for (day, expected) in [
+      ("2020-01-31", "1100.00 1250.00 overspending"),
+      ("2020-12-31", "0.00 150.00 on_track"),
+    ] {
+      reply = finance().get("/reports/2020?as_of={day}")
+      expect total_of(reply, "remaining_plan outlook label") == expected
+    }
+  })
+}
+
+test "this month ends when its last day begins in UTC" {
+  with_server(() => {
+    overspend_january(2027)
+    scenarios.move_clock(24h * 29 + 14h)
+    expect finance().get("/reports/2027").text_at("as_of") == "2027-03-30"
+    expect total_of(as_of("2027-12-31"), "remaining_plan outlook") == "1000.00 1150.00"
+
+    scenarios.move_clock(1h)
+    expect total_of(as_of("2027-12-31"), "remaining_plan outlook") == "900.00 1050.00"
+  })
+}
