@@ -1,12 +1,16 @@
 // Helpers for tests that run the real server beside an empty database, on a simulated network and
-// clock. The clock starts on 2027-03-01.
+// clock.
 import json
 import keys { FakeKeys }
+import time { Date }
 import server/db { Schema }
 import server/scenarios { Reply, TestClient, as_user }
 import server/test_db
 import ./database
 import ./main
+
+// The clock starts on this day, just after 09:00 UTC.
+pub const first_day = Date { year: 2027, month: 3, day: 1 }
 
 const admin_token: Str = "the admin's token for tests"
 

@@ -154,13 +154,22 @@ fn bill(edit rng: random.Rng, edit filed: Filed, name: Str) {
   filed.line.invoices.push(new)
 }
 
+// Sets the clock to a day before, in or after the years of the books, and returns that day.
+fn move_to_any_day(edit rng: random.Rng) -> Day {
+  months_on = 2 + rng.below(26)
+  today = day_in(edit rng, 2027 + months_on / 12, 1 + months_on % 12)
+  date = time.Date.parse(day_text(today)) else panic("that's a date")
+  scenarios.move_clock(date.start_of_day() - harness.first_day.start_of_day())
+  today
+}
+
 // Some lines get their plan after their documents, and some never do.
-fn load_any_books(edit rng: random.Rng) -> List<Filed> {
+fn load_any_books(edit rng: random.Rng, today: Day) -> List<Filed> {
   var lines = years.flat_map(year => {
     filings.map(((department, category)) => Filed {
       department,
       category,
-      line: model.Line { year },
+      line: model.Line { year, today },
     })
   })
 
@@ -261,7 +270,8 @@ test "every level of the report agrees with a plain model" (seed: u32) {
     ]
 
     var rng = random.new(seed)
-    lines = load_any_books(edit rng)
+    today = move_to_any_day(edit rng)
+    lines = load_any_books(edit rng, today)
     for year in years {
       for reader in readers { reader.expect_year(lines, year, any_day(edit rng, year)) }
 

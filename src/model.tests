@@ -15,7 +15,8 @@ pub data Invoice { span: Span, cents: Int, day: Day, order: Int? }
 
 pub data Line {
   year: Int,
-  plan: List<Int> = [],  // This is empty until it's loaded.
+  today: Day = Day { year: 2027, month: 3, of_month: :first },  // A test's clock starts then.
+  plan: List<Int> = [],                                         // This is empty until it's loaded.
   revisions: List<Revision> = [],
   orders: List<Order> = [],
   invoices: List<Invoice> = [],
@@ -81,6 +82,11 @@ fn Line.needs(self, as_of: Day) -> Map<Span, Int> {
   needs
 }
 
+fn Line.has_ended(self, month: Int, as_of: Day) -> Bool {
+  last_day = Day { year: @year, month, of_month: :last }
+  last_day.is_by(as_of) and last_day.is_by(@today)
+}
+
 // Returns each month's remaining plan, with January's first.
 pub fn Line.remaining_plan(self, as_of: Day) -> List<Int> {
   // Each cent of each month goes to whichever cost for that month ends first.
@@ -90,7 +96,7 @@ pub fn Line.remaining_plan(self, as_of: Day) -> List<Int> {
       takers = needs.keys().filter(span => span.first <= month <= span.last and needs[span] > 0)
       if takers.min_by(span => span.last) is some(span) {
         needs[span] -= 1
-      } else if not Day { year: @year, month, of_month: :last }.is_by(as_of) {
+      } else if not @has_ended(month, as_of) {
         remaining[month - 1] += 1
       }
     }
