@@ -1,18 +1,15 @@
 # Notes
 
 ## Open questions about the spec
-1. **Should a report take a day that hasn't come?** It does, and takes the unbilled plan of the months
-   up to then as saved. So a line that's overspending today can be `on_track` as of 31 December. It
-   could refuse such a day, or count only the months that have really ended.
-2. **Must an invoice's supplier be its order's?** They aren't compared, so a mistyped order number
+1. **Must an invoice's supplier be its order's?** They aren't compared, so a mistyped order number
    lowers another supplier's commitment, and can hide an overrun. Comparing them would also refuse a
    bill from a supplier who has changed its name.
-3. **Do spaces inside a name, or characters that can't be seen, make another document?** They do, so
+2. **Do spaces inside a name, or characters that can't be seen, make another document?** They do, so
    a bill that's loaded again with two spaces in its supplier's name counts twice. Ignoring them would
    need a migration of the stored keys, and a decision about any that then collide.
-4. **Should an invoice that names no order be matched to its supplier's open order?** It isn't, so
+3. **Should an invoice that names no order be matched to its supplier's open order?** It isn't, so
    that money is both spent and committed until the order is closed.
-5. **How many orders can a year have?** The whole report fails at a million (see README.md). More
+4. **How many orders can a year have?** The whole report fails at a million (see README.md). More
    would need a higher memory limit, or commitments that are added up in SQL, which no proof covers.
 
 ## Rules that must always hold
@@ -31,6 +28,7 @@
 9. A credit is used only once, and no month's remaining plan is ever more than its budget.
 10. A token that's been revoked or replaced can do nothing more. A request that's under way either
     counts as having come first, or is refused.
+11. No report takes a month's plan as saved before that month has really ended.
 
 ## Other rules
 - Each order and invoice says which months of the plan it's for, and the remaining plan is the part
@@ -43,7 +41,8 @@
 - The year begins on 1 January. There's one organization, and one currency.
 - A document counts from its own date on, and not from when it was loaded. So a post-dated one isn't
   in today's report, and loading a back-dated one changes the reports of earlier days.
-- A report is as of the end of its day, so on its last day a month has ended.
+- A report is as of the end of its day, so on its last day a month has ended. Today counts in the same
+  way, so a month has really ended once its last day has begun in UTC.
 - An order or an invoice counts in the year of the months that it's for, whatever its date. One that
   spans two years, departments or categories is loaded as several, each with its own number.
 - A revision is known by its reference, an order by its number, and an invoice by its supplier and

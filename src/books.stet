@@ -10,12 +10,14 @@ import ./document_pages { Numbered }
 import ./money { Money, NotNegative, OrderAmount }
 import ./names { Day }
 import ./orders { Order }
-import ./outlook { Line }
+import ./outlook { Line, Progress }
 import ./phasing { Cost, Monthly }
 import ./plans { Plan }
 
 // With no category, they have them all.
-pub data Books { viewer: Viewer, year: Year, as_of: Day, category: Text? = none }
+pub data Books { viewer: Viewer, year: Year, as_of: Day, today: Day, category: Text? = none }
+
+pub fn Books.progress(self) -> Progress { Progress(@year, @as_of, @today) }
 
 fn Books.plans(self) -> sql.Rows<Plans> {
   @viewer.plans().where("year = {@year} and category = coalesce({@category}, category)")

@@ -16,7 +16,7 @@ import ./invoices { Invoice }
 import ./money { Money }
 import ./names { Code, Day }
 import ./orders { Order }
-import ./outlook { Line, Progress }
+import ./outlook { Line }
 import ./reports { When }
 import ./revisions { Revision }
 
@@ -45,7 +45,7 @@ OpenLine is verbs.Caller<Bearer> {
 
     OpenLine {
       key: LineKey { department: path.department, category },
-      books: Books { viewer, year: path.year, as_of: path.when.day(), category },
+      books: path.when.books(viewer, path.year, category),
     }
   }
 }
@@ -63,7 +63,7 @@ data LineShown is Json { year: Year, as_of: Day, total: Figures, months: List<Mo
 fn show_line(open: OpenLine, edit tx: Tx) -> LineShown {
   (year, as_of) = (open.books.year, open.books.as_of)
   line = open.books.lines(edit tx).get(open.key) else Line()  // Nothing may be filed under it yet.
-  progress = Progress.on(as_of, year)
+  progress = open.books.progress()
   remaining = line.remaining_plan(progress)
 
   months = List.filled_by(12, index => MonthShown {

@@ -1,5 +1,5 @@
 // The year to date and the year-end outlook of one line, which is one department's one category.
-import time { Date, Month, Year }
+import time { Date, Month, Year, YearMonth }
 import ./figures { Basis, Figures }
 import ./money { Money, NotNegative }
 import ./phasing { Cost, Monthly }
@@ -7,14 +7,41 @@ import ./phasing { Cost, Monthly }
 type MonthCount = Int where 0 <= it <= 12
 
 // How many months of the year have begun, and how many have ended.
-pub data Progress { begun: MonthCount, ended: MonthCount } where ended <= begun
+pub type Progress { begun: MonthCount, ended: MonthCount } where ended <= begun
 
-// A report is as of the end of its day, so on its last day a month has ended.
-pub fn Progress.on(day: Date, year: Year) -> Progress {
+// A day counts to its end, so on its last day a month has ended.
+fn Progress.by(day: Date, year: Year) -> Progress {
+  claim every month: Month { (month <= result.begun) == has_begun(year, month, day) }
+  claim every month: Month { (month <= result.ended) == has_ended(year, month, day) }
+
   if day.year < year { return Progress { begun: 0, ended: 0 } }
   if day.year > year { return Progress { begun: 12, ended: 12 } }
   is_last_day = day == day.year_month().last_day()
   Progress { begun: day.month, ended: if is_last_day { day.month } else { day.month - 1 } }
+}
+
+// A report may be as of a day that hasn't come, but that doesn't end a month any sooner.
+pub fn Progress.new(year: Year, as_of: Date, today: Date) -> Progress {
+  claim every month: Month { (month <= result.begun) == has_begun(year, month, as_of) }
+  claim every month: Month {
+    (month <= result.ended) == (has_ended(year, month, as_of) and has_ended(year, month, today))
+  }
+
+  // The harm: the plan of a month that's still to come is taken as saved.
+  claim result.ended == 0 or has_begun(year, result.ended, today)
+
+  Progress {
+    begun: Progress.by(as_of, year).begun,
+    ended: Progress.by(min(as_of, today), year).ended,
+  }
+}
+
+spec fn has_begun(year: Year, month: Int, day: Date) -> Bool {
+  (year, month) <= (day.year, day.month)
+}
+
+spec fn has_ended(year: Year, month: Month, day: Date) -> Bool {
+  YearMonth { year, month }.last_day() <= day
 }
 
 pub type Line {

@@ -89,7 +89,7 @@ test "a credit note never takes plan, or gives back more than it's for" (
 }
 
 fn progress_of(day: Str) -> (Int, Int) {
-  progress = Progress.on(Date.read(day) else panic("that's a date"), 2028)
+  progress = Progress.by(Date.read(day) else panic("that's a date"), 2028)
   (progress.begun, progress.ended)
 }
 

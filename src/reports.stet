@@ -8,7 +8,6 @@ import server/verbs { Verbs }
 import ./access { Bearer, Viewer }
 import ./books { Books }
 import ./names { Code, Day }
-import ./outlook { Progress }
 import ./subtotals { Breakdown, FiledLine }
 
 pub fn add_routes(edit router: http.Router<Bearer>) {
@@ -23,13 +22,16 @@ pub fn limits() -> http.Options { http.Options { cpu: 5s } }
 
 pub data When is http.Query { as_of: Day? }
 
-pub fn When.day(self) -> Day { @as_of else time.date(Clock.now()) }
+pub fn When.books(self, viewer: Viewer, year: Year, category: Text? = none) -> Books {
+  today = time.date(Clock.now())
+  Books { viewer, year, as_of: @as_of else today, today, category }
+}
 
 data Report is Json { year: Year, as_of: Day, breakdown: Flat<Breakdown> }
 
 // Covers all the departments that the caller may see.
 fn report_year(viewer: Viewer, edit tx: Tx, year: Year, when: When) -> Report {
-  report(edit tx, Books { viewer, year, as_of: when.day() })
+  report(edit tx, when.books(viewer, year))
 }
 
 fn report_department(
@@ -39,11 +41,11 @@ fn report_department(
   department: Code,
   when: When,
 ) -> Report {
-  report(edit tx, Books { viewer: viewer.only(department), year, as_of: when.day() })
+  report(edit tx, when.books(viewer.only(department), year))
 }
 
 fn report(edit tx: Tx, shown: Books) -> Report {
-  progress = Progress.on(shown.as_of, shown.year)
+  progress = shown.progress()
   lines = shown.lines(edit tx).map((key, line) => {
     FiledLine {
       department: key.department,

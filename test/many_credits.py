@@ -19,8 +19,8 @@ credited = [(first, last) for first, last in runs if first <= 6 <= last][:39]
 def invoice(n, first, last):
     return {**lines[n], "number": f"A-{n}-{first}-{last}", "supplier": "Acme",
             "amount": -LARGEST if (first, last) in credited else LARGEST,
-            "first_month": f"2027-{first:02}", "last_month": f"2027-{last:02}",
-            "invoiced_on": "2027-01-10"}
+            "first_month": f"2020-{first:02}", "last_month": f"2020-{last:02}",
+            "invoiced_on": "2020-01-10"}
 
 
 with running() as server:
@@ -28,11 +28,11 @@ with running() as server:
         for code in codes:
             server.ok("PUT", f"/{kind}/{code}", {"name": code})
 
-    server.load("plans", [{**line, "year": 2027, "annual": 1200} for line in lines])
+    server.load("plans", [{**line, "year": 2020, "annual": 1200} for line in lines])
     server.load("invoices", [invoice(n, *run) for n in range(len(lines)) for run in runs])
 
     for beneath, count in [("", len(lines)), ("/department-0", 50), ("/department-0/category-0", 1)]:
         start = time.monotonic()
-        total = server.ok("GET", f"/reports/2027{beneath}?as_of=2027-01-31")["total"]
-        print(f"/reports/2027{beneath}: {time.monotonic() - start:.2f} s", flush=True)
+        total = server.ok("GET", f"/reports/2020{beneath}?as_of=2020-01-31")["total"]
+        print(f"/reports/2020{beneath}: {time.monotonic() - start:.2f} s", flush=True)
         assert (total["spent"], total["remaining_plan"]) == (0, 1100 * count), total
