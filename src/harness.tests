@@ -58,6 +58,11 @@ pub fn add_to_finance(name: Str) -> TestClient {
   with_new_token(name, finance().post("/accounts", body).int_at("id"))
 }
 
+// Returns some of the total's fields, with spaces between them.
+pub fn total_of(reply: Reply, fields: Str) -> Text {
+  fields.words().map(field => reply.json_at("total.{field}").replace(`"`, "")).join(" ")
+}
+
 // ## Documents
 // Each is filed under it and software, unless the test says otherwise.
 

@@ -2,7 +2,9 @@ import keys
 import tasks
 import server/scenarios
 import server/test_db
-import ./harness { invoice, load, order, save, test_keys, with_server }
+import ./harness {
+  Item, finance, invoice, load, order, plan, save, test_keys, total_of, with_server,
+}
 
 with scenarios, Keys, keys.KeyChecks = test_keys()
 
@@ -31,6 +33,39 @@ test "an invoice has to be filed as its order is" {
     }
 
     save("invoices", [billed])
+  })
+}
+
+fn bill_of_2020(number: Str, amount: Str, supplier: Str) -> Item {
+  invoice(number, amount).named("supplier", supplier).named("invoiced_on", "2020-01-03")
+}
+
+fn in_january_2020(fields: Str) -> Text {
+  total_of(finance().get("/reports/2020?as_of=2020-01-15"), fields)
+}
+
+test "a mistyped order number doesn't hide an overrun" {
+  with_server(() => {
+    save("plans", [plan("1200").set("year", "2020")])
+    save("orders", [
+      order("PO-1", "100").named("first_month", "2020-06").named("ordered_on", "2020-01-02"),
+    ])
+    acme = bill_of_2020("A-1", "30", " ACME").named("order", "PO-1")
+    bolt = bill_of_2020("B-1", "80", "Bolt")
+
+    refused = load("invoices", [acme, bolt.named("order", "PO-1")])
+    expect refused.status() == 400 and refused.text_at("field") == "items[1]"
+    expect refused.contains("supplier differs")
+    expect in_january_2020("spent committed") == "0.00 100.00"
+
+    save("invoices", [acme])
+    expect in_january_2020("spent committed") == "30.00 70.00"
+    credit = bill_of_2020("C-1", "-10", "Bolt").named("order", "PO-1")
+    expect load("invoices", [credit]).status() == 400
+
+    save("invoices", [bolt.named("first_month", "2020-06")])
+    expect in_january_2020("spent committed remaining_plan outlook label")
+      == "110.00 70.00 1100.00 1280.00 overspending"
   })
 }
 

@@ -1,15 +1,11 @@
 import keys
 import server/scenarios { Reply }
 import ./harness {
-  Item, add_manager, closing, finance, invoice, order, plan, revision, save, test_keys, with_server,
+  Item, add_manager, closing, finance, invoice, order, plan, revision, save, test_keys, total_of,
+  with_server,
 }
 
 with scenarios, Keys, keys.KeyChecks = test_keys()
-
-// Returns some of the total's fields, with spaces between them.
-fn total_of(reply: Reply, fields: Str) -> Text {
-  fields.words().map(field => reply.json_at("total.{field}").replace(`"`, "")).join(" ")
-}
 
 fn as_of(day: Str) -> Reply { finance().get("/reports/2027?as_of={day}") }
 
