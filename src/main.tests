@@ -19,6 +19,8 @@ const filings: List<(Text, Text)> = [
   ("hr", "software"),
 ]
 
+const suppliers: List<Text> = ["Acme", "Acme Ltd", "Bolt"]
+
 data Filed { department: Text, category: Text, line: model.Line }
 
 fn Filed.path(self) -> Text { "{@line.year}/{@department}/{@category}" }
@@ -74,6 +76,12 @@ fn any_span(edit rng: random.Rng) -> Span {
   Span { first, last: if rng.below(2) == 0 { first } else { first + rng.below(13 - first) } }
 }
 
+fn any_supplier(edit rng: random.Rng) -> Text { suppliers[rng.below(suppliers.size)] }
+
+fn Item.from_supplier(self, edit rng: random.Rng, name: Str) -> Item {
+  @named("supplier", if rng.below(2) == 0 { name } else { " {name.upper_ascii()}" })
+}
+
 fn add_plan(edit rng: random.Rng, edit filed: Filed) {
   if not filed.line.plan.is_empty() { return }
 
@@ -110,12 +118,15 @@ fn revise(edit rng: random.Rng, edit filed: Filed, name: Str) {
 fn place(edit rng: random.Rng, edit filed: Filed) {
   year = filed.line.year
   new = model.Order {
+    supplier: any_supplier(edit rng),
     span: any_span(edit rng),
     cents: 1 + rng.below(30),
     day: any_day(edit rng, year),
   }
 
-  item = harness.order(filed.order_number(filed.line.orders.size), dollars(new.cents)).under(filed)
+  item = harness.order(filed.order_number(filed.line.orders.size), dollars(new.cents))
+    .under(filed)
+    .from_supplier(edit rng, new.supplier)
   save("orders", [item.for_span(year, new.span).named("ordered_on", day_text(new.day))])
   filed.line.orders.push(new)
 }
@@ -134,6 +145,7 @@ fn bill(edit rng: random.Rng, edit filed: Filed, name: Str) {
 
   // One that names no order and no months is for the month of its date.
   var new = model.Invoice {
+    supplier: any_supplier(edit rng),
     span: Span { first: day.month, last: day.month },
     cents,
     day,
@@ -150,7 +162,13 @@ fn bill(edit rng: random.Rng, edit filed: Filed, name: Str) {
     item = item.for_span(filed.line.year, new.span)
   }
 
-  save("invoices", [item])
+  // One that's refused is sent again from its order's supplier.
+  if not filed.line.accepts(new) and new.order is some(number) {
+    expect load("invoices", [item.from_supplier(edit rng, new.supplier)]).status() == 400
+    new.supplier = filed.line.orders[number].supplier
+  }
+
+  save("invoices", [item.from_supplier(edit rng, new.supplier)])
   filed.line.invoices.push(new)
 }
 

@@ -10,8 +10,8 @@ pub fn Day.is_by(self, as_of: Day) -> Bool {
 
 pub data Span { first: Int, last: Int }
 pub data Revision { month: Int, cents: Int, day: Day }
-pub data Order { span: Span, cents: Int, day: Day, closed: Day? = none }
-pub data Invoice { span: Span, cents: Int, day: Day, order: Int? }
+pub data Order { supplier: Text, span: Span, cents: Int, day: Day, closed: Day? = none }
+pub data Invoice { supplier: Text, span: Span, cents: Int, day: Day, order: Int? }
 
 pub data Line {
   year: Int,
@@ -38,6 +38,10 @@ pub fn Line.budget_of(self, month: Int, as_of: Day) -> Int {
 
 pub fn Line.is_ever_below_zero(self) -> Bool {
   @revisions.any(each => @budget_of(each.month, each.day) < 0)
+}
+
+pub fn Line.accepts(self, invoice: Invoice) -> Bool {
+  @orders[invoice.order else return true].supplier == invoice.supplier
 }
 
 fn Line.committed_by(self, number: Int, as_of: Day) -> Int {

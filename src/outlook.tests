@@ -62,7 +62,13 @@ test "bills and credits for any months leave each month what the plain model doe
     first = 1 + rng.below(12)
     (last, cents) = (first + rng.below(13 - first), rng.below(61) - 30)
     line.add(Cost { first_month: first, last_month: last, spent: Money.units(cents), committed: 0 })
-    plain.invoices.push(model.Invoice { span: model.Span { first, last }, cents, day, order: none })
+    plain.invoices.push(model.Invoice {
+      supplier: "Acme",
+      span: model.Span { first, last },
+      cents,
+      day,
+      order: none,
+    })
 
     remaining = line.remaining_plan(Progress { begun: 1, ended: 0 })
     expect remaining.map(amount => amount.units) == plain.remaining_plan(day)
