@@ -1,15 +1,12 @@
 # Notes
 
 ## Open questions about the spec
-1. **Must an invoice's supplier be its order's?** They aren't compared, so a mistyped order number
-   lowers another supplier's commitment, and can hide an overrun. Comparing them would also refuse a
-   bill from a supplier who has changed its name.
-2. **Do spaces inside a name, or characters that can't be seen, make another document?** They do, so
+1. **Do spaces inside a name, or characters that can't be seen, make another document?** They do, so
    a bill that's loaded again with two spaces in its supplier's name counts twice. Ignoring them would
    need a migration of the stored keys, and a decision about any that then collide.
-3. **Should an invoice that names no order be matched to its supplier's open order?** It isn't, so
+2. **Should an invoice that names no order be matched to its supplier's open order?** It isn't, so
    that money is both spent and committed until the order is closed.
-4. **How many orders can a year have?** The whole report fails at a million (see README.md). More
+3. **How many orders can a year have?** The whole report fails at a million (see README.md). More
    would need a higher memory limit, or commitments that are added up in SQL, which no proof covers.
 
 ## Rules that must always hold
@@ -29,6 +26,8 @@
 10. A token that's been revoked or replaced can do nothing more. A request that's under way either
     counts as having come first, or is refused.
 11. No report takes a month's plan as saved before that month has really ended.
+12. A bill that's loaded never lowers another supplier's commitment. One that an earlier release
+    stored counts as it did.
 
 ## Other rules
 - Each order and invoice says which months of the plan it's for, and the remaining plan is the part
@@ -49,7 +48,7 @@
   number, across all years. Case and surrounding spaces don't make a different one.
 - A number that comes twice in one load is refused, even if both items are the same.
 - An invoice against an order must have the order's department and category, and takes its months.
-  Its supplier and its date aren't compared with the order's.
+  Its date isn't compared with the order's.
 - An invoice that's more than its order, or that comes after the closing, is accepted as spending.
 - A credit note has to name an order or a month. Against an open order, it's committed again.
 - An order is closed once, not before its own date, and can't be reopened.

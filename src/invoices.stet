@@ -74,11 +74,35 @@ fn NewInvoice.own_months(self, index: Int) -> (YearMonth, YearMonth) {
   (first, last)
 }
 
-fn NewInvoice.checked(self, index: Int, filing: Filing, known: Map<Text, Order>) -> Keyed<Invoice> {
+// Each supplier numbers its own invoices.
+fn NewInvoice.key(self) -> Text { json.encode([names.key(@supplier), names.key(@number)]) }
+
+fn NewInvoice.checked(
+  self,
+  index: Int,
+  filing: Filing,
+  known: Map<Text, Order>,
+  stored: Map<Text, Invoice>,
+) -> Keyed<Invoice> {
+  // The harm: a new bill lowers another supplier's commitment.
+  claim if succeeds and not stored.has(result.key) and result.document.order is some(number) {
+    any _, order in known {
+      order.number == number and names.key(order.supplier) == names.key(result.document.supplier)
+    }
+  }
+
   filing.check(index, @department, @category)
   order = @order.map(number => {
     known.get(names.key(number)) else fail loads.bad_item(index, "has an unknown order")
   })
+
+  // An earlier release didn't compare suppliers, and what it stored can still be sent again.
+  key = @key()
+  if order is some(placed)
+      and not stored.has(key)
+      and names.key(placed.supplier) != names.key(@supplier) {
+    fail loads.bad_item(index, "names an order whose supplier differs from its own")
+  }
 
   (first_month, last_month) = if order is some(placed) {
     @months_under(index, placed)
@@ -99,8 +123,7 @@ fn NewInvoice.checked(self, index: Int, filing: Filing, known: Map<Text, Order>)
     description: @description,
   }
 
-  // Each supplier numbers its own invoices.
-  Keyed { key: json.encode([names.key(@supplier), names.key(@number)]), document: invoice }
+  Keyed { key, document: invoice }
 }
 
 fn load_invoices(finance: Finance, edit tx: Tx, load: Load<NewInvoice>) -> Loaded {
@@ -108,13 +131,14 @@ fn load_invoices(finance: Finance, edit tx: Tx, load: Load<NewInvoice>) -> Loade
   order_keys = load.items.filter_map(item => item.order.map(number => names.key(number)))
   known = orders.find(finance, edit tx, order_keys)
 
-  var sent = List<Keyed<Invoice>>()
-  for index, item in load.items { sent.push(item.checked(index, filing, known)) }
-
-  keys = sent.map(item => item.key)
+  keys = load.items.map(item => item.key())
   invoices = access.all_invoices(finance)
-  stored = tx.all<Keyed<Invoice>>("select * from {invoices} where key = any({keys})")
-  added = loads.new_among(sent, loads.by_key(stored))
+  stored = loads.by_key(tx.all<Keyed<Invoice>>("select * from {invoices} where key = any({keys})"))
+
+  var sent = List<Keyed<Invoice>>()
+  for index, item in load.items { sent.push(item.checked(index, filing, known, stored)) }
+
+  added = loads.new_among(sent, stored)
   _ = tx.insert_all(invoices, added)
   Loaded(sent.size, added.size)
 }

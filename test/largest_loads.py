@@ -31,7 +31,7 @@ loads = {
         for n in numbers
     ],
     "invoices": [
-        document(n, number=text(n), supplier=text(n + 1), order=text(n), invoiced_on="2027-02-01")
+        document(n, number=text(n), supplier=text(n), order=text(n), invoiced_on="2027-02-01")
         for n in numbers
     ],
     "closings": [{"order": text(n), "closed_on": "2027-03-01"} for n in numbers],
