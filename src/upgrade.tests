@@ -5,7 +5,7 @@ import server/db { Schema }
 import server/scenarios
 import server/test_db
 import ./database
-import ./harness { finance, invoice, load, test_keys, total_of }
+import ./harness { Item, closing, finance, invoice, load, order, save, test_keys, total_of }
 import ./main
 
 with scenarios, Keys, keys.KeyChecks = test_keys()
@@ -22,12 +22,15 @@ const documents: Sql = """
   insert into purchase_order (key, number, supplier, department, category, first_month, last_month,
     amount, ordered_on, description)
   select key, number, 'Acme', 'it', 'software', '2027-06', '2027-06', 100, '2027-01-10', ''
-  from (values ('po-1', 'PO-1')) as typed (key, number);
+  from (values ('po-1', 'PO-1'), ('po 8', 'PO 8'), ('po  8', 'PO  8')) as typed (key, number);
 
   insert into invoice (key, number, supplier, order_number, department, category, first_month,
     last_month, amount, invoiced_on, description)
   select key, number, supplier, order_number, 'it', 'software', month, month, amount, '2027-02-15', ''
   from (values
+    ('["acme ltd","a-1"]', 'A-1', 'Acme Ltd', null, '2027-02', 100),
+    ('["acme  ltd","a-1"]', 'A-1', 'Acme  Ltd', null, '2027-02', 100),
+    ('["bolt  ltd","b-1"]', 'B-1', 'Bolt  Ltd', null, '2027-02', 5),
     ('["bolt","b-2"]', 'B-2', 'Bolt', 'PO-1', '2027-06', 80)
   ) as typed (key, number, supplier, order_number, month, amount)
   """
@@ -37,7 +40,7 @@ fn with_old_books(scene: fn()) {
   test_db.run(main.main, steps, inserts: [directory, documents], scene)
 }
 
-fn is_unchanged(kind: Str, items: [harness.Item]) -> Bool {
+fn is_unchanged(kind: Str, items: [Item]) -> Bool {
   load(kind, items).body == `{"added":0,"unchanged":` + "{items.size}}"
 }
 
@@ -50,6 +53,49 @@ test "a stored bill against another supplier's order still counts, and can be se
     expect load("invoices", [misdirected.set("amount", "90")]).text_at("code") == "differs"
     expect load("invoices", [misdirected, misdirected.named("number", "B-3")]).text_at("field")
       == "items[1]"
-    expect totals() == "80.00 20.00"
+    expect totals() == "285.00 220.00"
+  })
+}
+
+fn acme_bill(space: Str) -> Item { invoice("A-1", "100").named("supplier", "Acme{space}Ltd") }
+fn bolt_bill(space: Str) -> Item { invoice("B-1", "5").named("supplier", "Bolt{space}Ltd") }
+
+test "stored bills count as before, and are known by the new comparison too" {
+  with_old_books(() => {
+    stored = [acme_bill(" "), acme_bill("  "), bolt_bill("  ")]
+    for bill in stored { expect is_unchanged("invoices", [bill]) }
+    expect is_unchanged("invoices", stored)
+    expect load("invoices", [acme_bill("  "), acme_bill("  ")]).status() == 400
+
+    for bill in [acme_bill("\u{a0}"), bolt_bill(" ")] {
+      expect load("invoices", [bill]).status() == 409
+    }
+
+    expect totals() == "285.00 220.00"
+  })
+}
+
+fn committed_by_po_8() -> Text {
+  orders = finance().get("/reports/2027/it/software/orders")
+  [1, 2].map(at => orders.json_at("items.{at}.committed")).join(" ")
+}
+
+test "two stored orders that are now the same are each found only as they were before" {
+  with_old_books(() => {
+    save("invoices", [invoice("A-2", "60").named("order", "po 8")])
+    expect committed_by_po_8() == "40.00 100.00"
+    save("invoices", [invoice("A-3", "10").named("order", "PO  8")])
+    expect committed_by_po_8() == "40.00 90.00"
+
+    expect load("invoices", [invoice("A-4", "10").named("order", "PO\u{a0}8")]).status() == 400
+    expect load("closings", [closing("PO\u{a0}8", "2027-02-20")]).status() == 400
+    expect load("orders", [order("PO\u{a0}8", "100")]).status() == 409
+    expect is_unchanged("orders", [order("PO 8", "100"), order("PO  8", "100")])
+
+    save("closings", [closing("po  8 ", "2027-02-20")])
+    expect committed_by_po_8() == "40.00 0.00"
+    both = [closing("PO 8", "2027-02-21"), closing("PO  8", "2027-02-20")]
+    expect load("closings", both).body == `{"added":1,"unchanged":1}`
+    expect committed_by_po_8() == "0.00 0.00"
   })
 }

@@ -1,0 +1,77 @@
+import keys
+import server/scenarios
+import ./harness {
+  closing, finance, invoice, load, order, plan, revision, save, test_keys, total_of, with_server,
+}
+
+with scenarios, Keys, keys.KeyChecks = test_keys()
+
+fn spent() -> Text { total_of(finance().get("/reports/2027"), "spent") }
+
+test "a stray space doesn't count a bill twice" {
+  with_server(() => {
+    bill = invoice("A-1", "100")
+    save("invoices", [bill.named("supplier", "Acme Ltd")])
+    for supplier in [
+      "Acme  Ltd",
+      "Acme\tLtd",
+      "Acme\u{a0}Ltd",
+      "Acme \u{200b} Ltd",
+      "\u{feff}Acme Ltd",
+      "Ac\u{ad}me Ltd",
+    ] {
+      refused = load("invoices", [bill.named("supplier", supplier)])
+      expect refused.status() == 409 and refused.text_at("code") == "differs"
+    }
+
+    expect spent() == "100.00"
+    save("invoices", [bill.named("supplier", "AcmeLtd"), bill.named("supplier", "Acme Ltd.")])
+    expect spent() == "300.00"
+  })
+}
+
+test "an order is found however its number and supplier are spaced" {
+  with_server(() => {
+    save("plans", [plan("1200").set("year", "2020")])
+    placed = order("PO 7", "100").named("supplier", "Acme Ltd").named("first_month", "2020-06")
+    save("orders", [placed.named("ordered_on", "2020-01-02")])
+    bill = invoice("A-1", "60").named("supplier", "Acme\u{a0}Ltd").named("order", "PO\u{a0}7")
+    save("invoices", [bill.named("invoiced_on", "2020-01-03")])
+    expect finance().get("/reports/2020/it/software/invoices").text_at("items.0.supplier")
+      == "Acme\u{a0}Ltd"
+
+    report = "/reports/2020?as_of=2020-01-15"
+    expect total_of(finance().get(report), "spent committed") == "60.00 40.00"
+    save("closings", [closing("PO  7", "2020-01-10")])
+    expect total_of(finance().get(report), "committed") == "0.00"
+  })
+}
+
+test "two spacings of a reference in one load are refused" {
+  with_server(() => {
+    refused = load("revisions", [revision("R 1", "5"), revision("R  1", "5")])
+    expect refused.status() == 400 and refused.text_at("field") == "items[1]"
+  })
+}
+
+test "a supplier, a number or a reference with nothing to see is blank" {
+  with_server(() => {
+    for (kind, item, field) in [
+      ("invoices", invoice("A-1", "1"), "number"),
+      ("invoices", invoice("A-1", "1"), "supplier"),
+      ("invoices", invoice("A-1", "1"), "order"),
+      ("orders", order("PO-1", "1"), "number"),
+      ("orders", order("PO-1", "1"), "supplier"),
+      ("closings", closing("PO-1", "2027-02-01"), "order"),
+      ("revisions", revision("R-1", "1"), "reference"),
+    ] {
+      for blank in ["\u{200b}", "\u{ad} \u{200f}\u{a0}\u{2060}\u{feff}"] {
+        refused = load(kind, [item.named(field, blank)])
+        expect refused.status() == 400 and refused.text_at("field") == "items[0].{field}"
+      }
+    }
+
+    // No other name is compared with anything.
+    save("revisions", [revision("R-1", "1").named("approved_by", "\u{200b}")])
+  })
+}
