@@ -2,6 +2,7 @@
 // clock.
 import json
 import keys { FakeKeys }
+import sql
 import time { Date }
 import server/db { Schema }
 import server/scenarios { Reply, TestClient, as_user }
@@ -30,6 +31,23 @@ pub fn with_server(scene: fn()) {
 
     scene()
   })
+}
+
+// The database is as the last release left it before spacing was ignored in names, with the
+// department it and the category software. The scene starts the server, which migrates that.
+pub fn with_earlier_database(inserts: [Sql], scene: fn()) {
+  var rows: List<Sql> = [
+    "insert into department values ('it', 'IT')",
+    "insert into category values ('software', 'Software')",
+  ]
+
+  rows.extend(inserts)
+  test_db.run(main.main, database.Migrations.steps[..23], autostart: false, inserts: rows, scene)
+}
+
+pub fn start_server() {
+  scenarios.start([])
+  expect scenarios.becomes_true(1m, () => finance().get("/healthz").end is :status(200))
 }
 
 pub fn with_token(name: Str, token: Str) -> TestClient {

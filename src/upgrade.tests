@@ -1,21 +1,10 @@
 // Starts the server on documents that an earlier release stored, and that it would now refuse.
 import keys
 import sql
-import server/db { Schema }
 import server/scenarios
-import server/test_db
-import ./database
 import ./harness { Item, closing, finance, invoice, load, order, save, test_keys, total_of }
-import ./main
 
 with scenarios, Keys, keys.KeyChecks = test_keys()
-
-const earlier_steps = 23
-
-const directory: Sql = """
-  insert into department values ('it', 'IT');
-  insert into category values ('software', 'Software')
-  """
 
 // Each is filed and dated as the harness's are, and has the key that the earlier release gave it.
 const documents: Sql = """
@@ -36,8 +25,10 @@ const documents: Sql = """
   """
 
 fn with_old_books(scene: fn()) {
-  steps = database.Migrations.steps[..earlier_steps]
-  test_db.run(main.main, steps, inserts: [directory, documents], scene)
+  harness.with_earlier_database([documents], () => {
+    harness.start_server()
+    scene()
+  })
 }
 
 fn is_unchanged(kind: Str, items: [Item]) -> Bool {

@@ -1,0 +1,148 @@
+// Draws names, and several ways to type each, and expects every load to take those for one name.
+import json
+import keys
+import random
+import unicode
+import server/db
+import server/scenarios
+import server/test_db
+import ./harness {
+  Item, closing, finance, invoice, load, order, revision, save, test_keys, total_of,
+}
+import ./names
+
+with scenarios, Keys, keys.KeyChecks = test_keys()
+
+const spaces: Str = " \t\n\u{b}\u{c}\r\u{85}\u{a0}\u{1680}\u{2000}\u{2001}\u{2002}\u{2003}\u{2004}"
+  + "\u{2005}\u{2006}\u{2007}\u{2008}\u{2009}\u{200a}\u{2028}\u{2029}\u{202f}\u{205f}\u{3000}"
+
+const unseen: Str = "\u{ad}\u{200b}\u{200c}\u{200d}\u{200e}\u{200f}\u{2060}\u{feff}"
+
+// Each is the ways to type one thing. Some are escaped in JSON, or look as if they were. The last
+// few can't be seen either, but they aren't on the list of those to leave out.
+const letters: List<List<Text>> = [
+  ["a", "A"],
+  ["é", "e\u{301}", "E\u{301}"],
+  ["ß", "SS"],
+  ["한", "\u{1112}\u{1161}\u{11ab}"],
+  ["\\"],
+  ["\\t", "\\T"],
+  ["\\u000b"],
+  ["\""],
+  ["\",\""],
+  ["\u{1f}"],
+  ["\u{180e}"],
+  ["\u{2061}"],
+]
+
+fn some_of(edit rng: random.Rng, chars: Str, count: Int) -> Text {
+  choices = chars.char_list()
+  List.filled_by(count, _ => "{choices[rng.below(choices.size)]}").join("")
+}
+
+// A name is one to three words, and a word is some positions in `letters`.
+fn any_name(edit rng: random.Rng) -> List<List<Int>> {
+  List.filled_by(
+    1 + rng.below(3),
+    _ => List.filled_by(1 + rng.below(2), _ => Int(rng.below(letters.size))),
+  )
+}
+
+// The serial number keeps two names apart.
+fn spell(edit rng: random.Rng, name: [List<Int>], serial: Int) -> Text {
+  var text = some_of(edit rng, spaces + unseen, rng.below(3))
+  for at, word in name {
+    if at > 0 { text += some_of(edit rng, spaces, 1 + rng.below(2)) }
+    for letter in word { text += letters[letter][rng.below(letters[letter].size)] }
+    if at == 0 { text += "{serial}" }
+  }
+
+  var typed = ""
+  for char in text.chars {
+    typed += "{char}" + some_of(edit rng, unseen, rng.below(3) / 2)
+  }
+
+  typed + some_of(edit rng, spaces + unseen, rng.below(3))
+}
+
+// Returns a document of each kind, with the name in each field that identifies it.
+fn documents(name: Str) -> List<(Text, Item)> {
+  [
+    ("revisions", revision(name, "1")),
+    ("orders", order(name, "100").named("supplier", name)),
+    ("invoices", invoice(name, "1").named("supplier", name)),
+  ]
+}
+
+// Stores those documents as the release before the new comparison did.
+fn store_as_before(name: Str) {
+  key = unicode.name_key(name)
+  with db.Pool = db.new_pool(), db.Db = test_db.of_scene() {
+    db.transaction(tx => {
+      tx.execute("""
+        insert into revision (key, reference, department, category, month, amount, approved_on,
+          approved_by, description)
+        values ({key}, {name}, 'it', 'software', '2027-06', 1, '2027-02-01', 'The board', '')
+        """)
+      tx.execute("""
+        insert into purchase_order (key, number, supplier, department, category, first_month,
+          last_month, amount, ordered_on, description)
+        values ({key}, {name}, {name}, 'it', 'software', '2027-06', '2027-06', 100, '2027-01-10', '')
+        """)
+      tx.execute("""
+        insert into invoice (key, number, supplier, department, category, first_month, last_month,
+          amount, invoiced_on, description)
+        values ({json.encode([key, key])}, {name}, {name}, 'it', 'software', '2027-02', '2027-02', 1,
+          '2027-02-15', '')
+        """)
+    })
+  }
+}
+
+fn expect_one_name(stored: Str, other: Str) {
+  for (kind, item) in documents(stored) { expect load(kind, [item]).int_at("unchanged") == 1 }
+  for (kind, item) in documents(other) {
+    expect load(kind, [item]).status() == if other == stored { 200 } else { 409 }
+  }
+
+  save("invoices", [invoice("Against", "10").named("supplier", other).named("order", other)])
+  both = [closing(other, "2027-02-20"), closing(stored, "2027-02-20")]
+  expect load("closings", both).text_at("field") == "items[1]"
+  save("closings", both[..1])
+  expect load("closings", both[1..]).int_at("unchanged") == 1
+}
+
+test "however a name is spaced, and whichever release stored it, it's one name" (seed: u32) {
+  set_time_limit(5m)
+  var rng = random.new(seed)
+  spellings = List.filled_by(10, serial => {
+    name = any_name(edit rng)
+    (spell(edit rng, name, serial), spell(edit rng, name, serial))
+  })
+
+  harness.with_earlier_database([], () => {
+    for (stored, _) in spellings[..7] { store_as_before(stored) }
+    harness.start_server()
+    for (stored, other) in spellings[7..] {
+      for at, (kind, item) in documents(stored) {
+        expect load(kind, [item, documents(other)[at].1]).text_at("field") == "items[1]"
+        save(kind, [item])
+      }
+    }
+
+    for (stored, other) in spellings { expect_one_name(stored, other) }
+    expect total_of(finance().get("/reports/2027?as_of=2027-02-15"), "revisions spent committed")
+      == "10.00 110.00 900.00"
+  })
+}
+
+test "any other character makes another name" {
+  set_time_limit(2m)
+  (ignored, left_out) = ((spaces + unseen).char_list(), unseen.char_list())
+  (two_words, one_word) = (names.key("a b"), names.key("ab"))
+  for code in 0..=0xffff {
+    char = Char.of(u32(code)) else continue
+    expect (names.key("a {char}b") == two_words) == ignored.has(char)
+    expect (names.key("a{char}b") == one_word) == left_out.has(char)
+  }
+}
