@@ -9,7 +9,7 @@ import ./access { Bearer, Finance }
 import ./directory { Filing }
 import ./loads { Keyed, Load, Loaded }
 import ./money { Amount }
-import ./names { Code, Day, Description, Name }
+import ./names { Code, Day, Description, Identifier }
 import ./orders { Order }
 
 pub fn add_routes(edit router: http.Router<Bearer>) {
@@ -17,9 +17,9 @@ pub fn add_routes(edit router: http.Router<Bearer>) {
 }
 
 data NewInvoice is Json {
-  number: Name,
-  supplier: Name,
-  order: Name?,
+  number: Identifier,
+  supplier: Identifier,
+  order: Identifier?,
   department: Code,
   category: Code,
   first_month: YearMonth?,

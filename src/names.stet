@@ -16,10 +16,22 @@ pub type Name = Storable
   where it.char_count() <= 100 and not unicode.trim(it).is_empty(),
     "must be 1 to 100 characters, and not blank"
 
+// A supplier, or a document's number or reference.
+pub type Identifier = Name where not tidy(it).is_empty(), "can't be blank"
+
 pub type Description = Storable where it.char_count() <= 500, "must be at most 500 characters"
 
 // Postgres has no year 0.
 pub type Day = Date where it.year >= 1, "must be in the year 1 or later"
+
+fn is_unseen(char: Char) -> Bool {
+  char is '\u{ad}' | '\u{200b}'..='\u{200f}' | '\u{2060}' | '\u{feff}'
+}
+
+// Returns a name's words with one space between them, and without the characters nobody can see.
+fn tidy(name: Str) -> Text {
+  unicode.words(unicode.split_where(name, is_unseen).join("")).join(" ")
+}
 
 // Returns what identifies a supplier or a document's number. People type these, so one that differs
 // only in case, or in spaces at its ends, is the same.

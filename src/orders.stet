@@ -9,7 +9,7 @@ import ./access { Bearer, Finance }
 import ./directory { Filing }
 import ./loads { Keyed, Load, Loaded }
 import ./money { OrderAmount }
-import ./names { Code, Day, Description, Name }
+import ./names { Code, Day, Description, Identifier }
 
 pub fn add_routes(edit router: http.Router<Bearer>) {
   router.with(loads.limits(), group => {
@@ -19,8 +19,8 @@ pub fn add_routes(edit router: http.Router<Bearer>) {
 }
 
 data NewOrder is Json {
-  number: Name,
-  supplier: Name,
+  number: Identifier,
+  supplier: Identifier,
   department: Code,
   category: Code,
   first_month: YearMonth,
@@ -82,7 +82,7 @@ fn load_orders(finance: Finance, edit tx: Tx, load: Load<NewOrder>) -> Loaded {
 // ## Closings
 // A closing releases what's unbilled of an order, from its day on. It has its order's key.
 
-data NewClosing is Json { order: Name, closed_on: Day }
+data NewClosing is Json { order: Identifier, closed_on: Day }
 data Closing is Row { closed_on: Day }
 
 fn load_closings(finance: Finance, edit tx: Tx, load: Load<NewClosing>) -> Loaded {

@@ -10,12 +10,24 @@ import ./access { Bearer, Finance }
 import ./directory { Filing }
 import ./loads { Keyed, Load, Loaded }
 import ./money { Amount }
-import ./names { Code, Day, Description, Name }
+import ./names { Code, Day, Description, Identifier, Name }
 
 pub fn add_routes(edit router: http.Router<Bearer>) {
   router.with(loads.limits(), group => group.change("POST /revisions", load_revisions))
 }
 
+data NewRevision is Json {
+  reference: Identifier,
+  department: Code,
+  category: Code,
+  month: YearMonth,
+  amount: Amount,
+  approved_on: Day,
+  approved_by: Name,
+  description: Description = "",
+}
+
+// An earlier release may have stored a reference that's now blank.
 pub data Revision is Json, Row {
   reference: Name,
   department: Code,
@@ -27,11 +39,27 @@ pub data Revision is Json, Row {
   description: Description = "",
 }
 
-fn load_revisions(finance: Finance, edit tx: Tx, load: Load<Revision>) -> Loaded {
-  filing = Filing.read(finance, edit tx)
-  for index, item in load.items { filing.check(index, item.department, item.category) }
+fn NewRevision.checked(self, index: Int, filing: Filing) -> Keyed<Revision> {
+  filing.check(index, @department, @category)
+  revision = Revision {
+    reference: @reference,
+    department: @department,
+    category: @category,
+    month: @month,
+    amount: @amount,
+    approved_on: @approved_on,
+    approved_by: @approved_by,
+    description: @description,
+  }
 
-  sent = load.items.map(item => Keyed { key: names.key(item.reference), document: item })
+  Keyed { key: names.key(@reference), document: revision }
+}
+
+fn load_revisions(finance: Finance, edit tx: Tx, load: Load<NewRevision>) -> Loaded {
+  filing = Filing.read(finance, edit tx)
+  var sent = List<Keyed<Revision>>()
+  for index, item in load.items { sent.push(item.checked(index, filing)) }
+
   keys = sent.map(item => item.key)
   revisions = access.all_revisions(finance)
   stored = tx.all<Keyed<Revision>>("select * from {revisions} where key = any({keys})")

@@ -90,3 +90,35 @@ test "two stored orders that are now the same are each found only as they were b
     expect committed_by_po_8() == "0.00 0.00"
   })
 }
+
+const blank_documents: Sql = """
+  insert into revision (key, reference, department, category, month, amount, approved_on,
+    approved_by, description)
+  values (chr(8203), chr(8203), 'it', 'software', '2027-06', 5, '2027-02-01', 'The board', '');
+
+  insert into purchase_order (key, number, supplier, department, category, first_month, last_month,
+    amount, ordered_on, description)
+  values (chr(8203), chr(8203), chr(8203), 'it', 'software', '2027-06', '2027-06', 100, '2027-01-10', '');
+
+  insert into invoice (key, number, supplier, order_number, department, category, first_month,
+    last_month, amount, invoiced_on, description)
+  values ('["acme","' || chr(8203) || '"]', chr(8203), 'Acme', chr(8203), 'it', 'software', '2027-06',
+    '2027-06', 30, '2027-02-15', '')
+  """
+
+test "a stored document whose number is now blank still counts, and is listed as it was typed" {
+  harness.with_earlier_database([blank_documents], () => {
+    harness.start_server()
+    expect total_of(finance().get("/reports/2027"), "revisions spent committed")
+      == "5.00 30.00 70.00"
+    for (kind, field, item) in [
+      ("revisions", "reference", harness.revision("\u{200b}", "5")),
+      ("orders", "number", order("\u{200b}", "100")),
+      ("invoices", "number", invoice("\u{200b}", "30")),
+    ] {
+      expect finance().get("/reports/2027/it/software/{kind}").text_at("items.0.{field}")
+        == "\u{200b}"
+      expect load(kind, [item]).text_at("field") == "items[0].{field}"
+    }
+  })
+}
