@@ -1,9 +1,8 @@
 # Notes
 
 ## Open questions about the spec
-1. **Do spaces inside a name, or characters that can't be seen, make another document?** They do, so
-   a bill that's loaded again with two spaces in its supplier's name counts twice. Ignoring them would
-   need a migration of the stored keys, and a decision about any that then collide.
+1. **Should a stored order whose number is now blank still be closable?** A closing or an invoice that
+   names it gets 400, as any blank number does, so what's unbilled of it stays committed.
 2. **Should an invoice that names no order be matched to its supplier's open order?** It isn't, so
    that money is both spent and committed until the order is closed.
 3. **How many orders can a year have?** The whole report fails at a million (see README.md). More
@@ -28,6 +27,8 @@
 11. No report takes a month's plan as saved before that month has really ended.
 12. A bill that's loaded never lowers another supplier's commitment. One that an earlier release
     stored counts as it did.
+13. A document that comes again with other spacing, or with the unseen characters that README.md
+    lists, adds nothing.
 
 ## Other rules
 - Each order and invoice says which months of the plan it's for, and the remaining plan is the part
@@ -45,8 +46,13 @@
 - An order or an invoice counts in the year of the months that it's for, whatever its date. One that
   spans two years, departments or categories is loaded as several, each with its own number.
 - A revision is known by its reference, an order by its number, and an invoice by its supplier and
-  number, across all years. Case and surrounding spaces don't make a different one.
-- A number that comes twice in one load is refused, even if both items are the same.
+  number, across all years.
+- A number that comes twice in one load is refused, even if both items are the same. Two stored
+  documents that now have one name may be sent again in one load, each just as it was.
+- A stored invoice that comes again with other details gets 409, even if it names another supplier's
+  order.
+- Only suppliers, numbers and references are blank for having just unseen characters. `approved_by`,
+  and the name of an account, a department or a category, may be made of them.
 - An invoice against an order must have the order's department and category, and takes its months.
   Its date isn't compared with the order's.
 - An invoice that's more than its order, or that comes after the closing, is accepted as spending.

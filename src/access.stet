@@ -143,6 +143,9 @@ Closings is tables.Shared { name = "closing" }
 pub type Invoices {}
 Invoices is tables.Shared { name = "invoice" }
 
+pub type EarlierKeys {}
+EarlierKeys is tables.Shared { name = "earlier_key" }
+
 // ## What may be read
 
 // Every department uses the same categories.
@@ -173,6 +176,8 @@ pub fn Viewer.closings(self) -> sql.Rows<Closings> {
     .where("exists (select 1 from {@orders()} where purchase_order.key = closing.key)")
     .read_only()
 }
+
+pub fn earlier_keys(_: Finance) -> sql.Rows<EarlierKeys> { EarlierKeys.rows().read_only() }
 
 // ## What finance may change
 

@@ -158,5 +158,30 @@ pub Migrations is db.Schema {
     ).ignorable(),
     // The admin's only token is ADMIN_TOKEN, and no route could revoke a stored one.
     db.step("clear_admin_token", "update account set token_hash = null where id = 1").ignorable(),
+    // Until this step, keys kept a name's spacing and unseen characters. This lists each such key
+    // under the one that `names.key` gives now. An older build would add a document with such a
+    // name again.
+    db.step(
+      "create_earlier_key",
+      """
+        create table earlier_key (key text not null, stored_key text not null);
+        create function tidy(key text) returns text language sql immutable as $$
+          select normalize(btrim(regexp_replace(
+            regexp_replace(key, '[\\u00ad\\u200b-\\u200f\\u2060\\ufeff]', '', 'g'),
+            '[\\t-\\r \\u0085\\u00a0\\u1680\\u2000-\\u200a\\u2028\\u2029\\u202f\\u205f\\u3000]+', ' ', 'g')))
+        $$;
+        insert into earlier_key
+        select * from (
+          select tidy(key), key from revision
+          union all select tidy(key), key from purchase_order
+          union all
+          select to_json(array[tidy(key::json ->> 0), tidy(key::json ->> 1)])::text, key from invoice
+        ) as keys (key, stored_key)
+        where key <> stored_key;
+        drop function tidy;
+        create index earlier_key_by_key on earlier_key (key);
+        analyze earlier_key
+        """,
+    ).block_rollback(),
   ]
 }

@@ -9,8 +9,9 @@ import ./access { Bearer, Finance }
 import ./directory { Filing }
 import ./loads { Keyed, Load, Loaded }
 import ./money { Amount }
-import ./names { Code, Day, Description, Identifier }
+import ./names { Code, Day, Description, Identifier, Identity }
 import ./orders { Order }
+import ./stored { Identified, Stored }
 
 pub fn add_routes(edit router: http.Router<Bearer>) {
   router.with(loads.limits(), group => group.change("POST /invoices", load_invoices))
@@ -47,6 +48,10 @@ pub data Invoice {
 pub Invoice is Json
 pub Invoice is Row { order as "order_number" }
 
+pub Invoice is Identified {
+  fn identity(self) -> Identity { Identity.of_invoice(@supplier, @number) }
+}
+
 // An invoice is filed just as its order is, so that it adds to the very line and months that it
 // stops committing.
 fn NewInvoice.months_under(self, index: Int, order: Order) -> (YearMonth, YearMonth) {
@@ -74,32 +79,31 @@ fn NewInvoice.own_months(self, index: Int) -> (YearMonth, YearMonth) {
   (first, last)
 }
 
-// Each supplier numbers its own invoices.
-fn NewInvoice.key(self) -> Text { json.encode([names.key(@supplier), names.key(@number)]) }
+fn NewInvoice.identity(self) -> Identity { Identity.of_invoice(@supplier, @number) }
 
 fn NewInvoice.checked(
   self,
   index: Int,
   filing: Filing,
-  known: Map<Text, Order>,
-  stored: Map<Text, Invoice>,
+  known: Stored<Order>,
+  earlier: Stored<Invoice>,
 ) -> Keyed<Invoice> {
   // The harm: a new bill lowers another supplier's commitment.
-  claim if succeeds and not stored.has(result.key) and result.document.order is some(number) {
-    any _, order in known {
+  claim if succeeds
+      and not earlier.by_key.has(result.key)
+      and result.document.order is some(number) {
+    any _, order in known.by_key {
       order.number == number and names.key(order.supplier) == names.key(result.document.supplier)
     }
   }
 
   filing.check(index, @department, @category)
-  order = @order.map(number => {
-    known.get(names.key(number)) else fail loads.bad_item(index, "has an unknown order")
-  })
+  order = @order.map(number => orders.named(known, index, number).document)
 
   // An earlier release didn't compare suppliers, and what it stored can still be sent again.
-  key = @key()
+  key = earlier.key_for(@identity())
   if order is some(placed)
-      and not stored.has(key)
+      and not earlier.by_key.has(key)
       and names.key(placed.supplier) != names.key(@supplier) {
     fail loads.bad_item(index, "names an order whose supplier differs from its own")
   }
@@ -128,17 +132,15 @@ fn NewInvoice.checked(
 
 fn load_invoices(finance: Finance, edit tx: Tx, load: Load<NewInvoice>) -> Loaded {
   filing = Filing.read(finance, edit tx)
-  order_keys = load.items.filter_map(item => item.order.map(number => names.key(number)))
-  known = orders.find(finance, edit tx, order_keys)
-
-  keys = load.items.map(item => item.key())
+  known = orders.find(finance, edit tx, load.items.filter_map(item => item.order))
   invoices = access.all_invoices(finance)
-  stored = loads.by_key(tx.all<Keyed<Invoice>>("select * from {invoices} where key = any({keys})"))
+  wanted = load.items.map(item => item.identity())
+  earlier = stored.read<Invoice, access.Invoices>(finance, edit tx, invoices, wanted)
 
   var sent = List<Keyed<Invoice>>()
-  for index, item in load.items { sent.push(item.checked(index, filing, known, stored)) }
+  for index, item in load.items { sent.push(item.checked(index, filing, known, earlier)) }
 
-  added = loads.new_among(sent, stored)
+  added = loads.new_among(sent, earlier.by_key)
   _ = tx.insert_all(invoices, added)
   Loaded(sent.size, added.size)
 }

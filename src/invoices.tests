@@ -83,6 +83,16 @@ test "of several loads of one invoice at once, one adds it" {
   })
 }
 
+test "of several spellings of one invoice at once, one is added" {
+  with_server(() => {
+    statuses = tasks.map_index(4, extra => {
+      load("invoices", [invoice("A " + " ".repeat(extra) + "1", "10")]).status()
+    })
+
+    expect statuses.sorted() == [200, 409, 409, 409]
+  })
+}
+
 test "whatever fails, a load is saved whole or not at all, and can be sent again" {
   set_time_limit(5m)
   with_server(() => {

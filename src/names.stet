@@ -1,4 +1,5 @@
 // The kinds of text and dates that callers send.
+import json
 import time { Date }
 import unicode
 
@@ -34,5 +35,22 @@ fn tidy(name: Str) -> Text {
 }
 
 // Returns what identifies a supplier or a document's number. People type these, so one that differs
-// only in case, or in spaces at its ends, is the same.
-pub fn key(name: Str) -> Text { unicode.name_key(name) }
+// only in case, in spacing or in characters that nobody can see is the same.
+pub fn key(name: Str) -> Text { unicode.name_key(tidy(name)) }
+
+// A document's key, and the one that an earlier release gave it, which only ignored case and the
+// spaces at a name's ends.
+pub data Identity { key: Text, earlier_key: Text }
+
+pub fn Identity.new(number: Str) -> Identity {
+  Identity { key: key(number), earlier_key: unicode.name_key(number) }
+}
+
+// Each supplier numbers its own invoices.
+pub fn Identity.of_invoice(supplier: Str, number: Str) -> Identity {
+  (from, named) = (Identity(supplier), Identity(number))
+  Identity {
+    key: json.encode([from.key, named.key]),
+    earlier_key: json.encode([from.earlier_key, named.earlier_key]),
+  }
+}

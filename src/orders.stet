@@ -9,7 +9,8 @@ import ./access { Bearer, Finance }
 import ./directory { Filing }
 import ./loads { Keyed, Load, Loaded }
 import ./money { OrderAmount }
-import ./names { Code, Day, Description, Identifier }
+import ./names { Code, Day, Description, Identifier, Identity }
+import ./stored { Identified, Stored }
 
 pub fn add_routes(edit router: http.Router<Bearer>) {
   router.with(loads.limits(), group => {
@@ -43,7 +44,11 @@ pub data Order is Json, Row {
   description: Text,
 }
 
-fn NewOrder.checked(self, index: Int, filing: Filing) -> Keyed<Order> {
+pub Order is Identified {
+  fn identity(self) -> Identity { Identity(@number) }
+}
+
+fn NewOrder.checked(self, index: Int, filing: Filing, known: Stored<Order>) -> Keyed<Order> {
   filing.check(index, @department, @category)
   last_month = @last_month else @first_month
   loads.check_months(index, @first_month, last_month)
@@ -60,21 +65,31 @@ fn NewOrder.checked(self, index: Int, filing: Filing) -> Keyed<Order> {
     description: @description,
   }
 
-  Keyed { key: names.key(@number), document: order }
+  Keyed { key: known.key_for(order.identity()), document: order }
 }
 
-// Returns the stored orders that have these keys.
-pub fn find(finance: Finance, edit tx: Tx, keys: [Text]) -> Map<Text, Order> {
-  orders = access.all_orders(finance)
-  loads.by_key(tx.all<Keyed<Order>>("select * from {orders} where key = any({keys})"))
+// Returns the stored orders that have these numbers.
+pub fn find(finance: Finance, edit tx: Tx, numbers: [Identifier]) -> Stored<Order> {
+  wanted = numbers.map(number => Identity(number))
+  stored.read<Order, access.Orders>(finance, edit tx, access.all_orders(finance), wanted)
+}
+
+// Returns the order that an invoice or a closing names.
+pub fn named(known: Stored<Order>, index: Int, number: Str) -> Keyed<Order> {
+  match known.matches(Identity(number)) {
+    [] => fail loads.bad_item(index, "has an unknown order")
+    [key] => Keyed { key, document: known.by_key[key] }
+    else => fail loads.bad_item(index, "could mean several orders, so it needs one's exact number")
+  }
 }
 
 fn load_orders(finance: Finance, edit tx: Tx, load: Load<NewOrder>) -> Loaded {
   filing = Filing.read(finance, edit tx)
+  known = find(finance, edit tx, load.items.map(item => item.number))
   var sent = List<Keyed<Order>>()
-  for index, item in load.items { sent.push(item.checked(index, filing)) }
+  for index, item in load.items { sent.push(item.checked(index, filing, known)) }
 
-  added = loads.new_among(sent, find(finance, edit tx, sent.map(item => item.key)))
+  added = loads.new_among(sent, known.by_key)
   _ = tx.insert_all(access.all_orders(finance), added)
   Loaded(sent.size, added.size)
 }
@@ -86,22 +101,21 @@ data NewClosing is Json { order: Identifier, closed_on: Day }
 data Closing is Row { closed_on: Day }
 
 fn load_closings(finance: Finance, edit tx: Tx, load: Load<NewClosing>) -> Loaded {
-  sent = load.items.map(item => {
-    Keyed { key: names.key(item.order), document: Closing { closed_on: item.closed_on } }
-  })
-
-  keys = sent.map(item => item.key)
-  orders = find(finance, edit tx, keys)
-  for index, item in sent {
-    order = orders.get(item.key) else fail loads.bad_item(index, "has an unknown order")
-    if item.document.closed_on < order.ordered_on {
+  known = find(finance, edit tx, load.items.map(item => item.order))
+  var sent = List<Keyed<Closing>>()
+  for index, item in load.items {
+    order = named(known, index, item.order)
+    if item.closed_on < order.document.ordered_on {
       fail loads.bad_item(index, "is dated before its order")
     }
+
+    sent.push(Keyed { key: order.key, document: Closing { closed_on: item.closed_on } })
   }
 
+  keys = sent.map(item => item.key)
   closings = access.all_closings(finance)
-  stored = tx.all<Keyed<Closing>>("select * from {closings} where key = any({keys})")
-  added = loads.new_among(sent, loads.by_key(stored))
+  earlier = tx.all<Keyed<Closing>>("select * from {closings} where key = any({keys})")
+  added = loads.new_among(sent, loads.by_key(earlier))
   _ = tx.insert_all(closings, added)
   Loaded(sent.size, added.size)
 }

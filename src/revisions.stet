@@ -10,7 +10,8 @@ import ./access { Bearer, Finance }
 import ./directory { Filing }
 import ./loads { Keyed, Load, Loaded }
 import ./money { Amount }
-import ./names { Code, Day, Description, Identifier, Name }
+import ./names { Code, Day, Description, Identifier, Identity, Name }
+import ./stored { Identified, Stored }
 
 pub fn add_routes(edit router: http.Router<Bearer>) {
   router.with(loads.limits(), group => group.change("POST /revisions", load_revisions))
@@ -39,7 +40,16 @@ pub data Revision is Json, Row {
   description: Description = "",
 }
 
-fn NewRevision.checked(self, index: Int, filing: Filing) -> Keyed<Revision> {
+pub Revision is Identified {
+  fn identity(self) -> Identity { Identity(@reference) }
+}
+
+fn NewRevision.checked(
+  self,
+  index: Int,
+  filing: Filing,
+  earlier: Stored<Revision>,
+) -> Keyed<Revision> {
   filing.check(index, @department, @category)
   revision = Revision {
     reference: @reference,
@@ -52,23 +62,23 @@ fn NewRevision.checked(self, index: Int, filing: Filing) -> Keyed<Revision> {
     description: @description,
   }
 
-  Keyed { key: names.key(@reference), document: revision }
+  Keyed { key: earlier.key_for(revision.identity()), document: revision }
 }
 
 fn load_revisions(finance: Finance, edit tx: Tx, load: Load<NewRevision>) -> Loaded {
   filing = Filing.read(finance, edit tx)
-  var sent = List<Keyed<Revision>>()
-  for index, item in load.items { sent.push(item.checked(index, filing)) }
-
-  keys = sent.map(item => item.key)
   revisions = access.all_revisions(finance)
-  stored = tx.all<Keyed<Revision>>("select * from {revisions} where key = any({keys})")
+  wanted = load.items.map(item => Identity(item.reference))
+  earlier = stored.read<Revision, access.Revisions>(finance, edit tx, revisions, wanted)
 
-  added = loads.new_among(sent, loads.by_key(stored))
+  var sent = List<Keyed<Revision>>()
+  for index, item in load.items { sent.push(item.checked(index, filing, earlier)) }
+
+  added = loads.new_among(sent, earlier.by_key)
   _ = tx.insert_all(revisions, added)
 
   if worst_cut(finance, edit tx, added.map(item => item.key)) is some(key) {
-    index = keys.find(key) else panic("what was added was sent")
+    index = sent.find_where(item => item.key == key) else panic("what was added was sent")
     fail loads.about(index, error.conflict("takes a month's budget below zero", code: "below_zero"))
   }
 

@@ -30,7 +30,9 @@ const letters: List<List<Text>> = [
   ["\\u000b"],
   ["\""],
   ["\",\""],
+  ["\u{8}"],
   ["\u{1f}"],
+  ["\u{7f}"],
   ["\u{180e}"],
   ["\u{2061}"],
 ]
