@@ -3,10 +3,6 @@
 ## Open questions about the spec
 1. **Should a stored order whose number is now blank still be closable?** A closing or an invoice that
    names it gets 400, as any blank number does, so what's unbilled of it stays committed.
-2. **Should an invoice that names no order be matched to its supplier's open order?** It isn't, so
-   that money is both spent and committed until the order is closed.
-3. **How many orders can a year have?** The whole report fails at a million (see README.md). More
-   would need a higher memory limit, or commitments that are added up in SQL, which no proof covers.
 
 ## Rules that must always hold
 1. No cent counts twice. An invoice against an order lowers the open commitment by what it bills,
@@ -55,6 +51,9 @@
   and the name of an account, a department or a category, may be made of them.
 - An invoice against an order must have the order's department and category, and takes its months.
   Its date isn't compared with the order's.
+- An invoice that names no order is never matched to one. That money is both spent and committed
+  until finance closes the order.
+- A year of 700,000 orders is enough.
 - An invoice that's more than its order, or that comes after the closing, is accepted as spending.
 - A credit note has to name an order or a month. Against an open order, it's committed again.
 - An order is closed once, not before its own date, and can't be reopened.

@@ -46,6 +46,16 @@ test "invoices move an order from committed to spent, and closing it releases th
   })
 }
 
+test "a bill that names no order leaves its supplier's order open until that's closed" {
+  with_server(() => {
+    save("orders", [order("PO-1", "100")])
+    save("invoices", [invoice("A-1", "100").named("first_month", "2027-06")])
+    save("closings", [closing("PO-1", "2027-02-25")])
+    expect total_of(as_of("2027-02-24"), "spent committed") == "100.00 100.00"
+    expect total_of(as_of("2027-02-25"), "spent committed") == "100.00 0.00"
+  })
+}
+
 test "a bill counts in the year that it's for, and in no other" {
   with_server(() => {
     early = invoice("A-1", "70").named("invoiced_on", "2026-12-20").named("first_month", "2027-01")
