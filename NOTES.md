@@ -1,8 +1,7 @@
 # Notes
 
 ## Open questions about the spec
-1. **Should a stored order whose number is now blank still be closable?** A closing or an invoice that
-   names it gets 400, as any blank number does, so what's unbilled of it stays committed.
+None.
 
 ## Rules that must always hold
 1. No cent counts twice. An invoice against an order lowers the open commitment by what it bills,
@@ -25,15 +24,26 @@
     stored counts as it did.
 13. A document that comes again with other spacing, or with the unseen characters that README.md
     lists, adds nothing.
+14. From the first close on, no report takes an open month's plan or forecast as saved.
+15. A forecast never changes the budget or the outlook, and never hides an overrun.
+16. A cost that was forecast isn't counted again when it's ordered or billed.
 
 ## Other rules
 - Each order and invoice says which months of the plan it's for, and the remaining plan is the part
   of the months that haven't ended which no order or invoice has taken. An invoice that names no
   month and no order is for the month of its date, so it's never taken for an early one.
 - Spending below the plan is shown as a negative gap, but it isn't called timing. It's `on_track`,
-  unless the outlook is over the budget, which is always `overspending`.
-- The plan of a month that has ended doesn't carry forward. What nobody billed or ordered is taken
-  as saved. So a late bill with no order isn't foreseen until it's loaded.
+  unless the outlook is over the budget, which is always `overspending`, or the forecast is, which
+  is `at_risk`.
+- The plan and the forecast of a month that has ended don't carry forward. What nobody billed or
+  ordered is taken as saved. So once its month has ended, a late bill with no order isn't foreseen
+  until it's loaded.
+- A month-end counts from its `closed_on`, like any document. So a report as of a day before the
+  first close still ends months by the calendar, and from that day on only closed months have ended.
+- A month-end for a month that a later one has already closed is added, and may close it sooner.
+- A forecast can't be withdrawn. Mend it by another with the same `made_on`. Once a month has one, a
+  revision no longer changes what that month expects.
+- Of two loads of forecasts at the same moment, all of one counts as loaded later than the other.
 - The year begins on 1 January. There's one organization, and one currency.
 - A document counts from its own date on, and not from when it was loaded. So a post-dated one isn't
   in today's report, and loading a back-dated one changes the reports of earlier days.
@@ -41,10 +51,11 @@
   way, so a month has really ended once its last day has begun in UTC.
 - An order or an invoice counts in the year of the months that it's for, whatever its date. One that
   spans two years, departments or categories is loaded as several, each with its own number.
-- A revision is known by its reference, an order by its number, and an invoice by its supplier and
-  number, across all years.
-- A number that comes twice in one load is refused, even if both items are the same. Two stored
-  documents that now have one name may be sent again in one load, each just as it was.
+- A revision or a forecast is known by its reference, an order by its number, and an invoice by its
+  supplier and number, across all years. A forecast may have the same reference as a revision.
+- A number, or a month-end's month, that comes twice in one load is refused, even if both items are
+  the same. Two stored documents that now have one name may be sent again in one load, each just as
+  it was.
 - A stored invoice that comes again with other details gets 409, even if it names another supplier's
   order.
 - Only suppliers, numbers and references are blank for having just unseen characters. `approved_by`,
@@ -63,8 +74,9 @@
 - A cut is refused if the month would be below zero as of any day, so it can't use money that was
   approved after it. The refusal names the largest new cut that's approved by the first day on which
   its month is below zero.
-- A line may have revisions, orders or invoices without a plan. Its plan is then zero until it's loaded.
-- A subtotal is labeled by its own figures, so one line's savings can cover another's overrun.
+- A line may have documents without a plan. Its plan is then zero until it's loaded.
+- A subtotal is labeled by its own figures, so one line's savings can cover another's overrun. A line
+  that's overspending isn't also counted in `at_risk_lines`.
 - A report leaves out a line with no plan and no documents, and a department or category with no lines.
 - A line's documents are listed in the order in which they were loaded. An `after` that names none of
   that department's documents is refused.
