@@ -143,6 +143,9 @@ Closings is tables.Shared { name = "closing" }
 pub type Invoices {}
 Invoices is tables.Shared { name = "invoice" }
 
+pub type MonthEnds {}
+MonthEnds is tables.Shared { name = "month_end" }
+
 pub type EarlierKeys {}
 EarlierKeys is tables.Shared { name = "earlier_key" }
 
@@ -199,3 +202,4 @@ pub fn all_revisions(_: Finance) -> Whole<Revisions> { Revisions.rows() }
 pub fn all_orders(_: Finance) -> Whole<Orders> { Orders.rows() }
 pub fn all_closings(_: Finance) -> Whole<Closings> { Closings.rows() }
 pub fn all_invoices(_: Finance) -> Whole<Invoices> { Invoices.rows() }
+pub fn all_month_ends(_: Finance) -> Whole<MonthEnds> { MonthEnds.rows() }

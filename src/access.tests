@@ -4,13 +4,14 @@ import server/access_test { Customer }
 import server/request_search
 import server/scenarios { Reply, TestClient, anonymous }
 import ./harness {
-  add_manager, closing, finance, invoice, load, order, plan, revision, save, test_keys, with_server,
+  add_manager, closing, finance, invoice, load, month_end, order, plan, revision, save, test_keys,
+  with_server,
 }
 
 with scenarios, Keys, keys.KeyChecks = test_keys()
 
 const finance_only: List<Text> = [
-  "/accounts/*", "/plans", "/revisions", "/orders", "/closings", "/invoices",
+  "/accounts/*", "/plans", "/revisions", "/orders", "/closings", "/invoices", "/month-ends",
   "/departments/:department/*", "/categories/:category",
 ]
 
@@ -33,6 +34,7 @@ fn set_up_department(name: Str) -> Customer {
     invoice("prepaid {name}", "9").named("first_month", "2027-01").named("last_month", "2027-12")
   save("invoices", [prepaid.named("department", name).named("description", name)])
   save("closings", [closing("PO-{name}", "2027-02-20")])
+  expect load("month-ends", [month_end("2027-01", "2027-02-10")]).status() == 200
 
   line = "/{name}/software"
   for path in ["", "/{name}", line, "{line}/revisions", "{line}/orders", "{line}/invoices"] {
@@ -145,6 +147,7 @@ fn every_reply(manager: TestClient) -> List<Text> {
     load("orders", [order("PO-hr", "1")], manager),
     load("closings", [closing("PO-hr", "2027-02-21")], manager),
     load("invoices", [invoice("A-hr", "1").named("order", "PO-hr")], manager),
+    load("month-ends", [month_end("2027-02", "2027-02-28")], manager),
   ]
 
   replies + writes.map(reply => transcribed("a write", reply))
@@ -156,6 +159,7 @@ fn replies_to_ann(has_others: Bool) -> List<Text> {
     ann = add_manager("ann", ["it"])
     save("plans", [plan("1200")])
     file_documents("it", "1")
+    save("month-ends", [month_end("2027-01", "2027-02-10")])
 
     // These come among Ann's, so that a counter which the departments share would show.
     if has_others {

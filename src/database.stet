@@ -183,5 +183,12 @@ pub Migrations is db.Schema {
         analyze earlier_key
         """,
     ).block_rollback(),
+    // An older build would take an open month's plan as saved.
+    db.step(
+      "create_month_end",
+      "create table month_end (month text primary key, closed_on date not null)",
+    ).block_rollback(),
+    db_rules.on_update("month_end_is_final", "month_end", "false"),
+    db_rules.on_delete("month_end_is_kept", "month_end", "false"),
   ]
 }

@@ -149,3 +149,7 @@ pub fn invoice(number: Str, amount: Str) -> Item {
     .set("amount", amount)
     .named("invoiced_on", "2027-02-15")
 }
+
+pub fn month_end(month: Str, day: Str) -> Item {
+  Item {}.named("month", month).named("closed_on", day)
+}

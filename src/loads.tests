@@ -36,6 +36,7 @@ fn sample(kind: Str, name: Str) -> harness.Item {
     "revisions" => harness.revision(name, "1").named("description", "")
     "orders" => harness.order(name, "1").named("description", "")
     "invoices" => invoice(name, "1").named("description", "").set("order", "null")
+    "month-ends" => harness.month_end("{name.pad_start(4, '0')}-01", "2027-02-01")
     else => {
       harness.save("orders", [harness.order(name, "1")])
       harness.closing(name, "2027-02-01")
@@ -46,7 +47,7 @@ fn sample(kind: Str, name: Str) -> harness.Item {
 test "whatever is in any field, a load is saved or says which item is at fault" {
   set_time_limit(2m)
   with_server(() => {
-    kind = each("plans", "revisions", "orders", "invoices", "closings")
+    kind = each("plans", "revisions", "orders", "invoices", "closings", "month-ends")
     good = sample(kind, "1")
     var count = 1
     for field in good.fields.keys() {

@@ -14,6 +14,7 @@ import ./database
 import ./drill_down
 import ./reports
 import ./invoices
+import ./month_ends
 import ./orders
 import ./revisions
 import ./plans
@@ -26,6 +27,7 @@ fn add_routes(edit router: http.Router<Bearer>) {
   revisions.add_routes(edit router)
   orders.add_routes(edit router)
   invoices.add_routes(edit router)
+  month_ends.add_routes(edit router)
   reports.add_routes(edit router)
   drill_down.add_routes(edit router)
   router.health("/healthz", () => true)
