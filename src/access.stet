@@ -154,6 +154,9 @@ EarlierKeys is tables.Shared { name = "earlier_key" }
 // Every department uses the same categories.
 pub fn categories() -> sql.Rows<Categories> { Categories.rows().read_only() }
 
+// A month is closed for every department at once.
+pub fn month_ends() -> sql.Rows<MonthEnds> { MonthEnds.rows().read_only() }
+
 pub fn Viewer.departments(self) -> sql.Rows<Departments> {
   Departments.rows().where("code = any({@codes})").read_only()
 }

@@ -17,7 +17,16 @@ import ./plans { Plan }
 // With no category, they have them all.
 pub data Books { viewer: Viewer, year: Year, as_of: Day, today: Day, category: Text? = none }
 
-pub fn Books.progress(self) -> Progress { Progress(@year, @as_of, @today) }
+// Returns the latest month that was closed by the day of the books, in any year.
+pub fn Books.closed_through(self, edit tx: Tx) -> YearMonth? {
+  tx.one<YearMonth>("""
+    select month from {access.month_ends()} where closed_on <= {@as_of} order by month desc limit 1
+    """)
+}
+
+pub fn Books.progress(self, closed_through: YearMonth?) -> Progress {
+  Progress(@year, @as_of, @today, closed_through)
+}
 
 fn Books.plans(self) -> sql.Rows<Plans> {
   @viewer.plans().where("year = {@year} and category = coalesce({@category}, category)")

@@ -58,12 +58,19 @@ data MonthShown {
   remaining_plan: Money,
 }
 
-data LineShown is Json { year: Year, as_of: Day, total: Figures, months: List<MonthShown> }
+data LineShown is Json {
+  year: Year,
+  as_of: Day,
+  closed_through: YearMonth?,
+  total: Figures,
+  months: List<MonthShown>,
+}
 
 fn show_line(open: OpenLine, edit tx: Tx) -> LineShown {
   (year, as_of) = (open.books.year, open.books.as_of)
   line = open.books.lines(edit tx).get(open.key) else Line()  // Nothing may be filed under it yet.
-  progress = open.books.progress()
+  closed_through = open.books.closed_through(edit tx)
+  progress = open.books.progress(closed_through)
   remaining = line.remaining_plan(progress)
 
   months = List.filled_by(12, index => MonthShown {
@@ -74,7 +81,7 @@ fn show_line(open: OpenLine, edit tx: Tx) -> LineShown {
     remaining_plan: remaining[index],
   })
 
-  LineShown { year, as_of, total: line.figures(progress), months }
+  LineShown { year, as_of, closed_through, total: line.figures(progress), months }
 }
 
 fn list_revisions(open: OpenLine, edit tx: Tx, paging: Paging) -> Page<Revision> {

@@ -81,6 +81,27 @@ pub fn total_of(reply: Reply, fields: Str) -> Text {
   fields.words().map(field => reply.json_at("total.{field}").replace(`"`, "")).join(" ")
 }
 
+pub fn closed_through(report: Reply) -> Text? {
+  json.parse(report.body).at("closed_through").opt_text()
+}
+
+// The line it/software plans 100 a month for 2020.
+pub fn with_plan_for_2020(scene: fn()) {
+  with_server(() => {
+    save("plans", [plan("1200").set("year", "2020")])
+    scene()
+  })
+}
+
+// Returns 2020's reports for the whole, for the department it, and for its line software.
+pub fn reports_on(day: Str) -> List<Reply> {
+  ["", "/it", "/it/software"].map(level => finance().get("/reports/2020{level}?as_of={day}"))
+}
+
+pub fn expect_totals(day: Str, fields: Str, expected: Str) {
+  for report in reports_on(day) { expect total_of(report, fields) == expected }
+}
+
 // ## Documents
 // Each is filed under it and software, unless the test says otherwise.
 

@@ -181,13 +181,33 @@ fn move_to_any_day(edit rng: random.Rng) -> Day {
   today
 }
 
+// Closes up to four months from November 2026 on, in any order, and some long after they ended.
+fn close_any_months(edit rng: random.Rng, today: Day) -> List<model.MonthEnd> {
+  var month_ends = List<model.MonthEnd>()
+  for _ in 0..rng.below(5) {
+    months_on = 10 + rng.below(12 * (today.year - 2026) + today.month - 11)
+    (year, month) = (2026 + months_on / 12, 1 + months_on % 12)
+    if month_ends.any(end => end.year == year and end.month == month) { continue }
+
+    later = months_on + rng.below(4)
+    day = day_in(edit rng, 2026 + later / 12, 1 + later % 12)
+    is_allowed = Day { year, month, of_month: :last }.is_by(day) and day.is_by(today)
+    reply = load("month-ends", [harness.month_end(month_text(year, month), day_text(day))])
+    expect reply.status() == if is_allowed { 200 } else { 400 }
+    if is_allowed { month_ends.push(model.MonthEnd { year, month, day }) }
+  }
+
+  month_ends
+}
+
 // Some lines get their plan after their documents, and some never do.
 fn load_any_books(edit rng: random.Rng, today: Day) -> List<Filed> {
+  month_ends = close_any_months(edit rng, today)
   var lines = years.flat_map(year => {
     filings.map(((department, category)) => Filed {
       department,
       category,
-      line: model.Line { year, today },
+      line: model.Line { year, today, month_ends },
     })
   })
 
@@ -239,7 +259,13 @@ fn expect_subtotals(report: Reply, list: Str, groups: Map<Text, List<Filed>>, as
   }
 }
 
+fn expect_closed_through(report: Reply, filed: Filed, as_of: Day) {
+  closed = model.closed_through(filed.line.month_ends, as_of)
+  expect harness.closed_through(report) == closed.map(((year, month)) => month_text(year, month))
+}
+
 fn expect_report(report: Reply, lines: [Filed], as_of: Day) {
+  expect_closed_through(report, lines[0], as_of)
   shown = lines.filter(filed => filed.line.is_reported(as_of))
   expect_total(report, "total", shown, as_of)
   expect_subtotals(report, "departments", shown.group_by(filed => filed.department), as_of)
@@ -249,6 +275,7 @@ fn expect_report(report: Reply, lines: [Filed], as_of: Day) {
 fn expect_line(client: TestClient, filed: Filed, as_of: Day) {
   (path, query) = ("/reports/{filed.path()}", "?as_of={day_text(as_of)}")
   (shown, amounts) = (client.get(path + query), filed.line.amounts(as_of))
+  expect_closed_through(shown, filed, as_of)
   expect_total(shown, "total", [filed], as_of)
   for name in ["original_plan", "revisions", "budget", "remaining_plan"] {
     expect sum_of(shown, "months", name) == amounts[name]

@@ -12,6 +12,11 @@ pub data Span { first: Int, last: Int }
 pub data Revision { month: Int, cents: Int, day: Day }
 pub data Order { supplier: Text, span: Span, cents: Int, day: Day, closed: Day? = none }
 pub data Invoice { supplier: Text, span: Span, cents: Int, day: Day, order: Int? }
+pub data MonthEnd { year: Int, month: Int, day: Day }
+
+pub fn closed_through(month_ends: [MonthEnd], as_of: Day) -> (Int, Int)? {
+  month_ends.filter(end => end.day.is_by(as_of)).map(end => (end.year, end.month)).max()
+}
 
 pub data Line {
   year: Int,
@@ -20,6 +25,7 @@ pub data Line {
   revisions: List<Revision> = [],
   orders: List<Order> = [],
   invoices: List<Invoice> = [],
+  month_ends: List<MonthEnd> = [],
 }
 
 pub fn Line.is_reported(self, as_of: Day) -> Bool {
@@ -87,6 +93,7 @@ fn Line.needs(self, as_of: Day) -> Map<Span, Int> {
 }
 
 fn Line.has_ended(self, month: Int, as_of: Day) -> Bool {
+  if closed_through(@month_ends, as_of) is some(closed) { return (@year, month) <= closed }
   last_day = Day { year: @year, month, of_month: :last }
   last_day.is_by(as_of) and last_day.is_by(@today)
 }

@@ -20,20 +20,23 @@ fn Progress.by(day: Date, year: Year) -> Progress {
   Progress { begun: day.month, ended: if is_last_day { day.month } else { day.month - 1 } }
 }
 
-// A report may be as of a day that hasn't come, but that doesn't end a month any sooner.
-pub fn Progress.new(year: Year, as_of: Date, today: Date) -> Progress {
+// A report may be as of a day that hasn't come, but that doesn't end a month any sooner. Once
+// finance has closed a month, later ones don't end until they're closed too.
+pub fn Progress.new(year: Year, as_of: Date, today: Date, closed_through: YearMonth?) -> Progress {
   claim every month: Month { (month <= result.begun) == has_begun(year, month, as_of) }
   claim every month: Month {
-    (month <= result.ended) == (has_ended(year, month, as_of) and has_ended(year, month, today))
+    (month <= result.ended)
+      == (has_ended(year, month, as_of)
+        and has_ended(year, month, today)
+        and not is_open(year, month, closed_through))
   }
 
   // The harm: the plan of a month that's still to come is taken as saved.
   claim result.ended == 0 or has_begun(year, result.ended, today)
 
-  Progress {
-    begun: Progress.by(as_of, year).begun,
-    ended: Progress.by(min(as_of, today), year).ended,
-  }
+  var ended_by = min(as_of, today)
+  if closed_through is some(closed) { ended_by = min(ended_by, closed.last_day()) }
+  Progress { begun: Progress.by(as_of, year).begun, ended: Progress.by(ended_by, year).ended }
 }
 
 spec fn has_begun(year: Year, month: Int, day: Date) -> Bool {
@@ -42,6 +45,10 @@ spec fn has_begun(year: Year, month: Int, day: Date) -> Bool {
 
 spec fn has_ended(year: Year, month: Month, day: Date) -> Bool {
   YearMonth { year, month }.last_day() <= day
+}
+
+spec fn is_open(year: Year, month: Int, closed_through: YearMonth?) -> Bool {
+  closed_through is some(closed) and (year, month) > (closed.year, closed.month)
 }
 
 pub type Line {

@@ -1,7 +1,7 @@
 // The reports: the year to date, open commitments and the year-end outlook.
 import format { Flat }
 import json { Json }
-import time { Year }
+import time { Year, YearMonth }
 import server/db { Tx }
 import server/http
 import server/verbs { Verbs }
@@ -27,7 +27,12 @@ pub fn When.books(self, viewer: Viewer, year: Year, category: Text? = none) -> B
   Books { viewer, year, as_of: @as_of else today, today, category }
 }
 
-data Report is Json { year: Year, as_of: Day, breakdown: Flat<Breakdown> }
+data Report is Json {
+  year: Year,
+  as_of: Day,
+  closed_through: YearMonth?,
+  breakdown: Flat<Breakdown>,
+}
 
 // Covers all the departments that the caller may see.
 fn report_year(viewer: Viewer, edit tx: Tx, year: Year, when: When) -> Report {
@@ -45,7 +50,8 @@ fn report_department(
 }
 
 fn report(edit tx: Tx, shown: Books) -> Report {
-  progress = shown.progress()
+  closed_through = shown.closed_through(edit tx)
+  progress = shown.progress(closed_through)
   lines = shown.lines(edit tx).map((key, line) => {
     FiledLine {
       department: key.department,
@@ -54,5 +60,10 @@ fn report(edit tx: Tx, shown: Books) -> Report {
     }
   })
 
-  Report { year: shown.year, as_of: shown.as_of, breakdown: Flat(subtotals.break_down(lines)) }
+  Report {
+    year: shown.year,
+    as_of: shown.as_of,
+    closed_through,
+    breakdown: Flat(subtotals.break_down(lines)),
+  }
 }
