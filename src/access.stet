@@ -143,6 +143,9 @@ Closings is tables.Shared { name = "closing" }
 pub type Invoices {}
 Invoices is tables.Shared { name = "invoice" }
 
+pub type Forecasts {}
+Forecasts is tables.Shared { name = "forecast" }
+
 pub type MonthEnds {}
 MonthEnds is tables.Shared { name = "month_end" }
 
@@ -177,6 +180,10 @@ pub fn Viewer.invoices(self) -> sql.Rows<Invoices> {
   Invoices.rows().where("department = any({@codes})").read_only()
 }
 
+pub fn Viewer.forecasts(self) -> sql.Rows<Forecasts> {
+  Forecasts.rows().where("department = any({@codes})").read_only()
+}
+
 pub fn Viewer.closings(self) -> sql.Rows<Closings> {
   Closings.rows()
     .where("exists (select 1 from {@orders()} where purchase_order.key = closing.key)")
@@ -205,4 +212,5 @@ pub fn all_revisions(_: Finance) -> Whole<Revisions> { Revisions.rows() }
 pub fn all_orders(_: Finance) -> Whole<Orders> { Orders.rows() }
 pub fn all_closings(_: Finance) -> Whole<Closings> { Closings.rows() }
 pub fn all_invoices(_: Finance) -> Whole<Invoices> { Invoices.rows() }
+pub fn all_forecasts(_: Finance) -> Whole<Forecasts> { Forecasts.rows() }
 pub fn all_month_ends(_: Finance) -> Whole<MonthEnds> { MonthEnds.rows() }

@@ -4,15 +4,15 @@ import server/access_test { Customer }
 import server/request_search
 import server/scenarios { Reply, TestClient, anonymous }
 import ./harness {
-  add_manager, closing, finance, invoice, load, month_end, order, plan, revision, save, test_keys,
-  with_server,
+  add_manager, closing, finance, forecast, invoice, load, month_end, order, plan, revision, save,
+  test_keys, with_server,
 }
 
 with scenarios, Keys, keys.KeyChecks = test_keys()
 
 const finance_only: List<Text> = [
   "/accounts/*", "/plans", "/revisions", "/orders", "/closings", "/invoices", "/month-ends",
-  "/departments/:department/*", "/categories/:category",
+  "/forecasts", "/departments/:department/*", "/categories/:category",
 ]
 
 // Each department has a manager, and documents of each kind.
@@ -34,16 +34,27 @@ fn set_up_department(name: Str) -> Customer {
     invoice("prepaid {name}", "9").named("first_month", "2027-01").named("last_month", "2027-12")
   save("invoices", [prepaid.named("department", name).named("description", name)])
   save("closings", [closing("PO-{name}", "2027-02-20")])
+  foreseen = forecast("F-{name}", "{annual + 7}").named("last_month", "2027-07")
+  save("forecasts", [foreseen.named("department", name).named("description", name)])
   expect load("month-ends", [month_end("2027-01", "2027-02-10")]).status() == 200
 
   line = "/{name}/software"
-  for path in ["", "/{name}", line, "{line}/revisions", "{line}/orders", "{line}/invoices"] {
+  for path in [
+    "",
+    "/{name}",
+    line,
+    "{line}/revisions",
+    "{line}/orders",
+    "{line}/invoices",
+    "{line}/forecasts",
+  ] {
     expect manager.get("/reports/2027{path}").status() == 200
   }
 
   for (kind, key) in [
     ("revisions", "r-{name}"),
     ("orders", "po-{name}"),
+    ("forecasts", "f-{name}"),
     ("invoices", json.encode(["acme", name])),
   ] {
     after = codec.hex(key.lower_ascii())
@@ -87,6 +98,7 @@ test "a stranger sees nothing, and nor does a manager who has lost the departmen
 // Loads a document of each kind but the plan. The bill is far over any budget.
 fn file_documents(department: Str, name: Str) {
   save("revisions", [revision("R-{name}", "5").named("department", department)])
+  save("forecasts", [forecast("F-{name}", "700").named("department", department)])
   save("orders", [order("PO-{name}", "100").named("department", department)])
   save("closings", [closing("PO-{name}", "2027-02-20")])
   save("invoices", [
@@ -117,7 +129,7 @@ fn every_reply(manager: TestClient) -> List<Text> {
       for category in ["software", "travel"] {
         line = "/reports/2027/{department}/{category}"
         reports.push(line)
-        for kind in ["revisions", "orders", "invoices"] {
+        for kind in ["revisions", "orders", "invoices", "forecasts"] {
           replies += pages(manager, "{line}/{kind}", query)
         }
       }
@@ -127,7 +139,12 @@ fn every_reply(manager: TestClient) -> List<Text> {
   }
 
   // A cursor can be made up, to ask whether someone else has a document.
-  for (kind, key) in [("revisions", "r-hr"), ("orders", "po-hr"), ("invoices", `["acme","a-hr"]`)] {
+  for (kind, key) in [
+    ("revisions", "r-hr"),
+    ("orders", "po-hr"),
+    ("invoices", `["acme","a-hr"]`),
+    ("forecasts", "f-hr"),
+  ] {
     path = "/reports/2027/it/software/{kind}?after="
     expect manager.get(path + codec.hex(key.replace("hr", "1"))).status() == 200
     replies.push(transcribed(path, manager.get(path + codec.hex(key))))
@@ -148,6 +165,7 @@ fn every_reply(manager: TestClient) -> List<Text> {
     load("closings", [closing("PO-hr", "2027-02-21")], manager),
     load("invoices", [invoice("A-hr", "1").named("order", "PO-hr")], manager),
     load("month-ends", [month_end("2027-02", "2027-02-28")], manager),
+    load("forecasts", [forecast("F-hr", "1")], manager),
   ]
 
   replies + writes.map(reply => transcribed("a write", reply))

@@ -4,7 +4,7 @@
 import sql { Row }
 import time { Year, YearMonth }
 import server/db { Tx }
-import ./access { Invoices, Orders, Plans, Revisions, Viewer }
+import ./access { Forecasts, Invoices, Orders, Plans, Revisions, Viewer }
 import ./commitment
 import ./document_pages { Numbered }
 import ./money { Money, NotNegative, OrderAmount }
@@ -41,6 +41,12 @@ pub fn Books.revisions(self) -> sql.Rows<Revisions> {
 pub fn Books.invoices(self) -> sql.Rows<Invoices> {
   @viewer.invoices().where("""
     year = {@year} and category = coalesce({@category}, category) and invoiced_on <= {@as_of}
+    """)
+}
+
+pub fn Books.forecasts(self) -> sql.Rows<Forecasts> {
+  @viewer.forecasts().where("""
+    year = {@year} and category = coalesce({@category}, category) and made_on <= {@as_of}
     """)
 }
 

@@ -190,5 +190,26 @@ pub Migrations is db.Schema {
     ).block_rollback(),
     db_rules.on_update("month_end_is_final", "month_end", "false"),
     db_rules.on_delete("month_end_is_kept", "month_end", "false"),
+    db.step(
+      "create_forecast",
+      """
+        create table forecast (
+          id bigserial primary key,
+          key text not null unique,
+          reference text not null,
+          department text not null references department,
+          category text not null references category,
+          first_month text not null,
+          last_month text not null,
+          year integer not null generated always as (left(first_month, 4)::integer) stored,
+          per_month numeric(12, 2) not null check (per_month >= 0),
+          made_on date not null,
+          description text not null,
+          check (first_month <= last_month and left(first_month, 4) = left(last_month, 4)));
+        create index forecast_by_line on forecast (year, department, category, id)
+        """,
+    ),
+    db_rules.on_update("forecast_is_final", "forecast", "false"),
+    db_rules.on_delete("forecast_is_kept", "forecast", "false"),
   ]
 }

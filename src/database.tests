@@ -5,7 +5,7 @@ import tasks
 import server/scenarios
 import server/test_db
 import ./harness {
-  closing, invoice, month_end, order, plan, revision, save, test_keys, with_server,
+  closing, forecast, invoice, month_end, order, plan, revision, save, test_keys, with_server,
 }
 import ./money { Money }
 
@@ -26,6 +26,7 @@ test "the database refuses to rewrite or delete a document, or to misfile an inv
     save("orders", [order("PO-1", "100"), order("PO-2", "100")])
     save("closings", [closing("PO-1", "2027-02-20")])
     save("invoices", [invoice("A-1", "40").named("order", "PO-1")])
+    save("forecasts", [forecast("F-1", "120")])
     save("month-ends", [month_end("2027-01", "2027-02-10")])
 
     expect not is_refused("update category set name = 'Another'")
@@ -34,12 +35,14 @@ test "the database refuses to rewrite or delete a document, or to misfile an inv
     expect is_refused("update purchase_order set amount = 1")
     expect is_refused("update closing set closed_on = '2027-02-21'")
     expect is_refused("update invoice set amount = 1")
+    expect is_refused("update forecast set per_month = 1")
     expect is_refused("update month_end set closed_on = '2027-02-11'")
     expect is_refused("delete from plan")
     expect is_refused("delete from revision")
     expect is_refused("delete from purchase_order where number = 'PO-2'")
     expect is_refused("delete from closing")
     expect is_refused("delete from invoice")
+    expect is_refused("delete from forecast")
     expect is_refused("delete from month_end")
 
     for department in ["it", "sales"] {

@@ -12,6 +12,7 @@ import ./books { Books, LineKey, OrderStatus }
 import ./directory { Paging }
 import ./document_pages { Numbered }
 import ./figures { Figures }
+import ./forecasts { Forecast }
 import ./invoices { Invoice }
 import ./money { Money }
 import ./names { Code, Day }
@@ -26,6 +27,7 @@ pub fn add_routes(edit router: http.Router<Bearer>) {
     group.query("GET /reports/:year/:department/:category/revisions", list_revisions)
     group.query("GET /reports/:year/:department/:category/orders", list_orders)
     group.query("GET /reports/:year/:department/:category/invoices", list_invoices)
+    group.query("GET /reports/:year/:department/:category/forecasts", list_forecasts)
   })
 }
 
@@ -92,6 +94,11 @@ fn list_revisions(open: OpenLine, edit tx: Tx, paging: Paging) -> Page<Revision>
 fn list_invoices(open: OpenLine, edit tx: Tx, paging: Paging) -> Page<Invoice> {
   listed: sql.Rows<Numbered<Invoice>> = "select * from {open.books.invoices()}"
   document_pages.read(edit tx, listed, open.books.viewer.invoices(), paging)
+}
+
+fn list_forecasts(open: OpenLine, edit tx: Tx, paging: Paging) -> Page<Forecast> {
+  listed: sql.Rows<Numbered<Forecast>> = "select * from {open.books.forecasts()}"
+  document_pages.read(edit tx, listed, open.books.viewer.forecasts(), paging)
 }
 
 data OrderShown is Json { order: Flat<Order>, billed: Money, committed: Money, closed_on: Day? }

@@ -62,7 +62,7 @@ test "a cursor that names no document is refused" {
 test "another department's line isn't found, and nor is an unknown category's" {
   with_server(() => {
     bo = add_manager("bo", ["sales"])
-    for beneath in ["", "/revisions", "/orders", "/invoices"] {
+    for beneath in ["", "/revisions", "/orders", "/invoices", "/forecasts"] {
       expect bo.get("{software}{beneath}").status() == 404
       expect bo.get("/reports/2027/sales/food{beneath}").status() == 404
       expect bo.get("/reports/2027/sales/software{beneath}").status() == 200

@@ -171,6 +171,15 @@ pub fn invoice(number: Str, amount: Str) -> Item {
     .named("invoiced_on", "2027-02-15")
 }
 
+// This is made on 1 February, for June.
+pub fn forecast(reference: Str, per_month: Str) -> Item {
+  filed()
+    .named("reference", reference)
+    .set("per_month", per_month)
+    .named("first_month", "2027-06")
+    .named("made_on", "2027-02-01")
+}
+
 pub fn month_end(month: Str, day: Str) -> Item {
   Item {}.named("month", month).named("closed_on", day)
 }

@@ -36,6 +36,7 @@ fn sample(kind: Str, name: Str) -> harness.Item {
     "revisions" => harness.revision(name, "1").named("description", "")
     "orders" => harness.order(name, "1").named("description", "")
     "invoices" => invoice(name, "1").named("description", "").set("order", "null")
+    "forecasts" => harness.forecast(name, "1").named("description", "").set("last_month", "null")
     "month-ends" => harness.month_end("{name.pad_start(4, '0')}-01", "2027-02-01")
     else => {
       harness.save("orders", [harness.order(name, "1")])
@@ -47,7 +48,7 @@ fn sample(kind: Str, name: Str) -> harness.Item {
 test "whatever is in any field, a load is saved or says which item is at fault" {
   set_time_limit(2m)
   with_server(() => {
-    kind = each("plans", "revisions", "orders", "invoices", "closings", "month-ends")
+    kind = each("plans", "revisions", "orders", "invoices", "closings", "month-ends", "forecasts")
     good = sample(kind, "1")
     var count = 1
     for field in good.fields.keys() {

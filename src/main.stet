@@ -12,6 +12,7 @@ import ./access { Bearer, Role }
 import ./accounts
 import ./database
 import ./drill_down
+import ./forecasts
 import ./reports
 import ./invoices
 import ./month_ends
@@ -28,6 +29,7 @@ fn add_routes(edit router: http.Router<Bearer>) {
   orders.add_routes(edit router)
   invoices.add_routes(edit router)
   month_ends.add_routes(edit router)
+  forecasts.add_routes(edit router)
   reports.add_routes(edit router)
   drill_down.add_routes(edit router)
   router.health("/healthz", () => true)
