@@ -2,7 +2,7 @@
 // the end of one day. A total and its drill-down both take their rows from here, so that they
 // agree.
 import sql { Row }
-import time { Year, YearMonth }
+import time { Month, Year, YearMonth }
 import server/db { Tx }
 import ./access { Forecasts, Invoices, Orders, Plans, Revisions, Viewer }
 import ./commitment
@@ -85,6 +85,7 @@ pub fn Books.orders(self) -> sql.Rows<Numbered<OrderStatus>> {
 pub data LineKey is Row { department: Text, category: Text }
 
 data Revised is Row { line: LineKey, month: YearMonth, amount: Money }
+data Foreseen is Row { line: LineKey, month: Month, per_month: NotNegative }
 data Billed is Row { line: LineKey, first_month: YearMonth, last_month: YearMonth, amount: Money }
 
 // A report holds all of a year's orders at once, so it leaves out their texts.
@@ -109,6 +110,15 @@ pub fn Books.lines(self, edit tx: Tx) -> Map<LineKey, Line> {
     group by department, category, month
     """) {
     lines.get_or_insert(revised.line, Line()).budget[revised.month.month - 1] += revised.amount
+  }
+
+  // Each month goes by the latest forecast that covers it, and on a tie by the one loaded later.
+  for foreseen in tx.all<Foreseen>("""
+    select distinct on (department, category, month) department, category, month, per_month
+    from {@forecasts()}, generate_series(right(first_month, 2)::int, right(last_month, 2)::int) as month
+    order by department, category, month, made_on desc, id desc
+    """) {
+    lines.get_or_insert(foreseen.line, Line()).forecast[foreseen.month - 1] = foreseen.per_month
   }
 
   for billed in tx.all<Billed>("""

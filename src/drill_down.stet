@@ -58,6 +58,8 @@ data MonthShown {
   revisions: Money,
   budget: Money,
   remaining_plan: Money,
+  expected: Money,
+  remaining_forecast: Money,
 }
 
 data LineShown is Json {
@@ -73,14 +75,17 @@ fn show_line(open: OpenLine, edit tx: Tx) -> LineShown {
   line = open.books.lines(edit tx).get(open.key) else Line()  // Nothing may be filed under it yet.
   closed_through = open.books.closed_through(edit tx)
   progress = open.books.progress(closed_through)
-  remaining = line.remaining_plan(progress)
+  remaining_plan = line.remaining_plan(progress)
+  (expected, remaining_forecast) = (line.expected(), line.remaining_forecast(progress))
 
   months = List.filled_by(12, index => MonthShown {
     month: YearMonth { year, month: index + 1 },
     original_plan: line.original_plan[index],
     revisions: line.budget[index] - line.original_plan[index],
     budget: line.budget[index],
-    remaining_plan: remaining[index],
+    remaining_plan: remaining_plan[index],
+    expected: expected[index],
+    remaining_forecast: remaining_forecast[index],
   })
 
   LineShown { year, as_of, closed_through, total: line.figures(progress), months }

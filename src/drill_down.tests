@@ -24,7 +24,7 @@ test "a manager sees the months and the documents beneath a line" {
     expect line.json_at("total") == ann.get("/reports/2027").json_at("categories.0.total")
     expect line.json_at("months.5")
       == `{"month":"2027-06","original_plan":100.00,"revisions":50.00,"budget":150.00,`
-        + `"remaining_plan":30.00}`
+        + `"remaining_plan":30.00,"expected":150.00,"remaining_forecast":30.00}`
 
     expect ann.get("{software}/revisions").text_at("items.0.approved_by") == "The board"
     orders_shown = ann.get("{software}/orders")

@@ -172,6 +172,21 @@ fn bill(edit rng: random.Rng, edit filed: Filed, name: Str) {
   filed.line.invoices.push(new)
 }
 
+// Half are made on the day of the one before, so that many tie.
+fn foresee(edit rng: random.Rng, edit filed: Filed, name: Str) {
+  var items = List<Item>()
+  for number in 0..1 + rng.below(3) {
+    var day = any_day(edit rng, filed.line.year)
+    if filed.line.forecasts.last() is some(earlier) and rng.below(2) == 0 { day = earlier.day }
+    new = model.Forecast { span: any_span(edit rng), cents: max(rng.below(40) - 8, 0), day }
+    item = harness.forecast("{name}/{number}", dollars(new.cents)).under(filed)
+    items.push(item.for_span(filed.line.year, new.span).named("made_on", day_text(day)))
+    filed.line.forecasts.push(new)
+  }
+
+  save("forecasts", items)
+}
+
 // Sets the clock to a day before, in or after the years of the books, and returns that day.
 fn move_to_any_day(edit rng: random.Rng) -> Day {
   months_on = 2 + rng.below(26)
@@ -215,13 +230,14 @@ fn load_any_books(edit rng: random.Rng, today: Day) -> List<Filed> {
     if rng.below(4) > 0 { add_plan(edit rng, edit filed) }
   }
 
-  for step in 0..11 * lines.size {
+  for step in 0..13 * lines.size {
     at = rng.below(lines.size)
-    match rng.below(17) {
+    match rng.below(20) {
       0 => add_plan(edit rng, edit lines[at])
       1..=4 => revise(edit rng, edit lines[at], "R-{step}")
       5..=8 => place(edit rng, edit lines[at])
       9 | 10 => close(edit rng, edit lines[at])
+      11..=13 => foresee(edit rng, edit lines[at], "F-{step}")
       else => bill(edit rng, edit lines[at], "A-{step}")
     }
   }
@@ -285,6 +301,15 @@ fn expect_line(client: TestClient, filed: Filed, as_of: Day) {
     expect cents_at(shown, "months.{index}.remaining_plan") == cents
     expect cents_at(shown, "months.{index}.budget") == filed.line.budget_of(index + 1, as_of)
   }
+
+  for index, cents in filed.line.remaining_forecast(as_of) {
+    expect cents_at(shown, "months.{index}.remaining_forecast") == cents
+    expect cents_at(shown, "months.{index}.expected") == filed.line.expected_of(index + 1, as_of)
+  }
+
+  listed = client.get("{path}/forecasts{query}")
+  expect List.filled_by(listed.int_at("items.size"), at => cents_at(listed, "items.{at}.per_month"))
+    == filed.line.forecasts.filter(each => each.day.is_by(as_of)).map(each => each.cents)
 
   expect sum_of(client.get("{path}/revisions{query}"), "items", "amount") == amounts["revisions"]
   expect sum_of(client.get("{path}/orders{query}"), "items", "committed") == amounts["committed"]

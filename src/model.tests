@@ -12,6 +12,7 @@ pub data Span { first: Int, last: Int }
 pub data Revision { month: Int, cents: Int, day: Day }
 pub data Order { supplier: Text, span: Span, cents: Int, day: Day, closed: Day? = none }
 pub data Invoice { supplier: Text, span: Span, cents: Int, day: Day, order: Int? }
+pub data Forecast { span: Span, cents: Int, day: Day }
 pub data MonthEnd { year: Int, month: Int, day: Day }
 
 pub fn closed_through(month_ends: [MonthEnd], as_of: Day) -> (Int, Int)? {
@@ -25,6 +26,7 @@ pub data Line {
   revisions: List<Revision> = [],
   orders: List<Order> = [],
   invoices: List<Invoice> = [],
+  forecasts: List<Forecast> = [],  // These are in the order in which they were loaded.
   month_ends: List<MonthEnd> = [],
 }
 
@@ -33,6 +35,7 @@ pub fn Line.is_reported(self, as_of: Day) -> Bool {
     or @revisions.any(each => each.day.is_by(as_of))
     or @orders.any(each => each.day.is_by(as_of))
     or @invoices.any(each => each.day.is_by(as_of))
+    or @forecasts.any(each => each.day.is_by(as_of))
 }
 
 pub fn Line.budget_of(self, month: Int, as_of: Day) -> Int {
@@ -40,6 +43,13 @@ pub fn Line.budget_of(self, month: Int, as_of: Day) -> Int {
     + @revisions
       .filter(each => each.month == month and each.day.is_by(as_of))
       .sum(each => each.cents)
+}
+
+pub fn Line.expected_of(self, month: Int, as_of: Day) -> Int {
+  covering =
+    @forecasts.filter(each => each.span.first <= month <= each.span.last and each.day.is_by(as_of))
+  latest = covering.filter(each => covering.all(other => other.day.is_by(each.day)))
+  latest.last()?.cents else @budget_of(month, as_of)
 }
 
 pub fn Line.is_ever_below_zero(self) -> Bool {
@@ -100,10 +110,18 @@ fn Line.has_ended(self, month: Int, as_of: Day) -> Bool {
 
 // Returns each month's remaining plan, with January's first.
 pub fn Line.remaining_plan(self, as_of: Day) -> List<Int> {
+  @left_of(month => @budget_of(month, as_of), as_of)
+}
+
+pub fn Line.remaining_forecast(self, as_of: Day) -> List<Int> {
+  @left_of(month => @expected_of(month, as_of), as_of)
+}
+
+fn Line.left_of(self, cents_of: fn(Int) -> Int, as_of: Day) -> List<Int> {
   // Each cent of each month goes to whichever cost for that month ends first.
   var needs = @needs(as_of), remaining = List.filled(12, 0)
   for month in 1..=12 {
-    for _ in 0..@budget_of(month, as_of) {
+    for _ in 0..cents_of(month) {
       takers = needs.keys().filter(span => span.first <= month <= span.last and needs[span] > 0)
       if takers.min_by(span => span.last) is some(span) {
         needs[span] -= 1

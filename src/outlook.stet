@@ -53,7 +53,8 @@ spec fn is_open(year: Year, month: Int, closed_through: YearMonth?) -> Bool {
 
 pub type Line {
   pub readonly original_plan: Monthly = [0; 12],
-  pub budget: Monthly = [0; 12],  // This is the plan with its revisions.
+  pub budget: Monthly = [0; 12],                  // This is the plan with its revisions.
+  pub forecast: [NotNegative?; 12] = [none; 12],  // A month has none unless a forecast covers it.
   pub readonly costs: List<Cost> = [],
 }
   // There's one cost for each run of months, so a credit is always netted with its own run first.
@@ -61,6 +62,7 @@ pub type Line {
 
 pub fn Line.new(plan: Monthly = [0; 12]) -> Line {
   claim result.original_plan == plan and result.budget == plan and result.costs.is_empty()
+  claim every month in result.forecast { month is none }
 
   Line { original_plan: plan, budget: plan }
 }
@@ -105,14 +107,41 @@ pub fn Line.add(edit self, cost: Cost) {
   @costs[at].committed += cost.committed
 }
 
-// Returns what's still expected to be spent in each month, beyond what's billed or ordered.
+// Returns what each month should cost in all, including its bills and orders.
+pub fn Line.expected(self) -> Monthly {
+  claim every index in 0..12 { result[index] == (@forecast[index] else @budget[index]) }
+
+  var expected = @budget
+  for index, amount in @forecast {
+    if amount is some(foreseen) { expected[index] = foreseen }
+  }
+
+  expected
+}
+
+// Returns what's left of each month's budget, beyond what's billed or ordered.
 pub fn Line.remaining_plan(self, progress: Progress) -> Monthly {
   claim every index in 0..12 {
     result[index]
       == if index < progress.ended { 0 } else { phasing.unused_budget(@budget, @costs)[index] }
   }
 
-  var remaining = phasing.unused_budget(@budget, @costs)
+  @left_of(@budget, progress)
+}
+
+// Returns what's left of each month's expected amount, which costs take just as they take the
+// budget.
+pub fn Line.remaining_forecast(self, progress: Progress) -> Monthly {
+  claim every index in 0..12 {
+    result[index]
+      == if index < progress.ended { 0 } else { phasing.unused_budget(@expected(), @costs)[index] }
+  }
+
+  @left_of(@expected(), progress)
+}
+
+fn Line.left_of(self, amounts: Monthly, progress: Progress) -> Monthly {
+  var remaining = phasing.unused_budget(amounts, @costs)
   for index in 0..progress.ended { remaining[index] = 0 }
   remaining
 }
