@@ -2,7 +2,7 @@
 import json { Json }
 import ./money { Money }
 
-pub type Label = on_track | timing | overspending
+pub type Label = on_track | timing | at_risk | overspending
 
 // Only this module can make these, and the claims hold for every one that's sent.
 pub type Figures {
@@ -16,13 +16,20 @@ pub type Figures {
   pub readonly remaining_plan: Money,
   pub readonly outlook: Money,
   pub readonly headroom: Money,
+  pub readonly remaining_forecast: Money,
+  pub readonly forecast: Money,
+  pub readonly forecast_headroom: Money,
   pub readonly label: Label,
 }
   claim @budget == @original_plan + @revisions
   claim @gap == @spent - @budget_to_date
   claim @outlook == @spent + @committed + @remaining_plan
   claim @headroom == @budget - @outlook
-  claim (@label == :timing) == (@gap > 0 and @spent + @committed + @remaining_plan <= @budget)
+  claim @forecast == @spent + @committed + @remaining_forecast
+  claim @forecast_headroom == @budget - @forecast
+  claim (@label == :timing)
+    == (@gap > 0 and @spent + @committed + @remaining_plan <= @budget and @forecast <= @budget)
+  claim (@label == :at_risk) == (@outlook <= @budget < @forecast)
   claim (@label == :overspending) == (@spent + @committed + @remaining_plan > @budget)
 
 pub Figures is Json
@@ -35,15 +42,26 @@ pub data Basis {
   spent: Money = 0,
   committed: Money = 0,
   remaining_plan: Money = 0,
+  remaining_forecast: Money = 0,
 }
 
 pub fn Figures.new(basis: Basis) -> Figures {
-  Basis { original_plan, revisions, budget_to_date, spent, committed, remaining_plan } = basis
+  Basis {
+    original_plan,
+    revisions,
+    budget_to_date,
+    spent,
+    committed,
+    remaining_plan,
+    remaining_forecast,
+  } = basis
+
   budget = original_plan + revisions
   gap = spent - budget_to_date
   outlook = spent + committed + remaining_plan
   headroom = budget - outlook
-  label: Label = if headroom < 0 { :overspending } else if gap > 0 { :timing } else { :on_track }
+  forecast = spent + committed + remaining_forecast
+  forecast_headroom = budget - forecast
 
   Figures {
     original_plan,
@@ -56,6 +74,16 @@ pub fn Figures.new(basis: Basis) -> Figures {
     remaining_plan,
     outlook,
     headroom,
-    label,
+    remaining_forecast,
+    forecast,
+    forecast_headroom,
+    label: label_for(headroom, forecast_headroom, gap),
   }
+}
+
+// The outlook comes first, because a hoped-for saving isn't an approved one.
+fn label_for(headroom: Money, forecast_headroom: Money, gap: Money) -> Label {
+  if headroom < 0 { return :overspending }
+  if forecast_headroom < 0 { return :at_risk }
+  if gap > 0 { :timing } else { :on_track }
 }

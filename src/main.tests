@@ -270,8 +270,10 @@ fn expect_subtotals(report: Reply, list: Str, groups: Map<Text, List<Filed>>, as
   for at, code in groups.keys().sorted() {
     expect report.text_at("{list}.{at}.code") == code
     expect_total(report, "{list}.{at}.total", groups[code], as_of)
-    expect report.int_at("{list}.{at}.overspending_lines")
-      == groups[code].count(filed => model.label(filed.line.amounts(as_of)) == "overspending")
+    for label in ["overspending", "at_risk"] {
+      expect report.int_at("{list}.{at}.{label}_lines")
+        == groups[code].count(filed => model.label(filed.line.amounts(as_of)) == label)
+    }
   }
 }
 
@@ -293,7 +295,7 @@ fn expect_line(client: TestClient, filed: Filed, as_of: Day) {
   (shown, amounts) = (client.get(path + query), filed.line.amounts(as_of))
   expect_closed_through(shown, filed, as_of)
   expect_total(shown, "total", [filed], as_of)
-  for name in ["original_plan", "revisions", "budget", "remaining_plan"] {
+  for name in ["original_plan", "revisions", "budget", "remaining_plan", "remaining_forecast"] {
     expect sum_of(shown, "months", name) == amounts[name]
   }
 

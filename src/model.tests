@@ -138,6 +138,7 @@ fn Line.left_of(self, cents_of: fn(Int) -> Int, as_of: Day) -> List<Int> {
 pub fn Line.amounts(self, as_of: Day) -> Map<Text, Int> {
   spent = @invoices.filter(each => each.day.is_by(as_of)).sum(each => each.cents)
   remaining = @remaining_plan(as_of).sum()
+  foreseen = @remaining_forecast(as_of).sum()
 
   var committed = 0, budget = 0, to_date = 0
   for number in 0..@orders.size { committed += @committed_by(number, as_of) }
@@ -159,10 +160,14 @@ pub fn Line.amounts(self, as_of: Day) -> Map<Text, Int> {
     ("remaining_plan", remaining),
     ("outlook", spent + committed + remaining),
     ("headroom", budget - spent - committed - remaining),
+    ("remaining_forecast", foreseen),
+    ("forecast", spent + committed + foreseen),
+    ("forecast_headroom", budget - spent - committed - foreseen),
   ])
 }
 
 pub fn label(amounts: Map<Text, Int>) -> Str {
   if amounts["outlook"] > amounts["budget"] { return "overspending" }
+  if amounts["forecast"] > amounts["budget"] { return "at_risk" }
   if amounts["spent"] > amounts["budget_to_date"] { "timing" } else { "on_track" }
 }

@@ -70,8 +70,8 @@ test "bills that come after their months still show the overrun" {
     expect_closed_through("2020-06-30", "2020-05")
     expect_totals(
       "2020-06-30",
-      "spent remaining_plan outlook label",
-      "550.00 700.00 1250.00 overspending",
+      "spent remaining_plan outlook forecast label",
+      "550.00 700.00 1250.00 1250.00 overspending",
     )
     expect_totals("2020-07-05", "spent remaining_plan outlook", "660.00 600.00 1260.00")
     expect_closed_through("2020-01-31", none)

@@ -155,6 +155,7 @@ pub fn Line.figures(self, progress: Progress) -> Figures {
   claim result.spent.units == @costs.sum(cost => cost.spent.units)
   claim result.committed.units == @costs.sum(cost => cost.committed.units)
   claim result.remaining_plan.units == @remaining_plan(progress).sum(amount => amount.units)
+  claim result.remaining_forecast.units == @remaining_forecast(progress).sum(amount => amount.units)
 
   // The harms. Nobody is told that all is well when the money is already spent or promised.
   claim if result.spent + result.committed > result.budget { result.label == :overspending }
@@ -178,6 +179,7 @@ pub fn Line.figures(self, progress: Progress) -> Figures {
     spent: @costs.sum(cost => cost.spent),
     committed: @costs.sum(cost => Money(cost.committed)),
     remaining_plan: total(remaining),
+    remaining_forecast: total(@remaining_forecast(progress)),
   })
 }
 

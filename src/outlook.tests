@@ -39,6 +39,14 @@ test "an order can overspend before anything is billed" {
   expect shown.gap == -200 and shown.outlook == 1300 and shown.label == :overspending
 }
 
+test "an early bill is still timing if the forecast fits, and is at risk if it's a cent over" {
+  var line = Line { budget: [100; 12], costs: [billed(1, 100), billed(2, 100), billed(6, 100)] }
+  line.forecast[11] = 100
+  expect line.figures(end_of_february).label == :timing
+  line.forecast[11] = 100.01
+  expect line.figures(end_of_february).label == :at_risk
+}
+
 test "a month's unused plan remains until the month ends" {
   costs: List<Cost> = [billed(1, 150), billed(2, 20)]
   expect figures_of(costs, Progress { begun: 2, ended: 1 }).label == :overspending

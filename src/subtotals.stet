@@ -14,6 +14,9 @@ type Column =
   | remaining_plan
   | outlook
   | headroom
+  | remaining_forecast
+  | forecast
+  | forecast_headroom
 
 spec fn cents(shown: Figures, column: Column) -> Int {
   match column {
@@ -27,6 +30,9 @@ spec fn cents(shown: Figures, column: Column) -> Int {
     :remaining_plan => shown.remaining_plan.units
     :outlook => shown.outlook.units
     :headroom => shown.headroom.units
+    :remaining_forecast => shown.remaining_forecast.units
+    :forecast => shown.forecast.units
+    :forecast_headroom => shown.forecast_headroom.units
   }
 }
 
@@ -49,6 +55,8 @@ spec fn overruns(lines: [FiledLine]) -> Int {
   lines.count(line => line.figures.label == :overspending)
 }
 
+spec fn risks(lines: [FiledLine]) -> Int { lines.count(line => line.figures.label == :at_risk) }
+
 fn total(lines: [FiledLine]) -> Figures {
   claim every column: Column { cents(result, column) == sum_of(lines, column) }
 
@@ -64,6 +72,7 @@ fn total(lines: [FiledLine]) -> Figures {
     spent: lines.sum(line => line.figures.spent),
     committed: lines.sum(line => line.figures.committed),
     remaining_plan: lines.sum(line => line.figures.remaining_plan),
+    remaining_forecast: lines.sum(line => line.figures.remaining_forecast),
   })
 
   prove cents(sum, :headroom) == lines.sum(line => cents(line.figures, :headroom))
@@ -71,8 +80,13 @@ fn total(lines: [FiledLine]) -> Figures {
 }
 
 // A subtotal is labeled by its own figures, in which one line's savings can cover another's
-// overrun. So it also counts the lines that are overspending.
-pub data Subtotal is Json { code: Text, total: Figures, overspending_lines: Int }
+// overrun. So it also counts the lines that are overspending, and those that are at risk.
+pub data Subtotal is Json {
+  code: Text,
+  total: Figures,
+  overspending_lines: Int,
+  at_risk_lines: Int,
+}
 
 // Returns a subtotal for each code, in the order of the codes.
 fn by_code(lines: [FiledLine], grouping: Grouping) -> List<Subtotal> {
@@ -94,6 +108,10 @@ fn by_code(lines: [FiledLine], grouping: Grouping) -> List<Subtotal> {
       == overruns(lines.filter(line => line.code(grouping) == subtotal.code))
   }
 
+  claim every subtotal in result {
+    subtotal.at_risk_lines == risks(lines.filter(line => line.code(grouping) == subtotal.code))
+  }
+
   claim every line in lines {
     any subtotal in result { subtotal.code == line.code(grouping) }
   }
@@ -103,6 +121,7 @@ fn by_code(lines: [FiledLine], grouping: Grouping) -> List<Subtotal> {
     code: group.key,
     total: total(group.value),
     overspending_lines: group.value.count(line => line.figures.label == :overspending),
+    at_risk_lines: group.value.count(line => line.figures.label == :at_risk),
   })
 
   prove every column: Column {
@@ -146,6 +165,14 @@ pub fn break_down(lines: [FiledLine]) -> Breakdown {
 
   claim every each in result.categories {
     each.overspending_lines == overruns(lines.filter(line => line.category == each.code))
+  }
+
+  claim every each in result.departments {
+    each.at_risk_lines == risks(lines.filter(line => line.department == each.code))
+  }
+
+  claim every each in result.categories {
+    each.at_risk_lines == risks(lines.filter(line => line.category == each.code))
   }
 
   // The harm: other lines' savings hide an overrun, so that nothing in the report points to it.
