@@ -2,7 +2,7 @@
 // the end of one day. A total and its drill-down both take their rows from here, so that they
 // agree.
 import sql { Row }
-import time { Month, Year, YearMonth }
+import time { Year, YearMonth }
 import server/db { Tx }
 import ./access { Forecasts, Invoices, Orders, Plans, Revisions, Viewer }
 import ./commitment
@@ -85,8 +85,14 @@ pub fn Books.orders(self) -> sql.Rows<Numbered<OrderStatus>> {
 pub data LineKey is Row { department: Text, category: Text }
 
 data Revised is Row { line: LineKey, month: YearMonth, amount: Money }
-data Foreseen is Row { line: LineKey, month: Month, per_month: NotNegative }
 data Billed is Row { line: LineKey, first_month: YearMonth, last_month: YearMonth, amount: Money }
+
+data Foreseen is Row {
+  line: LineKey,
+  first_month: YearMonth,
+  last_month: YearMonth,
+  per_month: NotNegative,
+}
 
 // A report holds all of a year's orders at once, so it leaves out their texts.
 data Promised is Row {
@@ -112,13 +118,17 @@ pub fn Books.lines(self, edit tx: Tx) -> Map<LineKey, Line> {
     lines.get_or_insert(revised.line, Line()).budget[revised.month.month - 1] += revised.amount
   }
 
-  // Each month goes by the latest forecast that covers it, and on a tie by the one loaded later.
+  // The latest forecast of each run of months is enough. Later ones replace earlier ones where they
+  // overlap, and on a tie the one that was loaded later does.
   for foreseen in tx.all<Foreseen>("""
-    select distinct on (department, category, month) department, category, month, per_month
-    from {@forecasts()}, generate_series(right(first_month, 2)::int, right(last_month, 2)::int) as month
-    order by department, category, month, made_on desc, id desc
+    select department, category, first_month, last_month, per_month from (
+      select distinct on (department, category, first_month, last_month) * from {@forecasts()}
+      order by department, category, first_month, last_month, made_on desc, id desc
+    ) as latest
+    order by made_on, id
     """) {
-    lines.get_or_insert(foreseen.line, Line()).forecast[foreseen.month - 1] = foreseen.per_month
+    edit line = lines.get_or_insert(foreseen.line, Line())
+    line.foresee(foreseen.first_month.month, foreseen.last_month.month, foreseen.per_month)
   }
 
   for billed in tx.all<Billed>("""

@@ -53,8 +53,8 @@ spec fn is_open(year: Year, month: Int, closed_through: YearMonth?) -> Bool {
 
 pub type Line {
   pub readonly original_plan: Monthly = [0; 12],
-  pub budget: Monthly = [0; 12],                  // This is the plan with its revisions.
-  pub forecast: [NotNegative?; 12] = [none; 12],  // A month has none unless a forecast covers it.
+  pub budget: Monthly = [0; 12],                           // This is the plan with its revisions.
+  pub readonly forecast: [NotNegative?; 12] = [none; 12],  // This is none where no forecast covers.
   pub readonly costs: List<Cost> = [],
 }
   // There's one cost for each run of months, so a credit is always netted with its own run first.
@@ -105,6 +105,18 @@ pub fn Line.add(edit self, cost: Cost) {
 
   @costs[at].spent += cost.spent
   @costs[at].committed += cost.committed
+}
+
+// Applies a forecast, in place of any earlier one for those months.
+pub fn Line.foresee(edit self, first: Month, last: Month, per_month: NotNegative) {
+  claim every index in 0..12 {
+    @forecast[index]
+      == if first <= index + 1 <= last { some(per_month) } else { (old @forecast)[index] }
+  }
+
+  claim @original_plan == old @original_plan and @budget == old @budget and @costs == old @costs
+
+  for index in first - 1..last { @forecast[index] = per_month }
 }
 
 // Returns what each month should cost in all, including its bills and orders.

@@ -41,9 +41,9 @@ test "an order can overspend before anything is billed" {
 
 test "an early bill is still timing if the forecast fits, and is at risk if it's a cent over" {
   var line = Line { budget: [100; 12], costs: [billed(1, 100), billed(2, 100), billed(6, 100)] }
-  line.forecast[11] = 100
+  line.foresee(12, 12, 100)
   expect line.figures(end_of_february).label == :timing
-  line.forecast[11] = 100.01
+  line.foresee(12, 12, 100.01)
   expect line.figures(end_of_february).label == :at_risk
 }
 
