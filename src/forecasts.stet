@@ -76,6 +76,10 @@ fn load_forecasts(finance: Finance, edit tx: Tx, load: Load<NewForecast>) -> Loa
   for index, item in load.items { sent.push(item.checked(index, filing, known)) }
 
   added = loads.new_among(sent, known.by_key)
+
+  // Ids break ties, so loads take turns from here to their commits. Two at once would mix their
+  // ids.
+  tx.execute("select pg_advisory_xact_lock(hashtext(current_schema() || '.forecast'))")
   _ = tx.insert_all(forecasts, added)
   Loaded(sent.size, added.size)
 }
