@@ -17,8 +17,8 @@ pub fn add_routes(edit router: http.Router<Bearer>) {
   })
 }
 
-// A report adds up a whole year's orders.
-pub fn limits() -> http.Options { http.Options { cpu: 5s } }
+// A report adds up a whole year's orders. This leaves room for 700,000 with the longest codes.
+pub fn limits() -> http.Options { http.Options { cpu: 5s, memory: 384 << 20 } }
 
 pub data When is http.Query { as_of: Day? }
 

@@ -35,6 +35,12 @@ loads = {
         for n in numbers
     ],
     "closings": [{"order": text(n), "closed_on": "2027-03-01"} for n in numbers],
+    "forecasts": [
+        {**FILED, "reference": text(n), "first_month": "2027-01", "last_month": "2027-12",
+         "per_month": float(LARGEST), "made_on": "2027-01-01", "description": text(n, 500)}
+        for n in numbers
+    ],
+    "month-ends": [{"month": f"{1020 + n}-12", "closed_on": "2020-01-10"} for n in numbers],
 }
 
 with running(0) as first, running(1) as second, ThreadPoolExecutor() as pool:
@@ -46,11 +52,13 @@ with running(0) as first, running(1) as second, ThreadPoolExecutor() as pool:
         assert sorted(added) == [0, 1000], kind
 
 with running() as server:
-    total = server.ok("GET", "/reports/2027?as_of=2027-02-28")["total"]
+    report = server.ok("GET", "/reports/2027?as_of=2027-02-28")
+    total = report["total"]
+    assert (report["closed_through"], total["forecast"]) == ("2019-12", 1011 * LARGEST)
     assert (total["budget"], total["spent"], total["committed"]) == (1012 * LARGEST, 1000 * LARGEST, 0)
     assert total["label"] == "timing"
 
-    for kind in ["revisions", "orders", "invoices"]:
+    for kind in ["revisions", "orders", "invoices", "forecasts"]:
         path = f"/reports/2027/{CODE}/{CODE}/{kind}?as_of=2027-02-28"
         page = server.ok("GET", path)
         items = page["items"] + server.ok("GET", f"{path}&after={page['next']}")["items"]
