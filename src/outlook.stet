@@ -149,7 +149,25 @@ pub fn Line.remaining_forecast(self, progress: Progress) -> Monthly {
       == if index < progress.ended { 0 } else { phasing.unused_budget(@expected(), @costs)[index] }
   }
 
+  // The harm: a cost that was forecast is counted again when it's ordered or billed. While the
+  // costs fit what their months expect, the year comes to no more than that.
+  claim if phasing.all_fit(@expected(), @costs) {
+    net_cents(@costs) + result.sum(amount => amount.units)
+      <= @expected().sum(amount => amount.units)
+  }
+
+  // Nor does it come to less, until a month has ended or a run of months has a surplus of credit.
+  claim if progress.ended == 0
+      and @costs.all(cost => cost.spent.units + cost.committed.units >= 0) {
+    net_cents(@costs) + result.sum(amount => amount.units)
+      >= @expected().sum(amount => amount.units)
+  }
+
   @left_of(@expected(), progress)
+}
+
+spec fn net_cents(costs: [Cost]) -> Int {
+  costs.sum(cost => cost.spent.units + cost.committed.units)
 }
 
 fn Line.left_of(self, amounts: Monthly, progress: Progress) -> Monthly {
@@ -180,6 +198,11 @@ pub fn Line.figures(self, progress: Progress) -> Figures {
   // Nor is it overspending when the bills and orders fit their months, however early they came.
   claim if phasing.all_fit(@budget, @costs) { result.label != :overspending }
 
+  // A line that nobody has made a forecast for is never at risk.
+  claim if @forecast.all(month => month is none) {
+    result.forecast == result.outlook and result.label != :at_risk
+  }
+
   remaining = @remaining_plan(progress)
   proof later_months_remain(@budget, remaining, progress.begun)
 
@@ -193,6 +216,15 @@ pub fn Line.figures(self, progress: Progress) -> Figures {
     remaining_plan: total(remaining),
     remaining_forecast: total(@remaining_forecast(progress)),
   })
+}
+
+// The harm: a forecast changes the budget or the outlook, or hides an overrun.
+pub proof fn forecasts_leave_the_outlook(one: Line, other: Line, progress: Progress) {
+  require one.budget == other.budget and one.costs == other.costs
+  claim one.figures(progress).budget == other.figures(progress).budget
+  claim one.figures(progress).outlook == other.figures(progress).outlook
+  claim (one.figures(progress).label == :overspending)
+    == (other.figures(progress).label == :overspending)
 }
 
 proof fn later_months_remain(budget: Monthly, remaining: Monthly, begun: MonthCount) {

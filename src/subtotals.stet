@@ -124,6 +124,12 @@ fn by_code(lines: [FiledLine], grouping: Grouping) -> List<Subtotal> {
     at_risk_lines: group.value.count(line => line.figures.label == :at_risk),
   })
 
+  prove every subtotal in subtotals {
+    groups.get(subtotal.code) is some(group)
+      and subtotal.overspending_lines == overruns(group)
+      and subtotal.at_risk_lines == risks(group)
+  }
+
   prove every column: Column {
     subtotals.sum(subtotal => cents(subtotal.total, column)) == sum_of(lines, column)
   } by {
@@ -182,6 +188,14 @@ pub fn break_down(lines: [FiledLine]) -> Breakdown {
         and result.categories.any(
           each => each.code == line.category and each.overspending_lines > 0
         )
+    }
+  }
+
+  // The same for a line that's at risk.
+  claim every line in lines {
+    if line.figures.label == :at_risk {
+      result.departments.any(each => each.code == line.department and each.at_risk_lines > 0)
+        and result.categories.any(each => each.code == line.category and each.at_risk_lines > 0)
     }
   }
 
