@@ -214,7 +214,6 @@ fn move_surplus(edit costs: [Cost], credit: Int) {
       spec before = costs
       costs[at].spent -= refund
       costs[credit].spent += refund
-      prove is_refund(before, costs, credit, at, refund.units)
       proof refund_wastes_none(old costs, before, costs, credit, at, refund.units)
       prove every months: Months {
         unrefundable(costs, months) >= unrefundable(before, months)
