@@ -47,8 +47,8 @@ None.
 - The year begins on 1 January. There's one organization, and one currency.
 - A document counts from its own date on, and not from when it was loaded. So a post-dated one isn't
   in today's report, and loading a back-dated one changes the reports of earlier days.
-- A report is as of the end of its day, so on its last day a month has ended. Today counts in the same
-  way, so a month has really ended once its last day has begun in UTC.
+- A report is as of the end of its day, so by the calendar a month has ended on its last day. Today
+  counts in the same way, so a month has really ended once its last day has begun in UTC.
 - An order or an invoice counts in the year of the months that it's for, whatever its date. One that
   spans two years, departments or categories is loaded as several, each with its own number.
 - A revision or a forecast is known by its reference, an order by its number, and an invoice by its
