@@ -100,6 +100,19 @@ test "a month goes by its latest forecast, and on a tie by the one that was load
   })
 }
 
+test "of forecasts for the very same months, the latest counts, and then the last loaded" {
+  with_plan_for_2020(() => {
+    save("forecasts", [
+      made_on("2020-01-10", "F-2", "150").for_months(6, 7),
+      made_on("2020-01-10", "F-1", "80").for_months(6, 7),
+      made_on("2020-01-05", "F-3", "200").for_months(6, 7),
+    ])
+
+    expect by_month("2020-01-09", "expected", 6, 7) == "200.00 200.00"
+    expect by_month("2020-01-10", "expected", 6, 7) == "80.00 80.00"
+  })
+}
+
 test "a price rise is at risk until it's approved, and isn't counted again as it's ordered or billed" {
   with_plan_for_2020(() => {
     save("invoices", [1, 2, 3].map(month => billed_on("2020-0{month}-15", "100")))
