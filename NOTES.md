@@ -1,7 +1,10 @@
 # Notes
 
 ## Open questions about the spec
-None.
+- Should a forecast's reference belong to its department, for everyone? A manager is to get the same
+  reply as finance, but a 409 for a reference that only another department has would break rule 5. So
+  that manager's forecast is added. Finance still gets the 409, even where it was a manager who took
+  the reference, and then has to choose another.
 
 ## Rules that must always hold
 1. No cent counts twice. An invoice against an order lowers the open commitment by what it bills,
@@ -10,8 +13,8 @@ None.
 3. A gap is called timing only when spending, commitments and the remaining plan still fit the
    year's budget. If they don't fit, I'm told that it's overspending.
 4. A bill that only came early isn't called overspending.
-5. A manager sees only their own departments, even in a total, a refusal or a page's `next`, and only
-   finance loads anything.
+5. A manager sees only their own departments, even in a total, a refusal or a page's `next`. Only
+   finance loads anything but forecasts.
 6. A load is saved whole or not at all, and what was loaded is never rewritten or lost.
 7. Once a line has its plan, its budget changes only by an approved revision, and no month's budget
    is ever below zero.
@@ -27,6 +30,8 @@ None.
 14. From the first close on, no report takes an open month's plan or forecast as saved.
 15. A forecast never changes the budget or the outlook, and never hides an overrun.
 16. A cost that was forecast isn't counted again when it's ordered or billed.
+17. A manager's load changes nothing but the forecasts of the departments that they manage.
+18. A forecast gives the same figures, whoever loaded it.
 
 ## Other rules
 - Each order and invoice says which months of the plan it's for, and the remaining plan is the part
@@ -44,6 +49,11 @@ None.
 - A forecast can't be withdrawn. Mend it by another with the same `made_on`. Once a month has one, a
   revision no longer changes what that month expects.
 - Of two loads of forecasts at the same moment, all of one counts as loaded later than the other.
+- Who loaded a forecast isn't recorded.
+- A manager's item for a department that doesn't exist gets 403, like one for someone else's. That
+  comes before any other refusal of the load, unless its body can't be read or a field is malformed.
+- A load that's under way when its manager loses the department either counts as having come first,
+  or is refused. After that, even a forecast that they did load gets 403 if they send it again.
 - The year begins on 1 January. There's one organization, and one currency.
 - A document counts from its own date on, and not from when it was loaded. So a post-dated one isn't
   in today's report, and loading a back-dated one changes the reports of earlier days.
@@ -53,6 +63,8 @@ None.
   spans two years, departments or categories is loaded as several, each with its own number.
 - A revision or a forecast is known by its reference, an order by its number, and an invoice by its
   supplier and number, across all years. A forecast may have the same reference as a revision.
+- A forecast's reference is looked for only in the departments that its sender can see, so two
+  departments may come to have the same one. An item then means the one in its own department.
 - A number, or a month-end's month, that comes twice in one load is refused, even if both items are
   the same. Two stored documents that now have one name may be sent again in one load, each just as
   it was.
