@@ -211,5 +211,11 @@ pub Migrations is db.Schema {
     ),
     db_rules.on_update("forecast_is_final", "forecast", "false"),
     db_rules.on_delete("forecast_is_kept", "forecast", "false"),
+    // Refusing a reference that another department has would tell a manager about its books.
+    db.step(
+      "index_forecast_by_key",
+      "create unique index concurrently if not exists forecast_by_key on forecast (key, department)",
+    ),
+    db.step("share_forecast_keys", "alter table forecast drop constraint forecast_key_key"),
   ]
 }

@@ -5,7 +5,7 @@ import tasks
 import server/scenarios
 import server/test_db
 import ./harness {
-  closing, forecast, invoice, month_end, order, plan, revision, save, test_keys, with_server,
+  closing, forecast, invoice, load, month_end, order, plan, revision, save, test_keys, with_server,
 }
 import ./money { Money }
 
@@ -54,6 +54,35 @@ test "the database refuses to rewrite or delete a document, or to misfile an inv
         """)
         == (department == "sales")
     }
+  })
+}
+
+// This goes past the route, and stores the harness's forecast with the reference F-1.
+fn can_forecast(department: Str) -> Bool {
+  not is_refused("""
+    insert into forecast (key, reference, department, category, first_month, last_month, per_month,
+      made_on, description)
+    values ('f-1', 'F-1', {department}, 'software', '2027-06', '2027-06', 120, '2027-02-01', '')
+    """)
+}
+
+test "each department has a forecast's reference at most once, and each can be sent again" {
+  with_server(() => {
+    ours = forecast("F-1", "120")
+    theirs = ours.named("department", "sales")
+    save("forecasts", [ours])
+    expect load("forecasts", [theirs]).text_at("code") == "differs"
+    expect load("forecasts", [ours, theirs]).status() == 400
+
+    expect not can_forecast("it")
+    expect can_forecast("sales")
+    for item in [ours, theirs] {
+      expect load("forecasts", [item]).body == `{"added":0,"unchanged":1}`
+      expect load("forecasts", [item.set("per_month", "121")]).text_at("code") == "differs"
+      expect load("forecasts", [item, item]).status() == 400
+    }
+
+    expect load("forecasts", [theirs, ours]).body == `{"added":0,"unchanged":2}`
   })
 }
 

@@ -5,12 +5,11 @@ import time { YearMonth }
 import server/db { Tx }
 import server/http
 import server/verbs { Verbs }
-import ./access { Bearer, Finance }
+import ./access { Bearer, Finance, Forecasts }
 import ./directory { Filing }
 import ./loads { Keyed, Load, Loaded }
 import ./money { PlanAmount }
-import ./names { Code, Day, Description, Identifier, Identity }
-import ./stored { Identified, Stored }
+import ./names { Code, Day, Description, Identifier }
 
 pub fn add_routes(edit router: http.Router<Bearer>) {
   router.with(loads.limits(), group => group.change("POST /forecasts", load_forecasts))
@@ -38,16 +37,48 @@ pub data Forecast is Json, Row {
   description: Text,
 }
 
-pub Forecast is Identified {
-  fn identity(self) -> Identity { Identity(@reference) }
+// Stored forecasts that a load names. Several departments may have one reference, so each forecast
+// is under its `filed_key`.
+type Known {
+  by_filed_key: Map<Text, Forecast> = Map(),
+  one_with_key: Map<Text, Text> = Map(),  // For each reference's key, a filed key that has it
 }
 
-fn NewForecast.checked(
-  self,
-  index: Int,
-  filing: Filing,
-  known: Stored<Forecast>,
-) -> Keyed<Forecast> {
+// No reference's key has a line break, so this is never taken for one.
+fn filed_key(department: Str, key: Str) -> Text { "{department}\n{key}" }
+
+// Every department may have the same references, so of those that no item is for, one is enough.
+fn Known.read(edit tx: Tx, visible: sql.Rows<Forecasts>, items: [NewForecast]) -> Known {
+  departments = items.map(item => item.department)
+  keys = items.map(item => names.key(item.reference))
+
+  var known = Known {}
+  for row in tx.all<Keyed<Forecast>>("""
+    select distinct on (key, sent_for) * from (
+      select *, case
+        when (department, key) in (select * from unnest({departments}::text[], {keys}::text[]))
+        then department end as sent_for
+      from {visible} where key = any({keys})
+    ) as found
+    order by key, sent_for, department
+    """) {
+    filed = filed_key(row.document.department, row.key)
+    known.by_filed_key[filed] = row.document
+    known.one_with_key[row.key] = filed
+  }
+
+  known
+}
+
+// Returns the filed key of the stored forecast with this reference, preferring the department's
+// own, or else the key for a new one.
+fn Known.key_for(self, department: Str, reference: Str) -> Text {
+  key = names.key(reference)
+  own = filed_key(department, key)
+  if @by_filed_key.has(own) { own } else { @one_with_key.get(key) else key }
+}
+
+fn NewForecast.checked(self, index: Int, filing: Filing, known: Known) -> Keyed<Forecast> {
   filing.check(index, @department, @category)
   last_month = @last_month else @first_month
   loads.check_months(index, @first_month, last_month)
@@ -63,19 +94,18 @@ fn NewForecast.checked(
     description: @description,
   }
 
-  Keyed { key: known.key_for(forecast.identity()), document: forecast }
+  Keyed { key: known.key_for(@department, @reference), document: forecast }
 }
 
 fn load_forecasts(finance: Finance, edit tx: Tx, load: Load<NewForecast>) -> Loaded {
   filing = Filing.read(finance, edit tx)
   forecasts = access.all_forecasts(finance)
-  wanted = load.items.map(item => Identity(item.reference))
-  known = stored.read<Forecast, access.Forecasts>(finance, edit tx, forecasts, wanted)
+  known = Known.read(edit tx, forecasts.read_only(), load.items)
 
   var sent = List<Keyed<Forecast>>()
   for index, item in load.items { sent.push(item.checked(index, filing, known)) }
 
-  added = loads.new_among(sent, known.by_key)
+  added = loads.new_among(sent, known.by_filed_key)
 
   // Ids break ties, so loads take turns from here to their commits. Two at once would mix their
   // ids.
