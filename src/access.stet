@@ -98,6 +98,22 @@ pub fn Viewer.only(self, department: Str) -> Viewer {
   Viewer { codes: [department] }
 }
 
+// Someone who loads forecasts, which they may do for the departments that they can see.
+pub check Forecaster { pub readonly viewer: Viewer, is_finance: Bool }
+
+pub Forecaster is verbs.Caller<Bearer> {
+  checks = ["current_token", "own_departments"]
+
+  fn admit(take by: MaybeStaff<Bearer>, _: (), edit tx: Tx) -> Forecaster {
+    Forecaster { viewer: Viewer.of(by, edit tx), is_finance: by.staff is not none }
+  }
+}
+
+// To a manager, a department that doesn't exist is like someone else's. Finance is forbidden none.
+pub fn Forecaster.is_forbidden(self, department: Str) -> Bool {
+  not @is_finance and not @viewer.codes.has(department)
+}
+
 // ## Tables
 
 pub type Accounts {}
@@ -192,7 +208,7 @@ pub fn Viewer.closings(self) -> sql.Rows<Closings> {
 
 pub fn earlier_keys(_: Finance) -> sql.Rows<EarlierKeys> { EarlierKeys.rows().read_only() }
 
-// ## What finance may change
+// ## What may be changed
 
 pub type Whole<T> = sql.Writable<T, sql.Everyone>
 
@@ -212,5 +228,10 @@ pub fn all_revisions(_: Finance) -> Whole<Revisions> { Revisions.rows() }
 pub fn all_orders(_: Finance) -> Whole<Orders> { Orders.rows() }
 pub fn all_closings(_: Finance) -> Whole<Closings> { Closings.rows() }
 pub fn all_invoices(_: Finance) -> Whole<Invoices> { Invoices.rows() }
-pub fn all_forecasts(_: Finance) -> Whole<Forecasts> { Forecasts.rows() }
 pub fn all_month_ends(_: Finance) -> Whole<MonthEnds> { MonthEnds.rows() }
+
+// Writing any other row fails with 403.
+pub fn Forecaster.forecasts(self) -> sql.Writable<Forecasts, sql.Everyone> {
+  if @is_finance { return Forecasts.rows() }
+  Forecasts.rows().restrict_to("department = any({@viewer.codes})")
+}

@@ -12,7 +12,7 @@ with scenarios, Keys, keys.KeyChecks = test_keys()
 
 const finance_only: List<Text> = [
   "/accounts/*", "/plans", "/revisions", "/orders", "/closings", "/invoices", "/month-ends",
-  "/forecasts", "/departments/:department/*", "/categories/:category",
+  "/departments/:department/*", "/categories/:category",
 ]
 
 // Each department has a manager, and documents of each kind.
@@ -36,6 +36,8 @@ fn set_up_department(name: Str) -> Customer {
   save("closings", [closing("PO-{name}", "2027-02-20")])
   foreseen = forecast("F-{name}", "{annual + 7}").named("last_month", "2027-07")
   save("forecasts", [foreseen.named("department", name).named("description", name)])
+  own = forecast("own {name}", "{annual + 9}").named("department", name)
+  save("forecasts", [own.named("description", name)], manager)
   expect load("month-ends", [month_end("2027-01", "2027-02-10")]).status() == 200
 
   line = "/{name}/software"
@@ -165,10 +167,18 @@ fn every_reply(manager: TestClient) -> List<Text> {
     load("closings", [closing("PO-hr", "2027-02-21")], manager),
     load("invoices", [invoice("A-hr", "1").named("order", "PO-hr")], manager),
     load("month-ends", [month_end("2027-02", "2027-02-28")], manager),
+    load("forecasts", [forecast("F-hr", "700").named("department", "hr")], manager),
+    load("forecasts", [forecast("F-new", "1").named("department", "hr")], manager),
+    load("forecasts", [forecast("F-new", "1").named("department", "sales")], manager),
+
+    // A reference can be tried, to ask whether someone else has it.
     load("forecasts", [forecast("F-hr", "1")], manager),
+    load("forecasts", [forecast("F-hr", "1"), forecast("F-sales", "1")], manager),
+    load("forecasts", [forecast("F-hr", "2")], manager),
   ]
 
-  replies + writes.map(reply => transcribed("a write", reply))
+  replies += writes.map(reply => transcribed("a write", reply))
+  replies + pages(manager, "/reports/2027/it/software/forecasts")
 }
 
 fn replies_to_ann(has_others: Bool) -> List<Text> {
@@ -201,6 +211,7 @@ test "no reply to a manager depends on another department's books, or on whether
   set_time_limit(5m)
   (alone, among_others) = (replies_to_ann(false), replies_to_ann(true))
   expect alone.any(reply => reply.contains(`"number":"A-3"`))
+  expect alone.any(reply => reply.contains(`"reference":"F-sales"`))
   expect among_others.size == alone.size
   for at, reply in alone { expect among_others[at] == reply }
 }

@@ -90,8 +90,12 @@ fn unassign_manager(finance: Finance, edit tx: Tx, department: Code, account: In
 pub type Filing { departments: Set<Text>, categories: Set<Text> }
 
 pub fn Filing.read(finance: Finance, edit tx: Tx) -> Filing {
+  Filing.within(access.all_departments(finance).read_only(), edit tx)
+}
+
+pub fn Filing.within(departments: sql.Rows<access.Departments>, edit tx: Tx) -> Filing {
   Filing {
-    departments: Set.of(tx.all<Text>("select code from {access.all_departments(finance)}")),
+    departments: Set.of(tx.all<Text>("select code from {departments}")),
     categories: Set.of(tx.all<Text>("select code from {access.categories()}")),
   }
 }

@@ -1,11 +1,12 @@
-// What finance expects some months of a line to cost in all, whatever their budget is.
+// What finance or a manager expects some months of a line to cost in all, whatever their budget is.
+import error
 import json { Json }
 import sql { Row }
 import time { YearMonth }
 import server/db { Tx }
 import server/http
 import server/verbs { Verbs }
-import ./access { Bearer, Finance, Forecasts }
+import ./access { Bearer, Forecaster, Forecasts }
 import ./directory { Filing }
 import ./loads { Keyed, Load, Loaded }
 import ./money { PlanAmount }
@@ -97,9 +98,16 @@ fn NewForecast.checked(self, index: Int, filing: Filing, known: Known) -> Keyed<
   Keyed { key: known.key_for(@department, @reference), document: forecast }
 }
 
-fn load_forecasts(finance: Finance, edit tx: Tx, load: Load<NewForecast>) -> Loaded {
-  filing = Filing.read(finance, edit tx)
-  forecasts = access.all_forecasts(finance)
+fn check_departments(sender: Forecaster, items: [NewForecast]) {
+  if items.find_where(item => sender.is_forbidden(item.department)) is some(index) {
+    fail loads.about(index, error.forbidden("is for a department that you don't manage"))
+  }
+}
+
+fn load_forecasts(sender: Forecaster, edit tx: Tx, load: Load<NewForecast>) -> Loaded {
+  check_departments(sender, load.items)
+  filing = Filing.within(sender.viewer.departments(), edit tx)
+  forecasts = sender.forecasts()
   known = Known.read(edit tx, forecasts.read_only(), load.items)
 
   var sent = List<Keyed<Forecast>>()

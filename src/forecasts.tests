@@ -1,6 +1,6 @@
 import keys
 import tasks
-import server/scenarios
+import server/scenarios { TestClient }
 import ./harness {
   Item, add_manager, expect_totals, finance, forecast, invoice, load, month_end, order, revision,
   save, test_keys, total_of, with_plan_for_2020, with_server,
@@ -28,7 +28,7 @@ test "a forecast is loaded once, and is known by its reference among forecasts" 
   })
 }
 
-test "a forecast isn't negative, is for months of one year, and comes from finance" {
+test "a forecast isn't negative, is for months of one year, and isn't from another department's manager" {
   with_server(() => {
     for bad in [
       forecast("F-1", "-1"),
@@ -41,7 +41,7 @@ test "a forecast isn't negative, is for months of one year, and comes from finan
       expect load("forecasts", [bad]).status() == 400
     }
 
-    expect load("forecasts", [forecast("F-1", "5")], add_manager("ann", ["it"])).status() == 403
+    expect load("forecasts", [forecast("F-1", "5")], add_manager("bo", ["sales"])).status() == 403
     save("forecasts", [forecast("F-1", "0")])
   })
 }
@@ -195,6 +195,168 @@ test "a line with only a forecast is counted as at risk, and only its own manage
     expect bo.get("/reports/2020?as_of=2020-01-15").body == before.body
     for category in ["software", "travel"] {
       expect bo.get("/reports/2020/it/{category}/forecasts").status() == 404
+    }
+  })
+}
+
+// ## From managers
+// The departments it and hr each plan 100 a month for 2020. Ann manages it, and her account is 2.
+
+fn with_ann(scene: fn(TestClient)) {
+  with_plan_for_2020(() => {
+    expect finance().put("/departments/hr", `{"name":"People"}`).status() == 204
+    save("plans", [harness.plan("1200").set("year", "2020").named("department", "hr")])
+    scene(add_manager("ann", ["it"]))
+  })
+}
+
+fn price_rise() -> Item { made_on("2020-01-10", "IT-1", "120").for_months(7, 12) }
+
+fn for_june(department: Str, reference: Str, per_month: Str) -> Item {
+  made_on("2020-01-10", reference, per_month).for_months(6, 6).named("department", department)
+}
+
+fn forecast_count(department: Str) -> Int {
+  finance().get("/reports/2020/{department}/software/forecasts").int_at("items.size")
+}
+
+test "a manager's forecast counts from its day, for them and for finance" {
+  with_ann(ann => {
+    expect load("forecasts", [price_rise()], ann).body == `{"added":1,"unchanged":0}`
+    for reader in [ann, finance()] {
+      expect total_of(reader.get("{software}?as_of=2020-01-15"), "outlook forecast label")
+        == "1200.00 1320.00 at_risk"
+      expect reader.get("{software}/forecasts?as_of=2020-01-15").text_at("items.0.reference")
+        == "IT-1"
+      expect total_of(reader.get("{software}?as_of=2020-01-09"), "forecast label")
+        == "1200.00 on_track"
+    }
+
+    expect total_of(finance().get("/reports/2020?as_of=2020-01-15"), "forecast") == "2520.00"
+  })
+}
+
+test "a manager's forecast is loaded once, and is checked as finance's is" {
+  with_ann(ann => {
+    save("forecasts", [price_rise()], ann)
+    for sender in [ann, finance()] {
+      expect load("forecasts", [price_rise()], sender).body == `{"added":0,"unchanged":1}`
+    }
+
+    changed = load("forecasts", [price_rise().set("per_month", "121")], ann)
+    expect changed.status() == 409 and changed.text_at("code") == "differs"
+
+    new = for_june("it", "IT-2", "5")
+    for bad in [
+      [new.set("per_month", "-1")],
+      [new.named("category", "rent")],
+      [new.for_months(6, 5)],
+    ] {
+      refused = load("forecasts", bad, ann)
+      expect refused.status() == 400 and refused.body == load("forecasts", bad).body
+    }
+
+    expect listed("2020-01-15") == "IT-1"
+  })
+}
+
+test "neither a manager's forecast nor finance's outranks the other" {
+  with_ann(ann => {
+    save("forecasts", [for_june("it", "IT-2", "150")])
+    earlier = for_june("it", "IT-4", "200").named("made_on", "2020-01-05")
+    save("forecasts", [for_june("it", "IT-3", "80"), earlier], ann)
+    expect june_and_year("2020-01-05") == "200.00 1300.00"
+    expect june_and_year("2020-01-15") == "80.00 1180.00"
+
+    save("forecasts", [for_june("it", "IT-5", "130")])
+    expect june_and_year("2020-01-15") == "130.00 1230.00"
+  })
+}
+
+fn june_and_year(day: Str) -> Text {
+  line = finance().get("{software}?as_of={day}")
+  line.json_at("months.5.expected") + " " + total_of(line, "forecast")
+}
+
+test "a manager's load may cover several departments, if all of them are theirs" {
+  with_ann(ann => {
+    both = [price_rise(), for_june("hr", "HR-1", "50")]
+    refused = load("forecasts", both, ann)
+    expect refused.status() == 403 and refused.text_at("field") == "items[1]"
+    expect forecast_count("it") == 0 and forecast_count("hr") == 0
+
+    expect finance().put("/departments/hr/managers/2", "").status() == 204
+    save("forecasts", both, ann)
+    expect total_of(ann.get("/reports/2020?as_of=2020-01-15"), "forecast") == "2470.00"
+  })
+}
+
+test "the first item for another department is refused, whatever the earlier ones would get" {
+  with_ann(ann => {
+    save("forecasts", [price_rise()], ann)
+    first = each(price_rise().named("category", "rent"), price_rise().set("per_month", "1"))
+    for other in ["hr", "legal"] {
+      items = [first, first, for_june(other, "X-1", "5"), for_june("sales", "X-2", "5")]
+      refused = load("forecasts", items, ann)
+      expect refused.status() == 403 and refused.text_at("field") == "items[2]"
+    }
+  })
+}
+
+test "a manager who loses a department can't forecast for it, and what they loaded still counts" {
+  with_ann(ann => {
+    save("forecasts", [price_rise()], ann)
+    next = for_june("it", "IT-2", "5")
+    expect finance().delete("/departments/it/managers/2").status() == 204
+    for item in [next, price_rise()] { expect load("forecasts", [item], ann).status() == 403 }
+    expect total_of(finance().get("{software}?as_of=2020-01-15"), "forecast") == "1320.00"
+
+    expect finance().put("/departments/it/managers/2", "").status() == 204
+    expect finance().delete("/accounts/2/token").status() == 204
+    expect load("forecasts", [next], ann).status() == 401
+  })
+}
+
+test "a manager can't forecast an overrun away, or load anything else" {
+  with_ann(ann => {
+    save("invoices", [billed_on("2020-01-03", "150")])
+    save("forecasts", [made_on("2020-01-04", "IT-1", "0").for_months(11, 12)], ann)
+    expect total_of(ann.get("{software}?as_of=2020-01-06"), "budget outlook forecast label")
+      == "1200.00 1250.00 1050.00 overspending"
+
+    save("orders", [order("PO-1", "100")])
+    for (kind, item) in [
+      ("plans", harness.plan("1200")),
+      ("revisions", revision("R-1", "5")),
+      ("orders", order("PO-2", "100")),
+      ("invoices", invoice("A-1", "5")),
+      ("closings", harness.closing("PO-1", "2027-02-20")),
+      ("month-ends", month_end("2020-01", "2020-02-10")),
+    ] {
+      expect load(kind, [item], ann).status() == 403
+      save(kind, [item])
+    }
+  })
+}
+
+test "a reference is taken only for those who can see its forecast" {
+  with_ann(ann => {
+    (ours, theirs) = (for_june("it", "F-1", "80"), for_june("hr", "F-1", "50"))
+    bo = add_manager("bo", ["hr", "it", "sales"])
+    save("forecasts", [theirs])
+    for sender in [finance(), bo] {
+      expect load("forecasts", [ours], sender).text_at("code") == "differs"
+    }
+
+    save("forecasts", [ours], ann)
+    for sender in [finance(), bo] {
+      expect load("forecasts", [ours, theirs], sender).body == `{"added":0,"unchanged":2}`
+      expect load("forecasts", [for_june("sales", "F-1", "80")], sender).text_at("code")
+        == "differs"
+    }
+
+    for (department, expected) in [("it", "1180.00"), ("hr", "1150.00")] {
+      expect total_of(bo.get("/reports/2020/{department}?as_of=2020-01-15"), "forecast") == expected
     }
   })
 }

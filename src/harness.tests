@@ -130,7 +130,9 @@ pub fn load(kind: Str, items: [Item], by: TestClient = finance()) -> Reply {
   by.post("/{kind}", `{"items":[` + items.map(item => item.json()).join(",") + "]}")
 }
 
-pub fn save(kind: Str, items: [Item]) { expect load(kind, items).int_at("added") == items.size }
+pub fn save(kind: Str, items: [Item], by: TestClient = finance()) {
+  expect load(kind, items, by).int_at("added") == items.size
+}
 
 fn filed() -> Item {
   Item {}.named("department", "it").named("category", "software")

@@ -1,4 +1,4 @@
-// What all of finance's loads have in common. A load is a list of documents, and is one
+// What all loads have in common. A load is a list of documents, and is one
 // transaction, so it's saved whole or not at all.
 import error
 import json { Json }
