@@ -3,6 +3,7 @@ import keys
 import server/access_test { Customer }
 import server/request_search
 import server/scenarios { Reply, TestClient, anonymous }
+import server/test_db
 import ./harness {
   add_manager, closing, finance, forecast, invoice, load, month_end, order, plan, revision, save,
   test_keys, with_server,
@@ -63,16 +64,45 @@ fn set_up_department(name: Str) -> Customer {
     expect manager.get("/reports/2027{line}/{kind}?after={after}").status() == 200
   }
 
-  Customer { people: [manager], staff: [finance()], staff_only: finance_only }
+  for list in ["/departments", "/categories"] {
+    after = finance().get("{list}?limit=1").text_at("next")
+    expect manager.get("{list}?after={after}").status() == 200
+  }
+
+  Customer {
+    people: [manager],
+    staff: [finance()],
+    staff_only: finance_only,
+    never_changes: [
+      (
+        [manager],
+        """
+          select kept::text from forecast kept where department <> {name}
+          union all select kept::text from account kept
+          union all select kept::text from manager kept
+          union all select kept::text from department kept
+          union all select kept::text from category kept
+          union all select kept::text from plan kept
+          union all select kept::text from revision kept
+          union all select kept::text from purchase_order kept
+          union all select kept::text from closing kept
+          union all select kept::text from invoice kept
+          union all select kept::text from month_end kept
+          """,
+      ),
+    ],
+  }
 }
 
 // This finds each route by itself, including any that's added later.
 test "each route keeps departments apart" {
   set_time_limit(5m)
-  access_test.run(with_server, set_up_department, [
-    :shared("/categories"),
-    :shared_input("GET /reports/*", "category"),
-  ])
+  access_test.run(
+    with_server,
+    set_up_department,
+    [:shared("/categories"), :shared_input("GET /reports/*", "category")],
+    read_rows: test_db.rows,
+  )
 }
 
 test "no request gets a 500" (seed: request_search.Seed) {

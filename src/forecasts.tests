@@ -360,3 +360,44 @@ test "a reference is taken only for those who can see its forecast" {
     }
   })
 }
+
+test "when several send one reference at once, each department gets it once" {
+  with_ann(ann => {
+    senders = [(ann, "it"), (add_manager("bo", ["hr"]), "hr"), (add_manager("cy", ["it"]), "it")]
+    added = tasks.map(senders, ((sender, department)) => {
+      load("forecasts", [for_june(department, "F-1", "5")], sender).int_at("added")
+    })
+
+    expect added[1] == 1 and added[0] + added[2] == 1
+
+    // The database would take both, but whichever comes second can see the first.
+    statuses = tasks.map(["it", "hr"], department => {
+      load("forecasts", [for_june(department[..], "F-2", "5")]).status()
+    })
+
+    expect statuses.sorted() == [200, 409]
+    expect forecast_count("it") + forecast_count("hr") == 3
+  })
+}
+
+test "a load that races the loss of its department or its token comes first, or is refused" {
+  with_ann(_ => {
+    (path, refusal) = each(("/departments/it/managers/2", 403), ("/accounts/2/token", 401))
+    for round in 0..8 {  // Either call may win, so this tries several times.
+      expect finance().put("/departments/it/managers/2", "").status() == 204
+      (ann, before) = (harness.with_new_token("ann", 2), forecast_count("it"))
+      (reply, after) = tasks.all(
+        () => load("forecasts", [for_june("it", "F-{round}", "5")], ann),
+        () => {
+          expect finance().delete(path).status() == 204
+          forecast_count("it")
+        },
+      )
+
+      // Nothing turns up once finance has seen the books without it.
+      expect forecast_count("it") == after
+      expect (reply.status(), after) == (200, before + 1)
+        or (reply.status(), after) == (refusal, before)
+    }
+  })
+}

@@ -172,8 +172,9 @@ fn bill(edit rng: random.Rng, edit filed: Filed, name: Str) {
   filed.line.invoices.push(new)
 }
 
-// Half are made on the day of the one before, so that many tie.
-fn foresee(edit rng: random.Rng, edit filed: Filed, name: Str) {
+// Half are made on the day of the one before, so that many tie. Any of the readers may send them,
+// and the model isn't told who did.
+fn foresee(edit rng: random.Rng, edit filed: Filed, name: Str, readers: [Reader]) {
   var items = List<Item>()
   for number in 0..1 + rng.below(3) {
     var day = any_day(edit rng, filed.line.year)
@@ -184,6 +185,10 @@ fn foresee(edit rng: random.Rng, edit filed: Filed, name: Str) {
     filed.line.forecasts.push(new)
   }
 
+  // A load that's refused is sent again by finance.
+  sender = readers[rng.below(readers.size)]
+  if sender.departments.has(filed.department) { return save("forecasts", items, sender.client) }
+  expect load("forecasts", items, sender.client).status() == 403
   save("forecasts", items)
 }
 
@@ -216,7 +221,7 @@ fn close_any_months(edit rng: random.Rng, today: Day) -> List<model.MonthEnd> {
 }
 
 // Some lines get their plan after their documents, and some never do.
-fn load_any_books(edit rng: random.Rng, today: Day) -> List<Filed> {
+fn load_any_books(edit rng: random.Rng, today: Day, readers: [Reader]) -> List<Filed> {
   month_ends = close_any_months(edit rng, today)
   var lines = years.flat_map(year => {
     filings.map(((department, category)) => Filed {
@@ -237,7 +242,7 @@ fn load_any_books(edit rng: random.Rng, today: Day) -> List<Filed> {
       1..=4 => revise(edit rng, edit lines[at], "R-{step}")
       5..=8 => place(edit rng, edit lines[at])
       9 | 10 => close(edit rng, edit lines[at])
-      11..=13 => foresee(edit rng, edit lines[at], "F-{step}")
+      11..=13 => foresee(edit rng, edit lines[at], "F-{step}", readers)
       else => bill(edit rng, edit lines[at], "A-{step}")
     }
   }
@@ -343,7 +348,7 @@ test "every level of the report agrees with a plain model" (seed: u32) {
 
     var rng = random.new(seed)
     today = move_to_any_day(edit rng)
-    lines = load_any_books(edit rng, today)
+    lines = load_any_books(edit rng, today, readers)
     for year in years {
       for reader in readers { reader.expect_year(lines, year, any_day(edit rng, year)) }
 
