@@ -111,6 +111,8 @@ pub Forecaster is verbs.Caller<Bearer> {
 
 // To a manager, a department that doesn't exist is like someone else's. Finance is forbidden none.
 pub fn Forecaster.is_forbidden(self, department: Str) -> Bool {
+  claim if @is_finance { not result } else { result != @viewer.codes.has(department) }
+
   not @is_finance and not @viewer.codes.has(department)
 }
 

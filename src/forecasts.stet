@@ -99,12 +99,19 @@ fn NewForecast.checked(self, index: Int, filing: Filing, known: Known) -> Keyed<
 }
 
 fn check_departments(sender: Forecaster, items: [NewForecast]) {
+  claim fails == items.any(item => sender.is_forbidden(item.department))
+
   if items.find_where(item => sender.is_forbidden(item.department)) is some(index) {
     fail loads.about(index, error.forbidden("is for a department that you don't manage"))
   }
 }
 
 fn load_forecasts(sender: Forecaster, edit tx: Tx, load: Load<NewForecast>) -> Loaded {
+  // No forecast is saved for someone else's department.
+  claim before Tx.insert_all<Forecasts, sql.Everyone, Keyed<Forecast>>(_, _, saved, _) {
+    every row in saved { not sender.is_forbidden(row.document.department) }
+  }
+
   check_departments(sender, load.items)
   filing = Filing.within(sender.viewer.departments(), edit tx)
   forecasts = sender.forecasts()
