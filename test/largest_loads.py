@@ -63,3 +63,14 @@ with running() as server:
         page = server.ok("GET", path)
         items = page["items"] + server.ok("GET", f"{path}&after={page['next']}")["items"]
         assert [item["description"] for item in items] == [text(n, 500) for n in numbers]
+
+    # A manager of another department sends as large a load, with the very same references.
+    other = "y" * 40
+    server.ok("PUT", f"/departments/{other}", {"name": text(1)})
+    manager = server.as_new_manager([other])
+    theirs = [{**item, "department": other} for item in loads["forecasts"]]
+    status, refusal = manager.call("POST", "/forecasts", {"items": theirs[:-1] + loads["forecasts"][-1:]})
+    assert (status, refusal["field"]) == (403, "items[999]")
+    assert manager.load("forecasts", theirs) == 1000
+    assert server.load("forecasts", theirs + loads["forecasts"]) == 0
+    assert manager.ok("GET", "/reports/2027?as_of=2027-01-01")["total"]["forecast"] == 12 * LARGEST

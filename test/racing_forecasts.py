@@ -1,5 +1,5 @@
 #!/usr/bin/env python3
-"""Sends two copies of the server rival forecasts at once, and expects one load to win every tie."""
+"""Finance and a manager send two servers rival forecasts at once, and one load has to win every tie."""
 from concurrent.futures import ThreadPoolExecutor
 
 from service import running
@@ -19,13 +19,14 @@ def forecasts(year, sender, count):
 with running(0) as first, running(1) as second, ThreadPoolExecutor() as pool:
     first.ok("PUT", "/departments/it", {"name": "IT"})
     first.ok("PUT", "/categories/software", {"name": "Software"})
+    senders = [first, second.as_new_manager(["it"])]
 
     # In a small table, any two loads would conflict, and so take turns anyway.
     first.load("forecasts", forecasts(2019, 1, 20_000) + forecasts(2019, 2, 20_000))
 
     for year in range(2020, 2060):
         rivals = [forecasts(year, sender, SIZE) for sender in [1, 2]]
-        added = pool.map(lambda server, items: server.load("forecasts", items), [first, second], rivals)
+        added = pool.map(lambda sender, items: sender.load("forecasts", items), senders, rivals)
         assert list(added) == [SIZE, SIZE]
 
         line = f"/reports/{year}/it/software"

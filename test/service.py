@@ -12,13 +12,15 @@ TOKEN = "the-admin-token-for-scripts"
 
 
 class Server:
-    def __init__(self, port, process):
+    def __init__(self, port, process, token=TOKEN):
+        self.port = port
+        self.token = token
         self.url = f"http://127.0.0.1:{port}"
         self.process = process
 
     def call(self, method, path, body=None):
         """Returns the status and the reply's JSON, with exact amounts."""
-        headers = {"authorization": f"Bearer {TOKEN}", "content-type": "application/json"}
+        headers = {"authorization": f"Bearer {self.token}", "content-type": "application/json"}
         data = None if body is None else json.dumps(body).encode()
         request = urllib.request.Request(self.url + path, data, headers, method=method)
         try:
@@ -37,6 +39,13 @@ class Server:
         """Loads any number of documents, and returns how many were added."""
         loads = (items[at : at + 1000] for at in range(0, len(items), 1000))
         return sum(self.ok("POST", f"/{kind}", {"items": each})["added"] for each in loads)
+
+    def as_new_manager(self, departments):
+        """Adds a manager of these departments, and returns the server as they call it."""
+        account = self.ok("POST", "/accounts", {"name": "A manager", "role": "manager"})["id"]
+        for department in departments:
+            self.ok("PUT", f"/departments/{department}/managers/{account}")
+        return Server(self.port, self.process, self.ok("POST", f"/accounts/{account}/token")["token"])
 
     def wait_until_ready(self):
         deadline = time.monotonic() + 60
