@@ -61,3 +61,71 @@ of 100 a month for 2020.
 - **A credit may give back another month's plan,** as in README.md's example, where April's frees June's.
 - **A repeat under its `idempotency-key` gets the first 200,** even once the manager has lost the
   department, where NOTES.md says 403. Nothing more is saved, so perhaps only the note should change.
+
+## 2027-01-07, at e714ce4
+A second look at the same code, where the review above didn't go. I ran the built program on Postgres 15
+and four cores. I found three more bugs, all narrow, and no lost data, panic or leak between departments.
+I didn't try the first review's bugs again.
+
+**Tried, and right:**
+- Upgrading from a real build of 127ccb9. Its 3,300 oddly spelled documents gave the same reports, and
+  were `unchanged` when resent. No respacing added one, and the old build wouldn't start again. With
+  500,000 orders and a million invoices, the upgrade took 22 s.
+- A dump restored into a database with another date style and time zone, a new `ADMIN_TOKEN`, and a
+  dropped connection to the database.
+- Misspelled, null and repeated fields, odd numbers, the names with the longest keys, and one
+  `idempotency-key` from several accounts.
+- 32 whole reports at once, 100 managers reading or loading at once, and reports during eight streams of
+  loads. Only revisions suffered: 2 of 80 loads of 1,000 got 503, though no two streams shared a line.
+- 200,000 lines, a second year on top of a large one, a bulk import after a small pilot, and 200,000
+  orders on one line, whose pages added up to its report.
+
+I didn't try a database that sorts text by a language's rules, as most in production do.
+
+### Bugs, worst first
+**1. One manager can stop finance's whole report for a year, and no route can undo it.**
+- Input: `it` and `hr` have eight lines each. The manager of `it` sends 10,000 loads of 1,000 forecasts
+  for its lines in 2020, each with a new reference. That took 13 minutes, three loads at a time, so it
+  needs a runaway script or ill will. Finance then sends `GET /reports/2020`.
+- Right: the report, or else a refusal of the loads at some limit. Fewer than 100 of those forecasts
+  still count, and no page gives a limit on them. The ticket says that a manager's load changes nothing
+  but their own departments' forecasts, and here it takes the organization's total from finance.
+- Seen: every load got 200. The report took 7 s at a million forecasts, 16 s at five million, and got 504
+  at ten million, six times out of six. The last three were after revoking the token, a restart and a
+  `vacuum analyze`. `/reports/2020/it` got 504 too. `hr`'s report and 2021's still worked.
+
+**2. A bill counts twice if its Turkish supplier is typed again in capitals.**
+- Input: a line has a plan of 100 a month for 2020. Load invoice A-1 from "Işık Yazılım", for 100 on
+  6 January. Load it again from "IŞIK YAZILIM", and ask for the line as of 10 January.
+- Right: 409 `differs` and `spent` 100, as "Société" and "SOCIÉTÉ" get 409. README.md says that case is
+  ignored, and names no exception. Rule 1 says that loading the same document again adds nothing.
+- Seen: both were added. `spent` was 200, the outlook 1,300 and the label `overspending`, with no
+  warning. "İpek" and "ipek" were both added too. German ß and Greek ς were right.
+
+**3. After a few revisions of one line, a large import of revisions is six times as slow.** This one is
+minor.
+- Input: 200 lines have plans for 2020. Load 60 revisions for January on one line, and wait 65 s. Then
+  load ten revisions for each month of each line, which is 24 loads of 1,000.
+- Right: about 10 s, which is what it takes without those 60, or if they're spread over ten lines.
+- Seen: about 60 s, in three runs of three. Single loads took up to 7 s, until they suddenly went back
+  to 0.5 s. With the 60 spread over that line's twelve months, it took 33 s. The total was right.
+
+### More gaps for the owner to decide
+README.md or NOTES.md gives the rule behind each of these, and I saw each happen. The lines have a plan
+of 100 a month for 2020.
+- **A bill with a mistyped year vanishes, and keeps its number.** 500 for January, dated 2200-01-06, is
+  added, but isn't in the line's report, which stays `on_track`. The same bill with the right date gets
+  409, so it can only be loaded under a made-up number. A date of 0020-01-06 with no month does the same.
+- **A manager can outrank finance by post-dating.** A manager loaded 100 for December, with a `made_on`
+  of 1 November. Finance then loaded 500, made on 15 October. As of 31 October, the line's list had only
+  finance's. On 1 November the manager's replaced it, though it was loaded first.
+- **A rebate on a fully billed order doesn't clear `overspending`.** An order of 150 for January is
+  billed in full, and 50 is credited against it. That 50 is committed again, so the outlook stays at
+  1,250 until someone closes the order.
+- **A credit that comes before its order's bill isn't committed again.** With an open order of 100 for
+  January and only a credit of 40, `committed` is 100, and the outlook is 1,160 once January has ended.
+  That follows README.md's cap, but NOTES.md says without exception that it's committed again.
+- **A supplier who starts again from 001 each year gets 409** in the second year, and so does the rest
+  of that load.
+- **A first month-end with a mistyped year reopens every later month.** Closing 2002-12, meant as
+  2020-12, took a finished 2020's outlook from 0 to 1,200. Closing the right month mended that.
