@@ -33,16 +33,24 @@ pub fn with_server(scene: fn()) {
   })
 }
 
-// The database is as the last release left it before spacing was ignored in names, with the
-// department it and the category software. The scene starts the server, which migrates that.
-pub fn with_earlier_database(inserts: [Sql], scene: fn()) {
+// Earlier releases, and how many migrations they had. The first told names apart by their spacing,
+// and both took any year.
+pub table Release | step_count: Size {
+  first  | 23
+  second | 32
+}
+
+// The database is as that release left it, with the department it and the category software. The
+// scene starts the server, which migrates that.
+pub fn with_earlier_database(release: Release, inserts: [Sql], scene: fn()) {
   var rows: List<Sql> = [
     "insert into department values ('it', 'IT')",
     "insert into category values ('software', 'Software')",
   ]
 
   rows.extend(inserts)
-  test_db.run(main.main, database.Migrations.steps[..23], autostart: false, inserts: rows, scene)
+  steps = database.Migrations.steps[..release.step_count]
+  test_db.run(main.main, steps, autostart: false, inserts: rows, scene)
 }
 
 pub fn start_server() {

@@ -122,7 +122,7 @@ test "however a name is spaced, and whichever release stored it, it's one name" 
     (spell(edit rng, name, serial), spell(edit rng, name, serial))
   })
 
-  harness.with_earlier_database([], () => {
+  harness.with_earlier_database(:first, [], () => {
     for (stored, _) in spellings[..7] { store_as_before(stored) }
     harness.start_server()
     for (stored, other) in spellings[7..] {

@@ -25,7 +25,7 @@ const documents: Sql = """
   """
 
 fn with_old_books(scene: fn()) {
-  harness.with_earlier_database([documents], () => {
+  harness.with_earlier_database(:first, [documents], () => {
     harness.start_server()
     scene()
   })
@@ -107,7 +107,7 @@ const blank_documents: Sql = """
   """
 
 test "a stored document whose number is now blank still counts, and is listed as it was typed" {
-  harness.with_earlier_database([blank_documents], () => {
+  harness.with_earlier_database(:first, [blank_documents], () => {
     harness.start_server()
     expect total_of(finance().get("/reports/2027"), "revisions spent committed")
       == "5.00 30.00 70.00"

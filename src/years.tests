@@ -1,9 +1,11 @@
 // The years that a load may have. A test's clock starts in 2027.
 import keys
+import sql
 import server/scenarios { Reply }
+import server/test_db
 import ./harness {
-  closing, expect_totals, finance, forecast, invoice, load, month_end, order, plan, revision, save,
-  test_keys, with_plan_for_2020,
+  Item, closing, expect_totals, finance, forecast, invoice, load, month_end, order, plan, revision,
+  save, test_keys, with_plan_for_2020, with_server,
 }
 
 with scenarios, Keys, keys.KeyChecks = test_keys()
@@ -54,5 +56,100 @@ test "a load's years are from 2000 to ten years on, and a report's may be any" {
     }
 
     expect finance().get("/reports/2090?as_of=2090-12-31").status() == 200
+  })
+}
+
+// ## Every year of every load
+
+// Returns an item of each kind, with each field that can hold a year, and this year in all of them.
+fn dated_in(year: Int, name: Str) -> List<(Text, Item)> {
+  (month, day) = ("{year.zero_pad(4)}-01", "{year.zero_pad(4)}-01-31")
+  [
+    ("plans", plan("1").set("year", "{year}")),
+    ("revisions", revision(name, "1").named("month", month).named("approved_on", day)),
+    ("orders", order(name, "1").for_month(month).named("ordered_on", day)),
+    ("closings", closing(name, day)),
+    ("invoices", invoice(name, "1").for_month(month).named("invoiced_on", day)),
+    ("forecasts", forecast(name, "1").for_month(month).named("made_on", day)),
+    ("month-ends", month_end(month, day)),
+  ]
+}
+
+fn Item.for_month(self, month: Str) -> Item {
+  @named("first_month", month).named("last_month", month)
+}
+
+fn stored_count() -> Int {
+  test_db.rows("""
+    select 1 from plan union all select 1 from revision union all select 1 from purchase_order
+    union all select 1 from closing union all select 1 from invoice
+    union all select 1 from forecast union all select 1 from month_end
+    """).size
+}
+
+test "whichever field has a year that's out of range, the load names it and saves nothing" {
+  set_time_limit(2m)
+  with_server(() => {
+    for at, (kind, right) in dated_in(2020, "B") {
+      (first, before) = (dated_in(2000, "A")[at].1, stored_count())
+      for year in [0, 20, 202, 1999, 2038, 2200, 9999] {
+        for field, mistyped in dated_in(year, "B")[at].1.fields {
+          if mistyped == right.fields[field] { continue }
+          expect_refused(load(kind, [first, right.set(field, mistyped)]), "items[1].{field}")
+        }
+      }
+
+      expect stored_count() == before
+      save(kind, [first, right])
+    }
+  })
+}
+
+test "another year is allowed as each year begins in UTC" {
+  with_server(() => {
+    // No month-end can be for a month that hasn't come.
+    (latest, next) = (dated_in(2037, "A")[..6], dated_in(2038, "B")[..6])
+    scenarios.move_clock(24h * 305 + 14h)
+    expect finance().get("/reports/2027").text_at("as_of") == "2027-12-31"
+    for (kind, item) in latest { save(kind, [item]) }
+    for (kind, item) in next { expect load(kind, [item]).status() == 400 }
+
+    scenarios.move_clock(1h)
+    for (kind, item) in next { save(kind, [item]) }
+  })
+}
+
+// These are `dated_in(1020, "A")`.
+const dated_in_1020: Sql = """
+  insert into plan values
+    (1020, 'it', 'software', '\{0.09,0.09,0.09,0.09,0.08,0.08,0.08,0.08,0.08,0.08,0.08,0.08}');
+  insert into revision (key, reference, department, category, month, amount, approved_on,
+    approved_by, description)
+  values ('a', 'A', 'it', 'software', '1020-01', 1, '1020-01-31', 'The board', '');
+  insert into purchase_order (key, number, supplier, department, category, first_month, last_month,
+    amount, ordered_on, description)
+  values ('a', 'A', 'Acme', 'it', 'software', '1020-01', '1020-01', 1, '1020-01-31', '');
+  insert into closing values ('a', '1020-01-31');
+  insert into invoice (key, number, supplier, department, category, first_month, last_month, amount,
+    invoiced_on, description)
+  values ('["acme","a"]', 'A', 'Acme', 'it', 'software', '1020-01', '1020-01', 1, '1020-01-31', '');
+  insert into forecast (key, reference, department, category, first_month, last_month, per_month,
+    made_on, description)
+  values ('a', 'A', 'it', 'software', '1020-01', '1020-01', 1, '1020-01-31', '');
+  insert into month_end values ('1020-01', '1020-01-31')
+  """
+
+test "what's already stored counts, and can be sent again, whatever its year" {
+  harness.with_earlier_database(:second, [dated_in_1020], () => {
+    harness.start_server()
+    for (kind, item) in dated_in(1020, "A") {
+      expect load(kind, [item]).body == `{"added":0,"unchanged":1}`
+    }
+
+    expect load("closings", [closing("A", "1020-02-01")]).text_at("code") == "differs"
+    expect harness.total_of(finance().get("/reports/1020"), "budget spent") == "2.00 1.00"
+
+    // A bill takes its order's months, which nobody has typed in it.
+    save("invoices", [invoice("B", "1").named("order", "A")])
   })
 }
