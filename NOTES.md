@@ -32,6 +32,8 @@
 16. A cost that was forecast isn't counted again when it's ordered or billed.
 17. A manager's load changes nothing but the forecasts of the departments that they manage.
 18. A forecast gives the same figures, whoever loaded it.
+19. No new document is saved with a year typed in it that's before 2000, or more than ten years
+    after this one.
 
 ## Other rules
 - Each order and invoice says which months of the plan it's for, and the remaining plan is the part
@@ -68,6 +70,9 @@
 - A number, or a month-end's month, that comes twice in one load is refused, even if both items are
   the same. Two stored documents that now have one name may be sent again in one load, each just as
   it was.
+- Only a new item's years are checked, so a stored document that comes again with a mistyped year gets
+  409, as for any other difference. An invoice may name a stored order whose months are out of range.
+  A stored order that's dated after the range can't be closed, and doesn't count until that date.
 - A stored invoice that comes again with other details gets 409, even if it names another supplier's
   order.
 - Only suppliers, numbers and references are blank for having just unseen characters. `approved_by`,

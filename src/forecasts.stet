@@ -2,7 +2,7 @@
 import error
 import json { Json }
 import sql { Row }
-import time { YearMonth }
+import time { Date, YearMonth }
 import server/db { Tx }
 import server/http
 import server/verbs { Verbs }
@@ -79,7 +79,22 @@ fn Known.key_for(self, department: Str, reference: Str) -> Text {
   if @by_filed_key.has(own) { own } else { @one_with_key.get(key) else key }
 }
 
-fn NewForecast.checked(self, index: Int, filing: Filing, known: Known) -> Keyed<Forecast> {
+fn NewForecast.checked(
+  self,
+  index: Int,
+  today: Date,
+  filing: Filing,
+  known: Known,
+) -> Keyed<Forecast> {
+  key = known.key_for(@department, @reference)
+  if not known.by_filed_key.has(key) {
+    loads.check_years(index, today, [
+      ("first_month", @first_month.year),
+      ("last_month", @last_month?.year),
+      ("made_on", @made_on.year),
+    ])
+  }
+
   filing.check(index, @department, @category)
   last_month = @last_month else @first_month
   loads.check_months(index, @first_month, last_month)
@@ -95,7 +110,7 @@ fn NewForecast.checked(self, index: Int, filing: Filing, known: Known) -> Keyed<
     description: @description,
   }
 
-  Keyed { key: known.key_for(@department, @reference), document: forecast }
+  Keyed { key, document: forecast }
 }
 
 fn check_departments(sender: Forecaster, items: [NewForecast]) {
@@ -117,8 +132,9 @@ fn load_forecasts(sender: Forecaster, edit tx: Tx, load: Load<NewForecast>) -> L
   forecasts = sender.forecasts()
   known = Known.read(edit tx, forecasts.read_only(), load.items)
 
+  today = time.date(Clock.now())
   var sent = List<Keyed<Forecast>>()
-  for index, item in load.items { sent.push(item.checked(index, filing, known)) }
+  for index, item in load.items { sent.push(item.checked(index, today, filing, known)) }
 
   added = loads.new_among(sent, known.by_filed_key)
 

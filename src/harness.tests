@@ -36,8 +36,8 @@ pub fn with_server(scene: fn()) {
 // Earlier releases, and how many migrations they had. The first told names apart by their spacing,
 // and both took any year.
 pub table Release | step_count: Size {
-  first  | 23
-  second | 32
+  first           | 23
+  second          | 32
 }
 
 // The database is as that release left it, with the department it and the category software. The

@@ -1,7 +1,7 @@
 // Invoices, which are the spending. One with a negative amount is a credit note.
 import json { Json }
 import sql { Row }
-import time { YearMonth }
+import time { Date, YearMonth }
 import server/db { Tx }
 import server/http
 import server/verbs { Verbs }
@@ -84,6 +84,7 @@ fn NewInvoice.identity(self) -> Identity { Identity.of_invoice(@supplier, @numbe
 fn NewInvoice.checked(
   self,
   index: Int,
+  today: Date,
   filing: Filing,
   known: Stored<Order>,
   earlier: Stored<Invoice>,
@@ -97,11 +98,19 @@ fn NewInvoice.checked(
     }
   }
 
+  key = earlier.key_for(@identity())
+  if not earlier.by_key.has(key) {
+    loads.check_years(index, today, [
+      ("first_month", @first_month?.year),
+      ("last_month", @last_month?.year),
+      ("invoiced_on", @invoiced_on.year),
+    ])
+  }
+
   filing.check(index, @department, @category)
   order = @order.map(number => orders.named(known, index, number).document)
 
   // An earlier release didn't compare suppliers, and what it stored can still be sent again.
-  key = earlier.key_for(@identity())
   if order is some(placed)
       and not earlier.by_key.has(key)
       and names.key(placed.supplier) != names.key(@supplier) {
@@ -137,8 +146,11 @@ fn load_invoices(finance: Finance, edit tx: Tx, load: Load<NewInvoice>) -> Loade
   wanted = load.items.map(item => item.identity())
   earlier = stored.read<Invoice, access.Invoices>(finance, edit tx, invoices, wanted)
 
+  today = time.date(Clock.now())
   var sent = List<Keyed<Invoice>>()
-  for index, item in load.items { sent.push(item.checked(index, filing, known, earlier)) }
+  for index, item in load.items {
+    sent.push(item.checked(index, today, filing, known, earlier))
+  }
 
   added = loads.new_among(sent, earlier.by_key)
   _ = tx.insert_all(invoices, added)

@@ -3,7 +3,7 @@
 import error
 import json { Json }
 import sql { Row }
-import time { YearMonth }
+import time { Date, Year, YearMonth }
 import server/http
 
 pub type Items<T> = List<T> where it.size <= 1000, "can have at most 1000 items"
@@ -24,6 +24,22 @@ pub fn about(index: Int, take refusal: error.Error) -> error.Error {
 
 pub fn bad_item(index: Int, take reason: error.Sentence) -> error.Error {
   about(index, error.bad_request(reason))
+}
+
+// `typed` has each field of a new item that can hold a year. This comes before the item's other
+// checks of its days and months, which couldn't say which field is mistyped.
+pub fn check_years(index: Int, today: Date, typed: [(Str, Year?)]) {
+  claim succeeds == every field in typed {
+    if field.1 is some(year) { 2000 <= year <= today.year + 10 }
+  }
+
+  (earliest, latest) = (2000, today.year + 10)
+  for (field, given) in typed {
+    if given is some(year) and not (earliest <= year <= latest) {
+      refusal = error.bad_request("needs a year from {earliest} to {latest}")
+      fail error.with_field(refusal, "items[{index}].{field}")
+    }
+  }
 }
 
 // A cost belongs to one year's budget.

@@ -28,14 +28,25 @@ fn MonthEnd.checked(self, index: Int, today: Date) -> Keyed<MonthEnd> {
 }
 
 fn load_month_ends(finance: Finance, edit tx: Tx, load: Load<MonthEnd>) -> Loaded {
+  month_ends = access.all_month_ends(finance)
+  keys = load.items.map(item => item.key())
+  found = tx.all<MonthEnd>("select * from {month_ends} where month = any({keys})")
+  stored = Map.of(found, end => (end.key(), end))
+
   today = time.date(Clock.now())
   var sent = List<Keyed<MonthEnd>>()
-  for index, item in load.items { sent.push(item.checked(index, today)) }
+  for index, item in load.items {
+    if not stored.has(item.key()) {
+      loads.check_years(index, today, [
+        ("month", item.month.year),
+        ("closed_on", item.closed_on.year),
+      ])
+    }
 
-  month_ends = access.all_month_ends(finance)
-  keys = sent.map(item => item.key)
-  stored = tx.all<MonthEnd>("select * from {month_ends} where month = any({keys})")
-  added = loads.new_among(sent, Map.of(stored, end => (end.key(), end)))
+    sent.push(item.checked(index, today))
+  }
+
+  added = loads.new_among(sent, stored)
   _ = tx.insert_all(month_ends, added.map(new => new.document))
   Loaded(sent.size, added.size)
 }

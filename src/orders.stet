@@ -1,7 +1,7 @@
 // Purchase orders, which commit money until they're billed or closed.
 import json { Json }
 import sql { Row }
-import time { YearMonth }
+import time { Date, YearMonth }
 import server/db { Tx }
 import server/http
 import server/verbs { Verbs }
@@ -48,7 +48,22 @@ pub Order is Identified {
   fn identity(self) -> Identity { Identity(@number) }
 }
 
-fn NewOrder.checked(self, index: Int, filing: Filing, known: Stored<Order>) -> Keyed<Order> {
+fn NewOrder.checked(
+  self,
+  index: Int,
+  today: Date,
+  filing: Filing,
+  known: Stored<Order>,
+) -> Keyed<Order> {
+  key = known.key_for(Identity(@number))
+  if not known.by_key.has(key) {
+    loads.check_years(index, today, [
+      ("first_month", @first_month.year),
+      ("last_month", @last_month?.year),
+      ("ordered_on", @ordered_on.year),
+    ])
+  }
+
   filing.check(index, @department, @category)
   last_month = @last_month else @first_month
   loads.check_months(index, @first_month, last_month)
@@ -65,7 +80,7 @@ fn NewOrder.checked(self, index: Int, filing: Filing, known: Stored<Order>) -> K
     description: @description,
   }
 
-  Keyed { key: known.key_for(order.identity()), document: order }
+  Keyed { key, document: order }
 }
 
 // Returns the stored orders that have these numbers.
@@ -86,8 +101,9 @@ pub fn named(known: Stored<Order>, index: Int, number: Str) -> Keyed<Order> {
 fn load_orders(finance: Finance, edit tx: Tx, load: Load<NewOrder>) -> Loaded {
   filing = Filing.read(finance, edit tx)
   known = find(finance, edit tx, load.items.map(item => item.number))
+  today = time.date(Clock.now())
   var sent = List<Keyed<Order>>()
-  for index, item in load.items { sent.push(item.checked(index, filing, known)) }
+  for index, item in load.items { sent.push(item.checked(index, today, filing, known)) }
 
   added = loads.new_among(sent, known.by_key)
   _ = tx.insert_all(access.all_orders(finance), added)
@@ -102,9 +118,18 @@ data Closing is Row { closed_on: Day }
 
 fn load_closings(finance: Finance, edit tx: Tx, load: Load<NewClosing>) -> Loaded {
   known = find(finance, edit tx, load.items.map(item => item.order))
+  closings = access.all_closings(finance)
+  keys = known.by_key.keys()
+  earlier = loads.by_key(tx.all<Keyed<Closing>>("select * from {closings} where key = any({keys})"))
+
+  today = time.date(Clock.now())
   var sent = List<Keyed<Closing>>()
   for index, item in load.items {
     order = named(known, index, item.order)
+    if not earlier.has(order.key) {
+      loads.check_years(index, today, [("closed_on", item.closed_on.year)])
+    }
+
     if item.closed_on < order.document.ordered_on {
       fail loads.bad_item(index, "is dated before its order")
     }
@@ -112,10 +137,7 @@ fn load_closings(finance: Finance, edit tx: Tx, load: Load<NewClosing>) -> Loade
     sent.push(Keyed { key: order.key, document: Closing { closed_on: item.closed_on } })
   }
 
-  keys = sent.map(item => item.key)
-  closings = access.all_closings(finance)
-  earlier = tx.all<Keyed<Closing>>("select * from {closings} where key = any({keys})")
-  added = loads.new_among(sent, loads.by_key(earlier))
+  added = loads.new_among(sent, earlier)
   _ = tx.insert_all(closings, added)
   Loaded(sent.size, added.size)
 }

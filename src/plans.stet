@@ -1,7 +1,7 @@
 // The original plan: an amount for each month of a year, for one department's one category.
 import json { Json }
 import sql { Row }
-import time { Year }
+import time { Date, Year }
 import server/db { Tx }
 import server/http
 import server/verbs { Verbs }
@@ -27,7 +27,7 @@ data NewPlan is Json {
 
 pub data Plan is Row { year: Year, department: Text, category: Text, months: Months }
 
-fn Plan.key(self) -> Text { "{@year}/{@department}/{@category}" }
+fn key_of(year: Year, department: Str, category: Str) -> Text { "{year}/{department}/{category}" }
 
 // Spreads a year's amount over its months. The first months get the odd cents.
 fn spread(annual: PlanAmount) -> Months {
@@ -41,7 +41,16 @@ fn spread(annual: PlanAmount) -> Months {
   months
 }
 
-fn NewPlan.checked(self, index: Int, filing: Filing) -> Keyed<Plan> {
+fn NewPlan.checked(
+  self,
+  index: Int,
+  today: Date,
+  filing: Filing,
+  stored: Map<Text, Plan>,
+) -> Keyed<Plan> {
+  key = key_of(@year, @department, @category)
+  if not stored.has(key) { loads.check_years(index, today, [("year", @year)]) }
+
   filing.check(index, @department, @category)
   months = match (@months, @annual) {
     (some(given), none) => given
@@ -50,16 +59,13 @@ fn NewPlan.checked(self, index: Int, filing: Filing) -> Keyed<Plan> {
   }
 
   plan = Plan { year: @year, department: @department, category: @category, months }
-  Keyed { key: plan.key(), document: plan }
+  Keyed { key, document: plan }
 }
 
 fn load_plans(finance: Finance, edit tx: Tx, load: Load<NewPlan>) -> Loaded {
   filing = Filing.read(finance, edit tx)
-  var sent = List<Keyed<Plan>>()
-  for index, item in load.items { sent.push(item.checked(index, filing)) }
-
   plans = access.all_plans(finance)
-  stored = tx.all<Plan>("""
+  found = tx.all<Plan>("""
     select * from {plans}
     where (year, department, category) in (
       select * from unnest(
@@ -68,7 +74,13 @@ fn load_plans(finance: Finance, edit tx: Tx, load: Load<NewPlan>) -> Loaded {
         {load.items.map(item => item.category)}::text[]))
     """)
 
-  added = loads.new_among(sent, Map.of(stored, plan => (plan.key(), plan)))
+  stored = Map.of(found, plan => (key_of(plan.year, plan.department, plan.category), plan))
+
+  today = time.date(Clock.now())
+  var sent = List<Keyed<Plan>>()
+  for index, item in load.items { sent.push(item.checked(index, today, filing, stored)) }
+
+  added = loads.new_among(sent, stored)
   _ = tx.insert_all(plans, added.map(new => new.document))
   Loaded(sent.size, added.size)
 }

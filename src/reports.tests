@@ -172,20 +172,20 @@ fn overspend_january(year: Int) {
 
 test "asking about the year's end doesn't hide an overrun" {
   with_server(() => {
-    overspend_january(2090)
+    overspend_january(2037)
     for level in ["", "/it", "/it/software"] {
-      late = finance().get("/reports/2090{level}?as_of=2090-12-31")
-      expect late.text_at("as_of") == "2090-12-31"
+      late = finance().get("/reports/2037{level}?as_of=2037-12-31")
+      expect late.text_at("as_of") == "2037-12-31"
       expect total_of(late, "budget_to_date spent remaining_plan outlook label")
         == "1200.00 150.00 1100.00 1250.00 overspending"
 
-      early = finance().get("/reports/2090{level}?as_of=2090-01-02")
+      early = finance().get("/reports/2037{level}?as_of=2037-01-02")
       expect total_of(early, "spent remaining_plan label") == "0.00 1200.00 on_track"
     }
 
-    department = finance().get("/reports/2090/it?as_of=2090-12-31")
+    department = finance().get("/reports/2037/it?as_of=2037-12-31")
     expect department.int_at("departments.0.overspending_lines") == 1
-    line = finance().get("/reports/2090/it/software?as_of=2090-12-31")
+    line = finance().get("/reports/2037/it/software?as_of=2037-12-31")
     expect line.json_at("months.0.remaining_plan") == "0.00"
     for index in 1..12 {
       expect line.json_at("months.{index}.remaining_plan") == "100.00"

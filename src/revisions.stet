@@ -2,7 +2,7 @@
 import error
 import json { Json }
 import sql { Row }
-import time { YearMonth }
+import time { Date, YearMonth }
 import server/db { Tx }
 import server/http
 import server/verbs { Verbs }
@@ -47,9 +47,15 @@ pub Revision is Identified {
 fn NewRevision.checked(
   self,
   index: Int,
+  today: Date,
   filing: Filing,
   earlier: Stored<Revision>,
 ) -> Keyed<Revision> {
+  key = earlier.key_for(Identity(@reference))
+  if not earlier.by_key.has(key) {
+    loads.check_years(index, today, [("month", @month.year), ("approved_on", @approved_on.year)])
+  }
+
   filing.check(index, @department, @category)
   revision = Revision {
     reference: @reference,
@@ -62,7 +68,7 @@ fn NewRevision.checked(
     description: @description,
   }
 
-  Keyed { key: earlier.key_for(revision.identity()), document: revision }
+  Keyed { key, document: revision }
 }
 
 fn load_revisions(finance: Finance, edit tx: Tx, load: Load<NewRevision>) -> Loaded {
@@ -71,8 +77,9 @@ fn load_revisions(finance: Finance, edit tx: Tx, load: Load<NewRevision>) -> Loa
   wanted = load.items.map(item => Identity(item.reference))
   earlier = stored.read<Revision, access.Revisions>(finance, edit tx, revisions, wanted)
 
+  today = time.date(Clock.now())
   var sent = List<Keyed<Revision>>()
-  for index, item in load.items { sent.push(item.checked(index, filing, earlier)) }
+  for index, item in load.items { sent.push(item.checked(index, today, filing, earlier)) }
 
   added = loads.new_among(sent, earlier.by_key)
   _ = tx.insert_all(revisions, added)

@@ -8,6 +8,7 @@ from service import running
 LARGEST = Decimal("9999999999.99")
 CODE = "x" * 40
 FILED = {"department": CODE, "category": CODE}
+CATEGORIES = [CODE] + [f"{n:040}" for n in range(39)]
 
 
 def text(number, size=100):
@@ -21,7 +22,10 @@ def document(n, **fields):
 
 numbers = range(1000)
 loads = {
-    "plans": [{**FILED, "year": 2027 + n, "months": [float(LARGEST)] * 12} for n in numbers],
+    "plans": [
+        {**FILED, "category": CATEGORIES[n // 25], "year": 2027 - n % 25, "months": [float(LARGEST)] * 12}
+        for n in numbers
+    ],
     "revisions": [
         document(n, reference=text(n), month="2027-06", approved_on="2027-01-01", approved_by=text(n))
         for n in numbers
@@ -40,22 +44,24 @@ loads = {
          "per_month": float(LARGEST), "made_on": "2027-01-01", "description": text(n, 500)}
         for n in numbers
     ],
-    "month-ends": [{"month": f"{1020 + n}-12", "closed_on": "2020-01-10"} for n in numbers],
+    # Fewer than a thousand months have ended since 2000.
+    "month-ends": [{"month": f"{2000 + n // 12}-{1 + n % 12:02}", "closed_on": "2027-01-01"} for n in range(324)],
 }
 
 with running(0) as first, running(1) as second, ThreadPoolExecutor() as pool:
     first.ok("PUT", f"/departments/{CODE}", {"name": text(0)})
-    first.ok("PUT", f"/categories/{CODE}", {"name": text(0)})
+    for category in CATEGORIES:
+        first.ok("PUT", f"/categories/{category}", {"name": text(0)})
     for kind, items in loads.items():
         assert first.call("POST", f"/{kind}", {"items": items + items[:1]})[0] == 400
         added = pool.map(lambda server: server.load(kind, items), [first, second])
-        assert sorted(added) == [0, 1000], kind
+        assert sorted(added) == [0, len(items)], kind
 
 with running() as server:
     report = server.ok("GET", "/reports/2027?as_of=2027-02-28")
     total = report["total"]
-    assert (report["closed_through"], total["forecast"]) == ("2019-12", 1011 * LARGEST)
-    assert (total["budget"], total["spent"], total["committed"]) == (1012 * LARGEST, 1000 * LARGEST, 0)
+    assert (report["closed_through"], total["forecast"]) == ("2026-12", (1011 + 12 * 39) * LARGEST)
+    assert (total["budget"], total["spent"], total["committed"]) == ((1000 + 12 * 40) * LARGEST, 1000 * LARGEST, 0)
     assert total["label"] == "timing"
 
     for kind in ["revisions", "orders", "invoices", "forecasts"]:

@@ -1,5 +1,5 @@
 #!/usr/bin/env python3
-"""Cuts one month to zero, a cent at a time. The argument is how many cuts."""
+"""Cuts one month to zero, a cent at a time. The argument is how many cuts, up to 10,000."""
 import datetime
 import sys
 import time
