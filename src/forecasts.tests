@@ -401,3 +401,29 @@ test "a load that races the loss of its department or its token comes first, or 
     }
   })
 }
+
+// ## A reference belongs to its department
+
+fn for_july(department: Str, reference: Str, per_month: Str) -> Item {
+  for_june(department, reference, per_month).for_months(7, 7)
+}
+
+test "a manager's reference doesn't block finance's load for another department" {
+  with_ann(ann => {
+    (ours, theirs) = (for_july("it", "Q3", "120"), for_july("hr", "Q3", "150"))
+    save("forecasts", [ours], ann)
+    save("forecasts", [theirs])
+    for (department, expected) in [("it", "1220.00"), ("hr", "1250.00")] {
+      report = finance().get("/reports/2020/{department}?as_of=2020-01-15")
+      expect total_of(report, "forecast") == expected
+    }
+
+    expect load("forecasts", [ours, theirs]).body == `{"added":0,"unchanged":2}`
+    changed = load("forecasts", [theirs.set("per_month", "151")])
+    expect changed.status() == 409 and changed.text_at("code") == "differs"
+
+    save("forecasts", [for_july("it", "Q4", "5"), for_july("hr", "Q4", "5")])
+    twice = load("forecasts", [for_july("hr", "Q5", "5"), for_july("hr", "Q5", "5")])
+    expect twice.status() == 400 and twice.text_at("field") == "items[1]"
+  })
+}
