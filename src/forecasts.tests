@@ -1,4 +1,5 @@
 import keys
+import random
 import tasks
 import server/scenarios { TestClient }
 import ./harness {
@@ -425,5 +426,47 @@ test "a manager's reference doesn't block finance's load for another department"
     save("forecasts", [for_july("it", "Q4", "5"), for_july("hr", "Q4", "5")])
     twice = load("forecasts", [for_july("hr", "Q5", "5"), for_july("hr", "Q5", "5")])
     expect twice.status() == 400 and twice.text_at("field") == "items[1]"
+  })
+}
+
+// Each department's forecasts are a map of their own here, so none can get in another's way.
+test "whoever sends it, an item is compared with its own department's forecasts alone" (seed: u32) {
+  set_time_limit(2m)
+  with_ann(ann => {
+    senders: List<(TestClient, List<Text>)> = [
+      (ann, ["it"]),
+      (add_manager("bo", ["hr", "it"]), ["hr", "it"]),
+      (finance(), ["hr", "it", "sales"]),
+    ]
+
+    var rng = random.new(seed), amounts = Map<Text, Map<Int, Int>>()
+    for _ in 0..25 {
+      (sender, theirs) = senders[rng.below(senders.size)]
+      drawn = List.filled_by(1 + rng.below(3), _ => {
+        (theirs[rng.below(theirs.size)], Int(rng.below(5)), Int(rng.below(5) / 4))
+      })
+
+      var after = amounts, added = 0, refusal: Text? = none
+      for at, (department, reference, amount) in drawn {
+        edit own = after.get_or_insert(department, Map())
+        if not own.has(reference) { added += 1 }
+        if drawn[..at].any(other => (other.0, other.1) == (department, reference)) {
+          refusal = refusal else "400 items[{at}]"
+        } else if own.get_or_insert(reference, amount) != amount {
+          refusal = refusal else "409 items[{at}]"
+        }
+      }
+
+      items = drawn.map(item => for_july(item.0, "Q{item.1}", "{item.2}"))
+      reply = load("forecasts", items, sender)
+      if refusal is some(expected) {
+        expect "{reply.status()} {reply.text_at("field")}" == expected
+      } else {
+        expect reply.status() == 200 and reply.int_at("added") == added
+        amounts = after
+      }
+    }
+
+    for department, own in amounts { expect forecast_count(department) == own.size }
   })
 }
