@@ -1,10 +1,7 @@
 # Notes
 
 ## Open questions about the spec
-- Should a forecast's reference belong to its department, for everyone? A manager is to get the same
-  reply as finance, but a 409 for a reference that only another department has would break rule 5. So
-  that manager's forecast is added. Finance still gets the 409, even where it was a manager who took
-  the reference, and then has to choose another.
+None.
 
 ## Rules that must always hold
 1. No cent counts twice. An invoice against an order lowers the open commitment by what it bills,
@@ -34,6 +31,7 @@
 18. A forecast gives the same figures, whoever loaded it.
 19. No new document is saved with a year typed in it that's before 2000, or more than ten years
     after this one.
+20. One department's forecasts never cause a load for another to be refused.
 
 ## Other rules
 - Each order and invoice says which months of the plan it's for, and the remaining plan is the part
@@ -63,11 +61,10 @@
   counts in the same way, so a month has really ended once its last day has begun in UTC.
 - An order or an invoice counts in the year of the months that it's for, whatever its date. One that
   spans two years, departments or categories is loaded as several, each with its own number.
-- A revision or a forecast is known by its reference, an order by its number, and an invoice by its
-  supplier and number, across all years. A forecast may have the same reference as a revision.
-- A forecast's reference is looked for only in the departments that its sender can see, so two
-  departments may come to have the same one. An item then means the one in its own department.
-- A number, or a month-end's month, that comes twice in one load is refused, even if both items are
+- A revision is known by its reference, a forecast by its department and reference, an order by its
+  number, and an invoice by its supplier and number, across all years. A forecast may have the same
+  reference as a revision.
+- A document, or a month-end's month, that comes twice in one load is refused, even if both items are
   the same. Two stored documents that now have one name may be sent again in one load, each just as
   it was.
 - Only a new item's years are checked, so a stored document that comes again with a mistyped year gets

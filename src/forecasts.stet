@@ -38,45 +38,19 @@ pub data Forecast is Json, Row {
   description: Text,
 }
 
-// Stored forecasts that a load names. Several departments may have one reference, so each forecast
-// is under its `filed_key`.
-type Known {
-  by_filed_key: Map<Text, Forecast> = Map(),
-  one_with_key: Map<Text, Text> = Map(),  // For each reference's key, a filed key that has it
-}
+// A reference belongs to its department, so a load compares forecasts by both. No code has a slash.
+fn filed_key(department: Str, key: Str) -> Text { "{department}/{key}" }
 
-// No reference's key has a line break, so this is never taken for one.
-fn filed_key(department: Str, key: Str) -> Text { "{department}\n{key}" }
-
-// Every department may have the same references, so of those that no item is for, one is enough.
-fn Known.read(edit tx: Tx, visible: sql.Rows<Forecasts>, items: [NewForecast]) -> Known {
+// Returns the stored forecasts that these items name, each under its `filed_key`.
+fn find(edit tx: Tx, visible: sql.Rows<Forecasts>, items: [NewForecast]) -> Map<Text, Forecast> {
   departments = items.map(item => item.department)
   keys = items.map(item => names.key(item.reference))
+  rows = tx.all<Keyed<Forecast>>("""
+    select * from {visible}
+    where (department, key) in (select * from unnest({departments}::text[], {keys}::text[]))
+    """)
 
-  var known = Known {}
-  for row in tx.all<Keyed<Forecast>>("""
-    select distinct on (key, sent_for) * from (
-      select *, case
-        when (department, key) in (select * from unnest({departments}::text[], {keys}::text[]))
-        then department end as sent_for
-      from {visible} where key = any({keys})
-    ) as found
-    order by key, sent_for, department
-    """) {
-    filed = filed_key(row.document.department, row.key)
-    known.by_filed_key[filed] = row.document
-    known.one_with_key[row.key] = filed
-  }
-
-  known
-}
-
-// Returns the filed key of the stored forecast with this reference, preferring the department's
-// own, or else the key for a new one.
-fn Known.key_for(self, department: Str, reference: Str) -> Text {
-  key = names.key(reference)
-  own = filed_key(department, key)
-  if @by_filed_key.has(own) { own } else { @one_with_key.get(key) else key }
+  Map.of(rows, row => (filed_key(row.document.department, row.key), row.document))
 }
 
 fn NewForecast.checked(
@@ -84,10 +58,10 @@ fn NewForecast.checked(
   index: Int,
   today: Date,
   filing: Filing,
-  known: Known,
+  known: Map<Text, Forecast>,
 ) -> Keyed<Forecast> {
-  key = known.key_for(@department, @reference)
-  if not known.by_filed_key.has(key) {
+  key = filed_key(@department, names.key(@reference))
+  if not known.has(key) {
     loads.check_years(index, today, [
       ("first_month", @first_month.year),
       ("last_month", @last_month?.year),
@@ -130,13 +104,15 @@ fn load_forecasts(sender: Forecaster, edit tx: Tx, load: Load<NewForecast>) -> L
   check_departments(sender, load.items)
   filing = Filing.within(sender.viewer.departments(), edit tx)
   forecasts = sender.forecasts()
-  known = Known.read(edit tx, forecasts.read_only(), load.items)
+  known = find(edit tx, forecasts.read_only(), load.items)
 
   today = time.date(Clock.now())
   var sent = List<Keyed<Forecast>>()
   for index, item in load.items { sent.push(item.checked(index, today, filing, known)) }
 
-  added = loads.new_among(sent, known.by_filed_key)
+  // The table has a column for the department, so a stored key is the reference's alone.
+  var added = loads.new_among(sent, known)
+  for edit new in added { new.key = names.key(new.document.reference) }
 
   // Ids break ties, so loads take turns from here to their commits. Two at once would mix their
   // ids.

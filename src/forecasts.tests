@@ -340,28 +340,6 @@ test "a manager can't forecast an overrun away, or load anything else" {
   })
 }
 
-test "a reference is taken only for those who can see its forecast" {
-  with_ann(ann => {
-    (ours, theirs) = (for_june("it", "F-1", "80"), for_june("hr", "F-1", "50"))
-    bo = add_manager("bo", ["hr", "it", "sales"])
-    save("forecasts", [theirs])
-    for sender in [finance(), bo] {
-      expect load("forecasts", [ours], sender).text_at("code") == "differs"
-    }
-
-    save("forecasts", [ours], ann)
-    for sender in [finance(), bo] {
-      expect load("forecasts", [ours, theirs], sender).body == `{"added":0,"unchanged":2}`
-      expect load("forecasts", [for_june("sales", "F-1", "80")], sender).text_at("code")
-        == "differs"
-    }
-
-    for (department, expected) in [("it", "1180.00"), ("hr", "1150.00")] {
-      expect total_of(bo.get("/reports/2020/{department}?as_of=2020-01-15"), "forecast") == expected
-    }
-  })
-}
-
 test "when several send one reference at once, each department gets it once" {
   with_ann(ann => {
     senders = [(ann, "it"), (add_manager("bo", ["hr"]), "hr"), (add_manager("cy", ["it"]), "it")]
@@ -371,13 +349,12 @@ test "when several send one reference at once, each department gets it once" {
 
     expect added[1] == 1 and added[0] + added[2] == 1
 
-    // The database would take both, but whichever comes second can see the first.
     statuses = tasks.map(["it", "hr"], department => {
       load("forecasts", [for_june(department[..], "F-2", "5")]).status()
     })
 
-    expect statuses.sorted() == [200, 409]
-    expect forecast_count("it") + forecast_count("hr") == 3
+    expect statuses == [200, 200]
+    expect forecast_count("it") == 2 and forecast_count("hr") == 2
   })
 }
 
