@@ -30,6 +30,29 @@ test "a stray space doesn't count a bill twice" {
   })
 }
 
+test "a Turkish supplier in capitals doesn't count a bill twice" {
+  harness.with_plan_for_2020(() => {
+    bill = invoice("A-1", "100").named("invoiced_on", "2020-01-06")
+    save("invoices", [bill.named("supplier", "Işık Yazılım")])
+    for supplier in ["IŞIK YAZILIM", "ışık yazılım"] {
+      refused = load("invoices", [bill.named("supplier", supplier)])
+      expect refused.status() == 409 and refused.text_at("code") == "differs"
+    }
+
+    harness.expect_totals("2020-01-10", "spent outlook label", "100.00 1200.00 on_track")
+
+    other = bill.named("number", "B-1")
+    save("invoices", [other.named("supplier", "İpek")])
+    for supplier in ["ipek", "IPEK", "I\u{307}pek"] {
+      expect load("invoices", [other.named("supplier", supplier)]).status() == 409
+    }
+
+    save("invoices", [bill.named("supplier", "Isik Yazilim")])
+    save("orders", [order("PO-1", "100").named("supplier", "Işık Yazılım")])
+    save("invoices", [invoice("A-2", "5").named("supplier", "IŞIK YAZILIM").named("order", "PO-1")])
+  })
+}
+
 test "an order is found however its number and supplier are spaced" {
   with_server(() => {
     save("plans", [plan("1200").set("year", "2020")])

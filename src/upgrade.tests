@@ -122,3 +122,34 @@ test "a stored document whose number is now blank still counts, and is listed as
     }
   })
 }
+
+// ## Names that differ in the dots of an i
+
+const turkish_bills: Sql = """
+  insert into invoice (key, number, supplier, department, category, first_month, last_month, amount,
+    invoiced_on, description)
+  select key, number, supplier, 'it', 'software', '2020-01', '2020-01', amount, day::date, ''
+  from (values
+    ('["işık yazılım","a-1"]', 'A-1', 'Işık Yazılım', 100, '2020-01-06'),
+    ('["işik yazilim","a-1"]', 'A-1', 'IŞIK YAZILIM', 100, '2020-01-06'),
+    ('["acme","c-1"]', 'C-1', 'Acme', 500, '2200-01-06')
+  ) as typed (key, number, supplier, amount, day)
+  """
+
+test "a bill that was stored in two kinds of capitals counts as before, and isn't added again" {
+  harness.with_earlier_database(:second, [turkish_bills], () => {
+    harness.start_server()
+    bill = invoice("A-1", "100").named("invoiced_on", "2020-01-06")
+    stored = [
+      bill.named("supplier", "Işık Yazılım"),
+      bill.named("supplier", "IŞIK YAZILIM"),
+      invoice("C-1", "500").named("first_month", "2020-01").named("invoiced_on", "2200-01-06"),
+    ]
+
+    for item in stored { expect is_unchanged("invoices", [item]) }
+    expect is_unchanged("invoices", stored)
+    expect load("invoices", [bill.named("supplier", "ışık yazılım")]).status() == 409
+    harness.expect_totals("2020-01-10", "spent", "200.00")
+    harness.expect_totals("2200-01-06", "spent", "700.00")
+  })
+}
