@@ -7,7 +7,8 @@ import server/db
 import server/scenarios
 import server/test_db
 import ./harness {
-  Item, closing, finance, invoice, load, order, revision, save, test_keys, total_of,
+  Item, Release, closing, finance, forecast, invoice, load, order, revision, save, test_keys,
+  total_of,
 }
 import ./names
 
@@ -24,6 +25,10 @@ const letters: List<List<Text>> = [
   ["a", "A"],
   ["é", "e\u{301}", "E\u{301}"],
   ["ß", "SS"],
+  ["i", "I", "ı", "İ", "I\u{307}", "i\u{307}"],
+  ["í", "Í", "ı\u{301}", "İ\u{301}"],
+  ["ị", "Ị", "ı\u{323}", "İ\u{323}", "I\u{323}\u{307}"],
+  ["ż", "Z\u{307}"],
   ["한", "\u{1112}\u{1161}\u{11ab}"],
   ["\\"],
   ["\\t", "\\T"],
@@ -71,16 +76,32 @@ fn spell(edit rng: random.Rng, name: [List<Int>], serial: Int) -> Text {
 fn documents(name: Str) -> List<(Text, Item)> {
   [
     ("revisions", revision(name, "1")),
+    ("forecasts", forecast(name, "1")),
     ("orders", order(name, "100").named("supplier", name)),
     ("invoices", invoice(name, "1").named("supplier", name)),
   ]
 }
 
-// Stores those documents as the release before the new comparison did.
-fn store_as_before(name: Str) {
-  key = unicode.name_key(name)
+// Stores those documents as an earlier release did. The first had no forecasts.
+fn store_as_before(release: Release, name: Str) {
+  key = match release {
+    :first => unicode.name_key(name)
+    :second => {
+      seen = unicode.split_where(name, char => unseen.contains("{char}")).join("")
+      unicode.name_key(unicode.words(seen).join(" "))
+    }
+  }
+
   with db.Pool = db.new_pool(), db.Db = test_db.of_scene() {
     db.transaction(tx => {
+      if release is :second {
+        tx.execute("""
+          insert into forecast (key, reference, department, category, first_month, last_month,
+            per_month, made_on, description)
+          values ({key}, {name}, 'it', 'software', '2027-06', '2027-06', 1, '2027-02-01', '')
+          """)
+      }
+
       tx.execute("""
         insert into revision (key, reference, department, category, month, amount, approved_on,
           approved_by, description)
@@ -114,7 +135,7 @@ fn expect_one_name(stored: Str, other: Str) {
   expect load("closings", both[1..]).int_at("unchanged") == 1
 }
 
-test "however a name is spaced, and whichever release stored it, it's one name" (seed: u32) {
+test "however a name is typed, and whichever release stored it, it's one name" (seed: u32) {
   set_time_limit(5m)
   var rng = random.new(seed)
   spellings = List.filled_by(10, serial => {
@@ -122,9 +143,14 @@ test "however a name is spaced, and whichever release stored it, it's one name" 
     (spell(edit rng, name, serial), spell(edit rng, name, serial))
   })
 
-  harness.with_earlier_database(:first, [], () => {
-    for (stored, _) in spellings[..7] { store_as_before(stored) }
+  release = each(Release.all)
+  harness.with_earlier_database(release, [], () => {
+    for (stored, _) in spellings[..7] { store_as_before(release, stored) }
     harness.start_server()
+    if release is :first {
+      save("forecasts", spellings[..7].map(((stored, _)) => forecast(stored, "1")))
+    }
+
     for (stored, other) in spellings[7..] {
       for at, (kind, item) in documents(stored) {
         expect load(kind, [item, documents(other)[at].1]).text_at("field") == "items[1]"
@@ -146,5 +172,28 @@ test "any other character makes another name" {
     char = Char.of(u32(code)) else continue
     expect (names.key("a {char}b") == two_words) == ignored.has(char)
     expect (names.key("a{char}b") == one_word) == left_out.has(char)
+  }
+}
+
+test "every letter makes the same name in capitals and in lower case" {
+  set_time_limit(2m)
+  for code in 0..=0x1ffff {
+    char = Char.of(u32(code)) else continue
+    name = "a{char}"
+    for other in [unicode.upper(name), unicode.lower(name), unicode.lower_simple(name)] {
+      expect other == "A{char}" or other == name or names.key(other) == names.key(name)
+    }
+  }
+}
+
+test "no other letter is taken for an i, and no other loses its dot" {
+  set_time_limit(2m)
+  for code in 0..=0xffff {
+    char = Char.of(u32(code)) else continue
+    is_an_i = char is 'I' | 'i' | 'İ' | 'ı'
+    expect (names.key("{char}") == names.key("i")) == is_an_i
+    if not unicode.nfd("{char}").lower_ascii().starts_with("i") and not is_an_i {
+      expect names.key("a{char}\u{307}") != names.key("a{char}")
+    }
   }
 }

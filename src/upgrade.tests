@@ -153,3 +153,40 @@ test "a bill that was stored in two kinds of capitals counts as before, and isn'
     harness.expect_totals("2200-01-06", "spent", "700.00")
   })
 }
+
+// The second release took "PI 1" and "Pı  1" for two numbers, and the same for references.
+const turkish_numbers: Sql = """
+  insert into purchase_order (key, number, supplier, department, category, first_month, last_month,
+    amount, ordered_on, description)
+  select key, number, 'Acme', 'it', 'software', '2027-06', '2027-06', 100, '2027-01-10', ''
+  from (values ('pi 1', 'PI 1'), ('pı 1', 'Pı  1')) as typed (key, number);
+
+  insert into forecast (key, reference, department, category, first_month, last_month, per_month,
+    made_on, description)
+  select key, number, 'it', 'software', '2027-06', '2027-06', 5, date '2027-02-01', ''
+  from purchase_order
+  union all select 'pı 2', 'Pı 2', 'it', 'software', '2027-06', '2027-06', 5, date '2027-02-01', ''
+  """
+
+test "stored numbers that differ in a dot are each found only as they were before" {
+  harness.with_earlier_database(:second, [turkish_numbers], () => {
+    harness.start_server()
+    expect is_unchanged("orders", [order("PI 1", "100"), order("Pı  1", "100")])
+    expect load("orders", [order("Pİ 1", "100")]).status() == 409
+
+    bill = invoice("A-1", "60")
+    expect load("invoices", [bill.named("order", "Pİ 1")]).status() == 400
+    save("invoices", [bill.named("order", "pı\u{a0}1")])
+    save("closings", [closing("pi  1", "2027-02-20")])
+    expect totals() == "60.00 40.00"
+
+    expect finance().put("/departments/hr", `{"name":"People"}`).status() == 204
+    ann = harness.add_manager("ann", ["it", "hr"])
+    forecasts = ["PI 1", "Pı  1", "Pı 2"].map(reference => harness.forecast(reference, "5"))
+    expect load("forecasts", forecasts, ann).body == `{"added":0,"unchanged":3}`
+    for reference in ["Pİ 1", "PI 2"] {
+      expect load("forecasts", [harness.forecast(reference, "5")], ann).status() == 409
+      save("forecasts", [harness.forecast(reference, "5").named("department", "hr")], ann)
+    }
+  })
+}
