@@ -22,8 +22,8 @@ None.
 11. No report takes a month's plan as saved before that month has really ended.
 12. A bill that's loaded never lowers another supplier's commitment. One that an earlier release
     stored counts as it did.
-13. A document that comes again with other spacing, or with the unseen characters that README.md
-    lists, adds nothing.
+13. A document that comes again in other capitals, with other spacing, or with the unseen characters
+    that README.md lists, adds nothing.
 14. From the first close on, no report takes an open month's plan or forecast as saved.
 15. A forecast never changes the budget or the outlook, and never hides an overrun.
 16. A cost that was forecast isn't counted again when it's ordered or billed.

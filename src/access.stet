@@ -210,6 +210,12 @@ pub fn Viewer.closings(self) -> sql.Rows<Closings> {
 
 pub fn earlier_keys(_: Finance) -> sql.Rows<EarlierKeys> { EarlierKeys.rows().read_only() }
 
+pub fn Viewer.earlier_forecast_keys(self) -> sql.Rows<EarlierKeys> {
+  EarlierKeys.rows()
+    .where("exists (select 1 from {@forecasts()} where forecast.key = earlier_key.stored_key)")
+    .read_only()
+}
+
 // ## What may be changed
 
 pub type Whole<T> = sql.Writable<T, sql.Everyone>

@@ -217,5 +217,39 @@ pub Migrations is db.Schema {
       "create unique index concurrently if not exists forecast_by_key on forecast (key, department)",
     ),
     db.step("share_forecast_keys", "alter table forecast drop constraint forecast_key_key"),
+    // Until this step, keys told ı and İ from i. This lists each such key under the one that
+    // `names.key` gives now, including those that kept their spacing. An older build would add a
+    // document with such a name again.
+    db.step(
+      "list_dotted_keys",
+      """
+        create function tidy(key text) returns text language sql immutable as $$
+          select btrim(regexp_replace(
+            regexp_replace(key, '[\\u00ad\\u200b-\\u200f\\u2060\\ufeff]', '', 'g'),
+            '[\\t-\\r \\u0085\\u00a0\\u1680\\u2000-\\u200a\\u2028\\u2029\\u202f\\u205f\\u3000]+', ' ', 'g'))
+        $$;
+        create function key_now(key text) returns text language sql immutable as $$
+          select normalize(regexp_replace(
+            normalize(replace(tidy(key), chr(305), 'i'), nfd),
+            '(i[\\u0316-\\u033c]*)\\u0307+', '\\1', 'g'))
+        $$;
+        insert into earlier_key
+        select * from (
+          select key_now(key), key from (
+            select key from revision
+            union all select key from purchase_order
+            union all select key from forecast
+          ) as numbers
+          where key ~ '[\\u0131\\u0307]'
+          union all
+          select to_json(array[key_now(key::json ->> 0), key_now(key::json ->> 1)])::text, key
+          from invoice where key ~ '[\\u0131\\u0307]'
+        ) as keys (key, stored_key)
+        where key <> stored_key
+        except select key, stored_key from earlier_key;
+        drop function key_now, tidy;
+        analyze earlier_key
+        """,
+    ).block_rollback(),
   ]
 }

@@ -6,11 +6,12 @@ import time { Date, YearMonth }
 import server/db { Tx }
 import server/http
 import server/verbs { Verbs }
-import ./access { Bearer, Forecaster, Forecasts }
+import ./access { Bearer, Forecaster, Forecasts, Viewer }
 import ./directory { Filing }
 import ./loads { Keyed, Load, Loaded }
 import ./money { PlanAmount }
-import ./names { Code, Day, Description, Identifier }
+import ./names { Code, Day, Description, Identifier, Identity }
+import ./stored { Identified, Stored }
 
 pub fn add_routes(edit router: http.Router<Bearer>) {
   router.with(loads.limits(), group => group.change("POST /forecasts", load_forecasts))
@@ -41,16 +42,40 @@ pub data Forecast is Json, Row {
 // A reference belongs to its department, so a load compares forecasts by both. No code has a slash.
 fn filed_key(department: Str, key: Str) -> Text { "{department}/{key}" }
 
-// Returns the stored forecasts that these items name, each under its `filed_key`.
-fn find(edit tx: Tx, visible: sql.Rows<Forecasts>, items: [NewForecast]) -> Map<Text, Forecast> {
-  departments = items.map(item => item.department)
-  keys = items.map(item => names.key(item.reference))
-  rows = tx.all<Keyed<Forecast>>("""
-    select * from {visible}
-    where (department, key) in (select * from unnest({departments}::text[], {keys}::text[]))
+fn filed_name(department: Str, reference: Str) -> Identity {
+  name = Identity(reference)
+  Identity {
+    key: filed_key(department, name.key),
+    dotted_key: filed_key(department, name.dotted_key),
+    spaced_key: filed_key(department, name.spaced_key),
+  }
+}
+
+pub Forecast is Identified {
+  fn identity(self) -> Identity { filed_name(@department, @reference) }
+}
+
+// Returns the stored forecasts that these items name, each under its `filed_key`. Every department
+// may have the same references, so this reads each in its item's department alone.
+fn find(viewer: Viewer, edit tx: Tx, items: [NewForecast]) -> Stored<Forecast> {
+  var departments = List<Text>(), keys = List<Text>()
+  for item in items {
+    name = Identity(item.reference)
+    departments.extend([item.department, item.department])
+    keys.extend([name.key, name.dotted_key])
+  }
+
+  var rows = tx.all<Keyed<Forecast>>("""
+    with sent (department, key) as (select * from unnest({departments}::text[], {keys}::text[]))
+    select * from {viewer.forecasts()}
+    where (department, key) in (
+      select department, key from sent
+      union all
+      select department, stored_key from sent join {viewer.earlier_forecast_keys()} using (key))
     """)
 
-  Map.of(rows, row => (filed_key(row.document.department, row.key), row.document))
+  for edit row in rows { row.key = filed_key(row.document.department, row.key) }
+  Stored(rows)
 }
 
 fn NewForecast.checked(
@@ -58,10 +83,10 @@ fn NewForecast.checked(
   index: Int,
   today: Date,
   filing: Filing,
-  known: Map<Text, Forecast>,
+  known: Stored<Forecast>,
 ) -> Keyed<Forecast> {
-  key = filed_key(@department, names.key(@reference))
-  if not known.has(key) {
+  key = known.key_for(filed_name(@department, @reference))
+  if not known.by_key.has(key) {
     loads.check_years(index, today, [
       ("first_month", @first_month.year),
       ("last_month", @last_month?.year),
@@ -103,20 +128,19 @@ fn load_forecasts(sender: Forecaster, edit tx: Tx, load: Load<NewForecast>) -> L
 
   check_departments(sender, load.items)
   filing = Filing.within(sender.viewer.departments(), edit tx)
-  forecasts = sender.forecasts()
-  known = find(edit tx, forecasts.read_only(), load.items)
+  known = find(sender.viewer, edit tx, load.items)
 
   today = time.date(Clock.now())
   var sent = List<Keyed<Forecast>>()
   for index, item in load.items { sent.push(item.checked(index, today, filing, known)) }
 
   // The table has a column for the department, so a stored key is the reference's alone.
-  var added = loads.new_among(sent, known)
+  var added = loads.new_among(sent, known.by_key)
   for edit new in added { new.key = names.key(new.document.reference) }
 
   // Ids break ties, so loads take turns from here to their commits. Two at once would mix their
   // ids.
   tx.execute("select pg_advisory_xact_lock(hashtext(current_schema() || '.forecast'))")
-  _ = tx.insert_all(forecasts, added)
+  _ = tx.insert_all(sender.forecasts(), added)
   Loaded(sent.size, added.size)
 }

@@ -34,7 +34,7 @@ pub fn with_server(scene: fn()) {
 }
 
 // Earlier releases, and how many migrations they had. The first told names apart by their spacing,
-// and both took any year.
+// and both took any year, and told ı and İ from i.
 pub table Release | step_count: Size {
   first           | 23
   second          | 32

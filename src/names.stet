@@ -34,16 +34,38 @@ fn tidy(name: Str) -> Text {
   unicode.words(unicode.split_where(name, is_unseen).join("")).join(" ")
 }
 
-// Returns what identifies a supplier or a document's number. People type these, so one that differs
-// only in case, in spacing or in characters that nobody can see is the same.
-pub fn key(name: Str) -> Text { unicode.name_key(tidy(name)) }
+// Takes a `unicode.name_key`, which has I as i, and İ as i with a dot above. Returns it with each
+// of those, and each ı, as a plain i.
+fn with_one_i(folded: Str) -> Text {
+  if not folded.contains("ı") and not folded.contains("\u{307}") { return folded }
 
-// A document's key, and the one that an earlier release gave it, which only ignored case and the
-// spaces at a name's ends.
-pub data Identity { key: Text, earlier_key: Text }
+  var plain = "", is_on_i = false
+  for char in unicode.nfd(folded.replace("ı", "i")).chars {
+    if is_on_i and char == '\u{307}' { continue }
+    plain.push_char(char)
+
+    // An accent below a letter is sorted before its dot.
+    is_on_i = char == 'i' or (is_on_i and char is '\u{316}'..='\u{33c}')
+  }
+
+  unicode.nfc(plain)
+}
+
+// Returns what identifies a supplier or a document's number. People type these, so one that differs
+// only in case, in spacing or in characters that nobody can see is the same. Turkish pairs I with ı
+// and İ with i, so those four are one letter.
+pub fn key(name: Str) -> Text { with_one_i(unicode.name_key(tidy(name))) }
+
+// A document's key, and those that earlier releases gave it.
+pub data Identity {
+  key: Text,
+  dotted_key: Text,  // This tells ı and İ from i.
+  spaced_key: Text,  // So does this, and it only ignores case and the spaces at a name's ends.
+}
 
 pub fn Identity.new(number: Str) -> Identity {
-  Identity { key: key(number), earlier_key: unicode.name_key(number) }
+  dotted_key = unicode.name_key(tidy(number))
+  Identity { key: with_one_i(dotted_key), dotted_key, spaced_key: unicode.name_key(number) }
 }
 
 // Each supplier numbers its own invoices.
@@ -51,6 +73,7 @@ pub fn Identity.of_invoice(supplier: Str, number: Str) -> Identity {
   (from, named) = (Identity(supplier), Identity(number))
   Identity {
     key: json.encode([from.key, named.key]),
-    earlier_key: json.encode([from.earlier_key, named.earlier_key]),
+    dotted_key: json.encode([from.dotted_key, named.dotted_key]),
+    spaced_key: json.encode([from.spaced_key, named.spaced_key]),
   }
 }

@@ -192,7 +192,9 @@ test "no other letter is taken for an i, and no other loses its dot" {
     char = Char.of(u32(code)) else continue
     is_an_i = char is 'I' | 'i' | 'İ' | 'ı'
     expect (names.key("{char}") == names.key("i")) == is_an_i
-    if not unicode.nfd("{char}").lower_ascii().starts_with("i") and not is_an_i {
+
+    // The ligature ﬁ has an i in it too, since its capitals are FI.
+    if not unicode.nfd(unicode.upper("{char}")).contains("I") {
       expect names.key("a{char}\u{307}") != names.key("a{char}")
     }
   }
