@@ -12,8 +12,9 @@ TOKEN = "the-admin-token-for-scripts"
 
 
 class Server:
-    def __init__(self, port, process, token=TOKEN):
+    def __init__(self, port, process, account=1, token=TOKEN):
         self.port = port
+        self.account = account
         self.token = token
         self.url = f"http://127.0.0.1:{port}"
         self.process = process
@@ -45,7 +46,8 @@ class Server:
         account = self.ok("POST", "/accounts", {"name": "A manager", "role": "manager"})["id"]
         for department in departments:
             self.ok("PUT", f"/departments/{department}/managers/{account}")
-        return Server(self.port, self.process, self.ok("POST", f"/accounts/{account}/token")["token"])
+        token = self.ok("POST", f"/accounts/{account}/token")["token"]
+        return Server(self.port, self.process, account, token)
 
     def wait_until_ready(self):
         deadline = time.monotonic() + 60
