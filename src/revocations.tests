@@ -1,0 +1,127 @@
+// Holds up a change just before it writes, and has finance take its sender's access away meanwhile.
+import keys
+import sql
+import tasks
+import server/db
+import server/scenarios { Reply, TestClient }
+import server/test_db
+import ./harness {
+  add_manager, add_to_finance, closing, finance, forecast, invoice, load, month_end, order, plan,
+  revision, save, test_keys, with_server,
+}
+
+with scenarios, Keys, keys.KeyChecks = test_keys()
+
+// The sender's account is 2. The account 3 is another manager's.
+fn take_access_away(way: Str) {
+  match way {
+    "revoke" => expect finance().delete("/accounts/2/token").status() == 204
+    "replace" => expect finance().post("/accounts/2/token", "").status() == 201
+    else => expect finance().delete("/departments/it/managers/2").status() == 204
+  }
+}
+
+fn everything_saved() -> List<List<Text?>> {
+  test_db.rows("""
+    select kept::text from account kept
+    union all select kept::text from manager kept
+    union all select kept::text from department kept
+    union all select kept::text from category kept
+    union all select kept::text from plan kept
+    union all select kept::text from revision kept
+    union all select kept::text from purchase_order kept
+    union all select kept::text from closing kept
+    union all select kept::text from invoice kept
+    union all select kept::text from forecast kept
+    union all select kept::text from month_end kept
+    order by 1
+    """)
+}
+
+// For two seconds, only the sender's own account and departments can be changed.
+fn hold_up_writes() {
+  with db.Pool = db.new_pool(), db.Db = test_db.of_scene() {
+    db.transaction_no_retry(tx => {
+      tx.execute("""
+        lock table department, category, plan, revision, purchase_order, closing, invoice, forecast,
+          month_end
+        in share mode
+        """)
+      _ = tx.all<Int>("select account_id from manager where account_id = 3 for update")
+      _ = tx.all<Int>("select id from account where id = 3 for update")
+      scenarios.wait(2s)
+    })
+  }
+}
+
+fn expect_nothing_late(way: Str, change: concurrent fn() -> Reply) {
+  _ = add_manager("bo", ["it"])
+  save("orders", [order("PO-1", "100")])
+  (_, reply, when_told) = tasks.all(
+    hold_up_writes,
+    () => {
+      scenarios.wait(500ms)
+      change()
+    },
+    () => {
+      scenarios.wait(1s)
+      take_access_away(way)
+      everything_saved()
+    },
+  )
+
+  expect everything_saved() == when_told
+
+  // It began first, so it needn't be refused.
+  expect reply.status() < 300
+}
+
+test "once finance is told that a manager's access has gone, it saves nothing more" {
+  with_server(() => {
+    ann = add_manager("ann", ["it", "sales"])
+    expect_nothing_late(each("revoke", "replace", "unassign"), () => {
+      load("forecasts", [forecast("F-1", "5")], ann)
+    })
+  })
+}
+
+fn change_by(sender: TestClient, kind: Str) -> Reply {
+  match kind {
+    "plans" => load(kind, [plan("1200")], sender)
+    "revisions" => load(kind, [revision("R-1", "5")], sender)
+    "orders" => load(kind, [order("PO-2", "5")], sender)
+    "closings" => load(kind, [closing("PO-1", "2027-02-20")], sender)
+    "invoices" => load(kind, [invoice("A-1", "5")], sender)
+    "forecasts" => load(kind, [forecast("F-1", "5")], sender)
+    "month-ends" => load(kind, [month_end("2027-01", "2027-02-10")], sender)
+    "departments" | "categories" => sender.put("/{kind}/new", `{"name":"New"}`)
+    "assign" => sender.put("/departments/sales/managers/3", "")
+    "unassign" => sender.delete("/departments/it/managers/3")
+    "replace" => sender.post("/accounts/3/token", "")
+    else => sender.delete("/accounts/3/token")
+  }
+}
+
+test "once finance is told that a finance account's token has gone, it saves nothing more" {
+  set_time_limit(2m)
+  kind = each(
+    "plans",
+    "revisions",
+    "orders",
+    "closings",
+    "invoices",
+    "forecasts",
+    "month-ends",
+    "departments",
+    "categories",
+    "assign",
+    "unassign",
+    "replace",
+    "revoke",
+  )
+
+  with_server(() => {
+    fay = add_to_finance("fay")
+    expect_nothing_late(each("revoke", "replace"), () => change_by(fay, kind))
+  })
+}
