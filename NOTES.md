@@ -17,8 +17,8 @@ None.
    is ever below zero.
 8. Money that a credit note has refunded, under README.md's rule, no longer uses up any of the plan.
 9. A credit is used only once, and no month's remaining plan is ever more than its budget.
-10. A token that's been revoked or replaced can do nothing more. A request that's under way either
-    counts as having come first, or is refused.
+10. A token that's been revoked or replaced can do nothing more. Once finance is told that a token or a
+    department has been taken away, nothing more is saved by that access.
 11. No report takes a month's plan as saved before that month has really ended.
 12. A bill that's loaded never lowers another supplier's commitment. One that an earlier release
     stored counts as it did.
@@ -52,8 +52,9 @@ None.
 - Who loaded a forecast isn't recorded.
 - A manager's item for a department that doesn't exist gets 403, like one for someone else's. That
   comes before any other refusal of the load, unless its body can't be read or a field is malformed.
-- A load that's under way when its manager loses the department either counts as having come first,
-  or is refused. After that, even a forecast that they did load gets 403 if they send it again.
+- Taking access away waits for that account's changes that are under way, and its later ones wait for
+  that. It doesn't wait for a read, which may still be answered with what it could see when it began.
+- Once a manager has lost a department, even a forecast that they did load gets 403 if they send it again.
 - The year begins on 1 January. There's one organization, and one currency.
 - A document counts from its own date on, and not from when it was loaded. So a post-dated one isn't
   in today's report, and loading a back-dated one changes the reports of earlier days.

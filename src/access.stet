@@ -59,6 +59,29 @@ fn check_token(user: SignedIn<Bearer>, edit tx: Tx) {
   }
 }
 
+// A change keeps the rows that let its caller in locked until it commits, so whatever takes that
+// access away has to wait for it. If that came first, locking them is a conflict, and the change is
+// run again and refused. Being serializable isn't enough, since that doesn't order the replies.
+fn hold_access(user: SignedIn<Bearer>, edit tx: Tx) {
+  // ADMIN_TOKEN can't be taken away, and a transaction that only reads can't lock rows.
+  if user.id.token_hash is none { return }
+  if tx.one<Text>("select current_setting('transaction_read_only')") == "on" { return }
+
+  _ = tx.one<Text>("""
+    select pg_advisory_xact_lock_shared(hashtext(current_schema() || {queue_of(user.id.account)}))::text
+    """)
+  _ = tx.all<Int>("select id from {Accounts.writable(user.owner())} for share")
+  _ = tx.all<Text>("select department from {Managers.writable(user.owner())} for share")
+}
+
+// Call this before taking access from an account. A row's shared locks are granted out of turn, so
+// a stream of loads could keep finance waiting for ever. This has later ones wait for finance.
+pub fn pause_changes_by(_: Finance, edit tx: Tx, account: Int) {
+  tx.execute("select pg_advisory_xact_lock(hashtext(current_schema() || {queue_of(account)}))")
+}
+
+fn queue_of(account: Int) -> Text { ".account {account}" }
+
 // Someone in finance, whose token still works.
 pub check Finance { staff: Staff<Bearer> }
 
@@ -66,6 +89,7 @@ pub Finance is verbs.Caller<Bearer> {
   checks = ["current_token"]
 
   fn admit(take by: Staff<Bearer>, _: (), edit tx: Tx) -> Finance {
+    hold_access(http.caller_of_staff(by), edit tx)
     check_token(http.caller_of_staff(by), edit tx)
     Finance { staff: by }
   }
@@ -86,6 +110,8 @@ pub fn Viewer.of(user: MaybeStaff<Bearer>, edit tx: Tx) -> Viewer {
 
 pub Viewer is verbs.Caller<Bearer> {
   checks = ["current_token", "own_departments"]
+  may_write = false  // Nothing holds their access.
+
   fn admit(take by: MaybeStaff<Bearer>, _: (), edit tx: Tx) -> Viewer { Viewer.of(by, edit tx) }
 }
 
@@ -105,6 +131,7 @@ pub Forecaster is verbs.Caller<Bearer> {
   checks = ["current_token", "own_departments"]
 
   fn admit(take by: MaybeStaff<Bearer>, _: (), edit tx: Tx) -> Forecaster {
+    hold_access(by.caller, edit tx)
     Forecaster { viewer: Viewer.of(by, edit tx), is_finance: by.staff is not none }
   }
 }

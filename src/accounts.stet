@@ -46,6 +46,7 @@ fn check_token_is_stored(id: Int) {
 // The account's last token stops working. `must_change` fails with 404 if no row matches.
 fn replace_token(finance: Finance, edit tx: Tx, id: Int) -> http.Response {
   check_token_is_stored(id)
+  access.pause_changes_by(finance, edit tx, id)
   token = auth.new_token()
   tx.must_change(
     "update {access.all_accounts(finance)} set token_hash = {token.hash} where id = {id}"
@@ -55,5 +56,6 @@ fn replace_token(finance: Finance, edit tx: Tx, id: Int) -> http.Response {
 
 fn revoke_token(finance: Finance, edit tx: Tx, id: Int) {
   check_token_is_stored(id)
+  access.pause_changes_by(finance, edit tx, id)
   tx.must_change("update {access.all_accounts(finance)} set token_hash = null where id = {id}")
 }

@@ -80,6 +80,7 @@ fn assign_manager(finance: Finance, edit tx: Tx, department: Code, account: Int)
 }
 
 fn unassign_manager(finance: Finance, edit tx: Tx, department: Code, account: Int) {
+  access.pause_changes_by(finance, edit tx, account)
   tx.must_change("""
     delete from {access.all_managers(finance)}
     where account_id = {account} and department = {department}

@@ -38,6 +38,7 @@ data LinePath { year: Year, department: Code, category: Code, when: When }
 
 OpenLine is verbs.Caller<Bearer> {
   checks = ["current_token", "own_departments"]
+  may_write = false
 
   fn admit(take by: http.MaybeStaff<Bearer>, path: LinePath, edit tx: Tx) -> OpenLine {
     viewer = Viewer.of(by, edit tx).only(path.department)

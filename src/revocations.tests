@@ -1,6 +1,5 @@
 // Holds up a change just before it writes, and has finance take its sender's access away meanwhile.
 import keys
-import sql
 import tasks
 import server/db
 import server/scenarios { Reply, TestClient }
@@ -82,6 +81,26 @@ test "once finance is told that a manager's access has gone, it saves nothing mo
     expect_nothing_late(each("revoke", "replace", "unassign"), () => {
       load("forecasts", [forecast("F-1", "5")], ann)
     })
+  })
+}
+
+test "a load that comes while finance is waiting is refused, so a stream of them can't keep it waiting" {
+  with_server(() => {
+    ann = add_manager("ann", ["it"])
+    (way, refusal) = each(("revoke", 401), ("replace", 401), ("unassign", 403))
+    (_, statuses, _) = tasks.all(
+      hold_up_writes,
+      () => tasks.map([500ms, 1500ms], delay => {
+        scenarios.wait(delay)
+        load("forecasts", [forecast("F-{delay}", "5")], ann).status()
+      }),
+      () => {
+        scenarios.wait(1s)
+        take_access_away(way)
+      },
+    )
+
+    expect statuses == [200, refusal]
   })
 }
 
