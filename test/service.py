@@ -72,3 +72,9 @@ def running(copy=0):
     finally:
         process.terminate()
         process.wait()
+
+
+def analyze():
+    """Has Postgres update its statistics, as it does by itself a minute or so after a load."""
+    statement = "analyze purchase_order, invoice, closing, plan, revision, forecast"
+    subprocess.run(["psql", "--quiet", "--no-psqlrc", "-c", statement, os.environ["DATABASE_URL"]], check=True)
