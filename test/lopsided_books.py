@@ -1,0 +1,61 @@
+#!/usr/bin/env python3
+"""Times every report and list of small, lopsided books, whatever Postgres believes about them."""
+import time
+
+from service import analyze, running
+
+FILED = {"department": "it", "category": "software"}
+
+
+def load_year(server, year, numbers, order_of):
+    """Each number gets a document of each kind, all on one line. Every other order is closed."""
+    day, month = f"{year}-01-06", f"{year}-01"
+    server.load("orders", [
+        {**FILED, "number": f"{year}-{n}", "supplier": "Acme", "amount": 100, "first_month": month, "ordered_on": day}
+        for n in numbers
+    ])
+    server.load("invoices", [
+        {**FILED, "number": f"{year}-{n}-{part}", "supplier": "Acme", "amount": 1, "invoiced_on": day,
+         "order": f"{year}-{order_of(n)}"}
+        for n in numbers for part in range(2)
+    ])
+    server.load("closings", [{"order": f"{year}-{n}", "closed_on": day} for n in numbers if n % 2])
+    server.load("forecasts", [
+        {**FILED, "reference": f"{year}-{n}", "per_month": 1, "first_month": month, "made_on": day} for n in numbers
+    ])
+
+
+def expect_quick(server, when, year, spent, committed):
+    """Postgres may change a statement's plan once a connection has sent it five times."""
+    line = "/it/software"
+    for path in ["", "/it", line] + [f"{line}/{kind}" for kind in ["revisions", "orders", "invoices", "forecasts"]]:
+        slowest = 0
+        for _ in range(12):
+            start = time.monotonic()
+            reply = server.ok("GET", f"/reports/{year}{path}")
+            slowest = max(slowest, time.monotonic() - start)
+            assert slowest < 1, (when, path, slowest)
+
+        print(f"{when}, /reports/{year}{path}: {slowest:.2f} s", flush=True)
+        if "total" in reply:
+            assert (reply["total"]["spent"], reply["total"]["committed"]) == (spent, committed)
+
+
+with running() as server:
+    server.ok("PUT", "/departments/it", {"name": "IT"})
+    server.ok("PUT", "/categories/software", {"name": "Software"})
+
+    load_year(server, 2020, range(4), lambda n: 0)
+    analyze()
+    expect_quick(server, "a pilot", 2020, 8, 192)
+
+    load_year(server, 2020, range(4, 10_000), lambda n: 0)
+    expect_quick(server, "grown since the pilot", 2020, 20_000, 499_900)
+    analyze()
+    expect_quick(server, "all billed to one order", 2020, 20_000, 499_900)
+
+    load_year(server, 2021, range(10_000), lambda n: n)
+    expect_quick(server, "a year that's new", 2021, 20_000, 490_000)
+    analyze()
+    expect_quick(server, "two unlike years", 2020, 20_000, 499_900)
+    expect_quick(server, "two unlike years", 2021, 20_000, 490_000)
