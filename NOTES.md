@@ -32,6 +32,7 @@ None.
 19. No new document is saved with a year typed in it that's before 2000, or more than ten years
     after this one.
 20. One department's forecasts never cause a load for another to be refused.
+21. A small year's report takes under a second, whenever it's asked for.
 
 ## Other rules
 - Each order and invoice says which months of the plan it's for, and the remaining plan is the part

@@ -6,10 +6,8 @@ import time { Year, YearMonth }
 import server/db { Tx }
 import ./access { Forecasts, Invoices, Orders, Plans, Revisions, Viewer }
 import ./commitment
-import ./document_pages { Numbered }
 import ./money { Money, NotNegative, OrderAmount }
 import ./names { Day }
-import ./orders { Order }
 import ./outlook { Line, Progress }
 import ./phasing { Cost, Monthly }
 import ./plans { Plan }
@@ -50,7 +48,7 @@ pub fn Books.forecasts(self) -> sql.Rows<Forecasts> {
     """)
 }
 
-fn Books.placed_orders(self) -> sql.Rows<Orders> {
+pub fn Books.orders(self) -> sql.Rows<Orders> {
   @viewer.orders().where("""
     year = {@year} and category = coalesce({@category}, category) and ordered_on <= {@as_of}
     """)
@@ -63,23 +61,35 @@ pub fn Balance.committed(self) -> NotNegative {
   commitment.open_amount(@amount, @billed, @closed_on is not none)
 }
 
-pub data OrderStatus is Row { order: Order, billed: Money, closed_on: Day? }
-
-pub fn OrderStatus.balance(self) -> Balance {
-  Balance { amount: @order.amount, billed: @billed, closed_on: @closed_on }
-}
-
-// Each subquery can only be answered well by one index. With joins, or with the year in a subquery,
-// Postgres chose a quadratic plan just after a large load, when its statistics were out of date.
-pub fn Books.orders(self) -> sql.Rows<Numbered<OrderStatus>> {
+// Returns these orders' balances, given their invoices. An invoice is filed just as its order is,
+// so it's in the same books. The two are sorted together, which leaves Postgres no slow plan to
+// choose. With a join or a subquery, misleading statistics had it read every invoice for each
+// order.
+fn Books.balances(self, orders: sql.Rows<Orders>, bills: sql.Rows<Invoices>) -> sql.Rows<Placed> {
   """
-    select placed.*,
-      (select coalesce(sum(amount), 0) from {@viewer.invoices()}
-        where order_number = placed.number and invoiced_on <= {@as_of}) as billed,
+    select number, department, category, first_month, last_month, amount, billed,
       (select closed_on from {@viewer.closings()}
         where key = placed.key and closed_on <= {@as_of}) as closed_on
-    from (select * from {@placed_orders()}) as placed
+    from (
+      select *, sum(bill) over (partition by number collate "C") as billed from (
+        select number, key, department, category, first_month, last_month, amount, 0 as bill
+        from {orders}
+        union all
+        select order_number, null, null, null, null, null, null, amount
+        from {bills} where order_number is not null
+      ) as documents
+    ) as placed
+    where key is not null
     """
+}
+
+data Placed is Row { number: Text, promised: Promised }
+
+pub fn Books.balances_by_number(self, edit tx: Tx, numbers: [Text]) -> Map<Text, Balance> {
+  orders = @orders().where("number = any({numbers})")
+  bills = @invoices().where("order_number = any({numbers})")
+  found = tx.all<Placed>("select * from {@balances(orders, bills)}")
+  Map.of(found, placed => (placed.number, placed.promised.balance))
 }
 
 pub data LineKey is Row { department: Text, category: Text }
@@ -146,7 +156,7 @@ pub fn Books.lines(self, edit tx: Tx) -> Map<LineKey, Line> {
   // What an order has been billed is in the invoices above, so only the rest of it is added here.
   for promised in tx.all<Promised>("""
     select department, category, first_month, last_month, amount, billed, closed_on
-    from {@orders()}
+    from {@balances(@orders(), @invoices())}
     """) {
     lines.get_or_insert(promised.line, Line()).add(Cost {
       first_month: promised.first_month.month,

@@ -8,7 +8,7 @@ import server/db { Page, Tx }
 import server/http
 import server/verbs { Verbs }
 import ./access { Bearer, Viewer }
-import ./books { Books, LineKey, OrderStatus }
+import ./books { Books, LineKey }
 import ./directory { Paging }
 import ./document_pages { Numbered }
 import ./figures { Figures }
@@ -48,7 +48,7 @@ OpenLine is verbs.Caller<Bearer> {
 
     OpenLine {
       key: LineKey { department: path.department, category },
-      books: path.when.books(viewer, path.year, category),
+      books: path.when.books(viewer, edit tx, path.year, category),
     }
   }
 }
@@ -110,12 +110,17 @@ fn list_forecasts(open: OpenLine, edit tx: Tx, paging: Paging) -> Page<Forecast>
 data OrderShown is Json { order: Flat<Order>, billed: Money, committed: Money, closed_on: Day? }
 
 fn list_orders(open: OpenLine, edit tx: Tx, paging: Paging) -> Page<OrderShown> {
-  page = document_pages.read(edit tx, open.books.orders(), open.books.viewer.orders(), paging)
-  items = page.items.map(status => OrderShown {
-    order: Flat(status.order),
-    billed: status.billed,
-    committed: status.balance().committed(),
-    closed_on: status.closed_on,
+  listed: sql.Rows<Numbered<Order>> = "select * from {open.books.orders()}"
+  page = document_pages.read(edit tx, listed, open.books.viewer.orders(), paging)
+  balances = open.books.balances_by_number(edit tx, page.items.map(order => order.number))
+  items = page.items.map(order => {
+    balance = balances[order.number]
+    OrderShown {
+      order: Flat(order),
+      billed: balance.billed,
+      committed: balance.committed(),
+      closed_on: balance.closed_on,
+    }
   })
 
   Page { items, next: page.next }

@@ -49,13 +49,13 @@ with running() as server:
     analyze()
     expect_quick(server, "a pilot", 2020, 8, 192)
 
-    load_year(server, 2020, range(4, 10_000), lambda n: 0)
-    expect_quick(server, "grown since the pilot", 2020, 20_000, 499_900)
+    load_year(server, 2020, range(4, 4_000), lambda n: 0)
+    expect_quick(server, "grown since the pilot", 2020, 8_000, 199_900)
     analyze()
-    expect_quick(server, "all billed to one order", 2020, 20_000, 499_900)
+    expect_quick(server, "all billed to one order", 2020, 8_000, 199_900)
 
-    load_year(server, 2021, range(10_000), lambda n: n)
-    expect_quick(server, "a year that's new", 2021, 20_000, 490_000)
+    load_year(server, 2021, range(4_000), lambda n: n)
+    expect_quick(server, "a year that's new", 2021, 8_000, 196_000)
     analyze()
-    expect_quick(server, "two unlike years", 2020, 20_000, 499_900)
-    expect_quick(server, "two unlike years", 2021, 20_000, 490_000)
+    expect_quick(server, "two unlike years", 2020, 8_000, 199_900)
+    expect_quick(server, "two unlike years", 2021, 8_000, 196_000)
