@@ -61,8 +61,10 @@ fn find(viewer: Viewer, edit tx: Tx, items: [NewForecast]) -> Stored<Forecast> {
   var departments = List<Text>(), keys = List<Text>()
   for item in items {
     name = Identity(item.reference)
-    departments.extend([item.department, item.department])
-    keys.extend([name.key, name.dotted_key])
+    for key in Set.of([name.key, name.dotted_key]) {
+      departments.push(item.department)
+      keys.push(key)
+    }
   }
 
   var rows = tx.all<Keyed<Forecast>>("""
