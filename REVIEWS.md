@@ -1,4 +1,7 @@
 # Reviews
+Each describes the commit that it names. Of their bugs, the second review's first and third are still open.
+The first review's first was tried again only with its 3,000 departments, whose report now takes 2 s each
+time. The gaps about mistyped years outside README.md's range, and about shared references, are closed.
 
 ## 2027-01-07, at 1a6ff3b
 I ran the built program on Postgres 15 and four cores. I found three bugs, and no wrong figure, lost
