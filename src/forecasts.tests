@@ -204,11 +204,7 @@ test "a line with only a forecast is counted as at risk, and only its own manage
 // The departments it and hr each plan 100 a month for 2020. Ann manages it, and her account is 2.
 
 fn with_ann(scene: fn(TestClient)) {
-  with_plan_for_2020(() => {
-    expect finance().put("/departments/hr", `{"name":"People"}`).status() == 204
-    save("plans", [harness.plan("1200").set("year", "2020").named("department", "hr")])
-    scene(add_manager("ann", ["it"]))
-  })
+  harness.with_two_departments(() => scene(add_manager("ann", ["it"])))
 }
 
 fn price_rise() -> Item { made_on("2020-01-10", "IT-1", "120").for_months(7, 12) }
@@ -315,6 +311,22 @@ test "a manager who loses a department can't forecast for it, and what they load
     expect finance().put("/departments/it/managers/2", "").status() == 204
     expect finance().delete("/accounts/2/token").status() == 204
     expect load("forecasts", [next], ann).status() == 401
+  })
+}
+
+test "a repeat under its idempotency key gets the first reply, until its token is revoked" {
+  with_ann(ann => {
+    repeating = ann.with_header("idempotency-key", "the price rise")
+    save("forecasts", [price_rise()], repeating)
+    expect finance().delete("/departments/it/managers/2").status() == 204
+
+    repeated = load("forecasts", [price_rise()], repeating)
+    expect repeated.status() == 200 and repeated.int_at("added") == 1
+    expect forecast_count("it") == 1
+    expect load("forecasts", [price_rise()], ann).status() == 403
+
+    expect finance().delete("/accounts/2/token").status() == 204
+    expect load("forecasts", [price_rise()], repeating).status() == 401
   })
 }
 
@@ -445,5 +457,24 @@ test "whoever sends it, an item is compared with its own department's forecasts 
     }
 
     for department, own in amounts { expect forecast_count(department) == own.size }
+  })
+}
+
+// Reads the references of a line's forecasts, one page for each.
+fn paged_references(department: Str) -> Text {
+  var references = List<Text>(), after = ""
+  loop {
+    page = finance().get("/reports/2020/{department}/software/forecasts?limit=1&after={after}")
+    references.push(page.text_at("items.0.reference"))
+    after = json.parse(page.body).at("next").opt_text() else return references.join(" ")
+  }
+}
+
+test "each department's forecasts are paged in its own order, though they share references" {
+  harness.with_two_departments(() => {
+    save("forecasts", ["Q1", "Q2", "Q3"].map(reference => for_july("it", reference, "5")))
+    save("forecasts", ["Q3", "Q2", "Q1"].map(reference => for_july("hr", reference, "5")))
+    expect paged_references("it") == "Q1 Q2 Q3"
+    expect paged_references("hr") == "Q3 Q2 Q1"
   })
 }

@@ -101,6 +101,15 @@ pub fn with_plan_for_2020(scene: fn()) {
   })
 }
 
+// The department hr has the same line and plan as it.
+pub fn with_two_departments(scene: fn()) {
+  with_plan_for_2020(() => {
+    expect finance().put("/departments/hr", `{"name":"People"}`).status() == 204
+    save("plans", [plan("1200").set("year", "2020").named("department", "hr")])
+    scene()
+  })
+}
+
 // Returns 2020's reports for the whole, for the department it, and for its line software.
 pub fn reports_on(day: Str) -> List<Reply> {
   ["", "/it", "/it/software"].map(level => finance().get("/reports/2020{level}?as_of={day}"))
@@ -137,6 +146,9 @@ fn Item.json(self) -> Text {
 pub fn load(kind: Str, items: [Item], by: TestClient = finance()) -> Reply {
   by.post("/{kind}", `{"items":[` + items.map(item => item.json()).join(",") + "]}")
 }
+
+// Returns a refusal's status and field, as in "400 items[1]".
+pub fn refusal(reply: Reply) -> Text { "{reply.status()} {reply.text_at("field")}" }
 
 pub fn save(kind: Str, items: [Item], by: TestClient = finance()) {
   expect load(kind, items, by).int_at("added") == items.size

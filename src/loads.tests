@@ -1,6 +1,8 @@
 import keys
 import server/scenarios
-import ./harness { invoice, load, test_keys, with_server }
+import ./harness {
+  Item, invoice, load, refusal, save, test_keys, with_server, with_two_departments,
+}
 
 with scenarios, Keys, keys.KeyChecks = test_keys()
 
@@ -61,5 +63,54 @@ test "whatever is in any field, a load is saved or says which item is at fault" 
           or (reply.status() == 400 and reply.text_at("field").starts_with("items[1]"))
       }
     }
+  })
+}
+
+test "a load with no items adds nothing" {
+  with_two_departments(() => {
+    for kind in [
+      "plans", "revisions", "orders", "closings", "invoices", "month-ends", "forecasts",
+    ] {
+      expect load(kind, []).body == `{"added":0,"unchanged":0}`
+    }
+
+    expect load("forecasts", [], harness.add_manager("ann", [])).body == `{"added":0,"unchanged":0}`
+  })
+}
+
+// ## Which refusal comes first
+
+// Returns a document of this kind, and the field that has its date.
+fn named(kind: Str, name: Str, amount: Str) -> (Item, Str) {
+  match kind {
+    "revisions" => (harness.revision(name, amount), "approved_on")
+    "orders" => (harness.order(name, amount), "ordered_on")
+    "invoices" => (invoice(name, amount), "invoiced_on")
+    else => (harness.forecast(name, amount), "made_on")
+  }
+}
+
+test "a bad item is named before an earlier one that differs from what's stored" {
+  with_two_departments(() => {
+    for kind in ["invoices", "revisions", "orders", "forecasts"] {
+      save(kind, [named(kind, "X", "10").0])
+      (changed, new) = (named(kind, "X", "11").0, named(kind, "Y", "10").0)
+      expect refusal(load(kind, [changed, new.named("category", "rent")])) == "400 items[1]"
+      expect refusal(load(kind, [changed, new])) == "409 items[0]"
+    }
+  })
+}
+
+test "a new item's year is refused before its category, but not before a closing's unknown order" {
+  with_two_departments(() => {
+    for kind in ["invoices", "revisions", "orders", "forecasts"] {
+      (stored, dated) = named(kind, "X", "10")
+      save(kind, [stored])
+      new = named(kind, "Y", "10").0.named("category", "rent")
+      expect refusal(load(kind, [new.named(dated, "2200-01-06")])) == "400 items[0].{dated}"
+      expect refusal(load(kind, [stored.named(dated, "2200-01-06")])) == "409 items[0]"
+    }
+
+    expect refusal(load("closings", [harness.closing("Y", "2200-01-06")])) == "400 items[0]"
   })
 }

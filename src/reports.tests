@@ -46,6 +46,41 @@ test "invoices move an order from committed to spent, and closing it releases th
   })
 }
 
+// The order is for 100, for January 2020.
+fn place_order_on(day: Str) {
+  save("orders", [order("P", "100").named("first_month", "2020-01").named("ordered_on", day)])
+}
+
+fn against_order(amount: Str, day: Str) -> Item {
+  invoice(day, amount).named("order", "P").named("invoiced_on", day)
+}
+
+fn orders_on(day: Str) -> Reply {
+  finance().get("/reports/2020/it/software/orders?as_of={day}")
+}
+
+test "a credit note is committed again only up to its order's amount" {
+  harness.with_plan_for_2020(() => {
+    place_order_on("2020-01-02")
+    save("invoices", [against_order("-40", "2020-01-06"), against_order("100", "2020-01-08")])
+    harness.expect_totals("2020-01-07", "spent committed outlook", "-40.00 100.00 1200.00")
+    listed = orders_on("2020-01-07")
+    expect listed.json_at("items.0.billed") == "-40.00"
+    expect listed.json_at("items.0.committed") == "100.00"
+    harness.expect_totals("2020-01-08", "spent committed outlook", "60.00 40.00 1200.00")
+  })
+}
+
+test "a bill that's dated before its order is only spent until the order's day" {
+  harness.with_plan_for_2020(() => {
+    place_order_on("2020-01-20")
+    save("invoices", [against_order("60", "2020-01-06")])
+    harness.expect_totals("2020-01-10", "spent committed outlook", "60.00 0.00 1200.00")
+    expect orders_on("2020-01-10").json_at("items") == "[]"
+    harness.expect_totals("2020-01-20", "spent committed outlook", "60.00 40.00 1200.00")
+  })
+}
+
 test "a bill that names no order leaves its supplier's order open until that's closed" {
   with_server(() => {
     save("orders", [order("PO-1", "100")])

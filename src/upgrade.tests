@@ -190,3 +190,20 @@ test "stored numbers that differ in a dot are each found only as they were befor
     }
   })
 }
+
+const dotted_orders: Sql = """
+  insert into purchase_order (key, number, supplier, department, category, first_month, last_month,
+    amount, ordered_on, description)
+  select key, number, 'Acme', 'it', 'software', '2027-06', '2027-06', 100, '2027-01-10', ''
+  from (values ('i\u{307}-1', 'İ-1'), ('i-1', 'i-1')) as typed (key, number)
+  """
+
+test "stored orders that differ in a dot don't make two references of a new revision's" {
+  harness.with_earlier_database(:second, [dotted_orders], () => {
+    harness.start_server()
+    save("revisions", [harness.revision("ı-1", "5")])
+    for reference in ["İ-1", "i-1"] {
+      expect load("revisions", [harness.revision(reference, "5")]).status() == 409
+    }
+  })
+}
