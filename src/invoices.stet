@@ -7,11 +7,12 @@ import server/http
 import server/verbs { Verbs }
 import ./access { Bearer, Finance }
 import ./directory { Filing }
+import ./identities { DocumentKey, Identified, Identity }
 import ./loads { Keyed, Load, Loaded }
+import ./lookup { Stored }
 import ./money { Amount }
-import ./names { Code, Day, Description, Identifier, Identity }
+import ./names { Code, Day, Description, Identifier }
 import ./orders { Order }
-import ./stored { Identified, Stored }
 
 pub fn add_routes(edit router: http.Router<Bearer>) {
   router.with(loads.limits(), group => group.change("POST /invoices", load_invoices))
@@ -49,7 +50,7 @@ pub Invoice is Json
 pub Invoice is Row { order as "order_number" }
 
 pub Invoice is Identified {
-  fn identity(self) -> Identity { Identity.of_invoice(@supplier, @number) }
+  fn identity(self) -> Identity { Identity { number: @number, supplier: @supplier } }
 }
 
 // An invoice is filed just as its order is, so that it adds to the very line and months that it
@@ -79,7 +80,7 @@ fn NewInvoice.own_months(self, index: Int) -> (YearMonth, YearMonth) {
   (first, last)
 }
 
-fn NewInvoice.identity(self) -> Identity { Identity.of_invoice(@supplier, @number) }
+fn NewInvoice.identity(self) -> Identity { Identity { number: @number, supplier: @supplier } }
 
 fn NewInvoice.checked(
   self,
@@ -88,7 +89,7 @@ fn NewInvoice.checked(
   filing: Filing,
   known: Stored<Order>,
   earlier: Stored<Invoice>,
-) -> Keyed<Invoice> {
+) -> Keyed<DocumentKey, Invoice> {
   // The harm: a new bill lowers another supplier's commitment.
   claim if succeeds
       and not earlier.by_key.has(result.key)
@@ -144,15 +145,15 @@ fn load_invoices(finance: Finance, edit tx: Tx, load: Load<NewInvoice>) -> Loade
   known = orders.find(finance, edit tx, load.items.filter_map(item => item.order))
   invoices = access.all_invoices(finance)
   wanted = load.items.map(item => item.identity())
-  earlier = stored.read<Invoice, access.Invoices>(finance, edit tx, invoices, wanted)
+  earlier = lookup.read<Invoice, access.Invoices>(finance, edit tx, invoices, wanted)
 
   today = time.date(Clock.now())
-  var sent = List<Keyed<Invoice>>()
+  var sent = List<Keyed<DocumentKey, Invoice>>()
   for index, item in load.items {
     sent.push(item.checked(index, today, filing, known, earlier))
   }
 
   added = loads.new_among(sent, earlier.by_key)
-  _ = tx.insert_all(invoices, added)
+  _ = tx.insert_all(invoices, lookup.rows(added))
   Loaded(sent.size, added.size)
 }

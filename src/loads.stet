@@ -2,7 +2,6 @@
 // transaction, so it's saved whole or not at all.
 import error
 import json { Json }
-import sql { Row }
 import time { Date, Year, YearMonth }
 import server/http
 
@@ -49,17 +48,15 @@ pub fn check_months(index: Int, first: YearMonth, last: YearMonth) {
   }
 }
 
-// A document, and what identifies it.
-pub data Keyed<T> { key: Text, document: T }
-pub Keyed<T: Row> is Row
-
-pub fn by_key<T: Copy>(items: [Keyed<T>]) -> Map<Text, T> {
-  Map.of(items, item => (item.key, item.document))
-}
+// A document, and what tells it from the others of its kind.
+pub data Keyed<K, T> { key: K, document: T }
 
 // Returns the documents that aren't stored yet. One that's sent again has to be just as it was.
 // A key that comes twice in one load is refused, since it may be two bills with one number.
-pub fn new_among<T: Equal + Copy>(sent: [Keyed<T>], stored: Map<Text, T>) -> List<Keyed<T>> {
+pub fn new_among<K: Key + Copy, T: Equal + Copy>(
+  sent: [Keyed<K, T>],
+  stored: Map<K, T>,
+) -> List<Keyed<K, T>> {
   // Nothing is added twice.
   claim if succeeds {
     every new in result { not stored.has(new.key) }
@@ -91,7 +88,7 @@ pub fn new_among<T: Equal + Copy>(sent: [Keyed<T>], stored: Map<Text, T>) -> Lis
       stored.get(item.key) is some(earlier) and earlier != item.document
     }
 
-  var seen = Set<Text>()
+  var seen = Set<K>()
   for index, item in sent {
     invariant every j in 0..index { seen.has(sent[j].key) }
 

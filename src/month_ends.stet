@@ -17,7 +17,7 @@ data MonthEnd is Json, Row { month: YearMonth, closed_on: Day }
 
 fn MonthEnd.key(self) -> Text { "{@month}" }
 
-fn MonthEnd.checked(self, index: Int, today: Date) -> Keyed<MonthEnd> {
+fn MonthEnd.checked(self, index: Int, today: Date) -> Keyed<Text, MonthEnd> {
   claim succeeds == (@month.last_day() <= @closed_on <= today)
 
   if @closed_on < @month.last_day() or @closed_on > today {
@@ -34,7 +34,7 @@ fn load_month_ends(finance: Finance, edit tx: Tx, load: Load<MonthEnd>) -> Loade
   stored = Map.of(found, end => (end.key(), end))
 
   today = time.date(Clock.now())
-  var sent = List<Keyed<MonthEnd>>()
+  var sent = List<Keyed<Text, MonthEnd>>()
   for index, item in load.items {
     if not stored.has(item.key()) {
       loads.check_years(index, today, [

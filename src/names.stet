@@ -1,5 +1,4 @@
 // The kinds of text and dates that callers send.
-import json
 import time { Date }
 import unicode
 
@@ -30,7 +29,7 @@ fn is_unseen(char: Char) -> Bool {
 }
 
 // Returns a name's words with one space between them, and without the characters nobody can see.
-fn tidy(name: Str) -> Text {
+pub fn tidy(name: Str) -> Text {
   unicode.words(unicode.split_where(name, is_unseen).join("")).join(" ")
 }
 
@@ -55,25 +54,3 @@ fn with_one_i(folded: Str) -> Text {
 // only in case, in spacing or in characters that nobody can see is the same. Turkish pairs I with ı
 // and İ with i, so those four are one letter.
 pub fn key(name: Str) -> Text { with_one_i(unicode.name_key(tidy(name))) }
-
-// A document's key, and those that earlier releases gave it.
-pub data Identity {
-  key: Text,
-  dotted_key: Text,  // This tells ı and İ from i.
-  spaced_key: Text,  // So does this, and it only ignores case and the spaces at a name's ends.
-}
-
-pub fn Identity.new(number: Str) -> Identity {
-  dotted_key = unicode.name_key(tidy(number))
-  Identity { key: with_one_i(dotted_key), dotted_key, spaced_key: unicode.name_key(number) }
-}
-
-// Each supplier numbers its own invoices.
-pub fn Identity.of_invoice(supplier: Str, number: Str) -> Identity {
-  (from, named) = (Identity(supplier), Identity(number))
-  Identity {
-    key: json.encode([from.key, named.key]),
-    dotted_key: json.encode([from.dotted_key, named.dotted_key]),
-    spaced_key: json.encode([from.spaced_key, named.spaced_key]),
-  }
-}

@@ -7,10 +7,11 @@ import server/http
 import server/verbs { Verbs }
 import ./access { Bearer, Finance }
 import ./directory { Filing }
+import ./identities { DocumentKey, Identified, Identity }
 import ./loads { Keyed, Load, Loaded }
+import ./lookup { Stored }
 import ./money { OrderAmount }
-import ./names { Code, Day, Description, Identifier, Identity }
-import ./stored { Identified, Stored }
+import ./names { Code, Day, Description, Identifier }
 
 pub fn add_routes(edit router: http.Router<Bearer>) {
   router.with(loads.limits(), group => {
@@ -45,7 +46,7 @@ pub data Order is Json, Row {
 }
 
 pub Order is Identified {
-  fn identity(self) -> Identity { Identity(@number) }
+  fn identity(self) -> Identity { Identity { number: @number } }
 }
 
 fn NewOrder.checked(
@@ -54,8 +55,8 @@ fn NewOrder.checked(
   today: Date,
   filing: Filing,
   known: Stored<Order>,
-) -> Keyed<Order> {
-  key = known.key_for(Identity(@number))
+) -> Keyed<DocumentKey, Order> {
+  key = known.key_for(Identity { number: @number })
   if not known.by_key.has(key) {
     loads.check_years(index, today, [
       ("first_month", @first_month.year),
@@ -85,13 +86,13 @@ fn NewOrder.checked(
 
 // Returns the stored orders that have these numbers.
 pub fn find(finance: Finance, edit tx: Tx, numbers: [Identifier]) -> Stored<Order> {
-  wanted = numbers.map(number => Identity(number))
-  stored.read<Order, access.Orders>(finance, edit tx, access.all_orders(finance), wanted)
+  wanted = numbers.map(number => Identity { number })
+  lookup.read<Order, access.Orders>(finance, edit tx, access.all_orders(finance), wanted)
 }
 
 // Returns the order that an invoice or a closing names.
-pub fn named(known: Stored<Order>, index: Int, number: Str) -> Keyed<Order> {
-  match known.matches(Identity(number)) {
+pub fn named(known: Stored<Order>, index: Int, number: Str) -> Keyed<DocumentKey, Order> {
+  match known.matches(Identity { number }) {
     [] => fail loads.bad_item(index, "has an unknown order")
     [key] => Keyed { key, document: known.by_key[key] }
     else => fail loads.bad_item(index, "could mean several orders, so it needs one's exact number")
@@ -102,11 +103,11 @@ fn load_orders(finance: Finance, edit tx: Tx, load: Load<NewOrder>) -> Loaded {
   filing = Filing.read(finance, edit tx)
   known = find(finance, edit tx, load.items.map(item => item.number))
   today = time.date(Clock.now())
-  var sent = List<Keyed<Order>>()
+  var sent = List<Keyed<DocumentKey, Order>>()
   for index, item in load.items { sent.push(item.checked(index, today, filing, known)) }
 
   added = loads.new_among(sent, known.by_key)
-  _ = tx.insert_all(access.all_orders(finance), added)
+  _ = tx.insert_all(access.all_orders(finance), lookup.rows(added))
   Loaded(sent.size, added.size)
 }
 
@@ -114,19 +115,21 @@ fn load_orders(finance: Finance, edit tx: Tx, load: Load<NewOrder>) -> Loaded {
 // A closing releases what's unbilled of an order, from its day on. It has its order's key.
 
 data NewClosing is Json { order: Identifier, closed_on: Day }
-data Closing is Row { closed_on: Day }
+data Closing is Row { key: Text, closed_on: Day }
 
 fn load_closings(finance: Finance, edit tx: Tx, load: Load<NewClosing>) -> Loaded {
   known = find(finance, edit tx, load.items.map(item => item.order))
   closings = access.all_closings(finance)
-  keys = known.by_key.keys()
-  earlier = loads.by_key(tx.all<Keyed<Closing>>("select * from {closings} where key = any({keys})"))
+  keys = known.by_key.map((key, _) => key.text)
+  found = tx.all<Closing>("select * from {closings} where key = any({keys})")
+  earlier = Map.of(found, closing => (closing.key, closing))
 
   today = time.date(Clock.now())
-  var sent = List<Keyed<Closing>>()
+  var sent = List<Keyed<Text, Closing>>()
   for index, item in load.items {
     order = named(known, index, item.order)
-    if not earlier.has(order.key) {
+    key = order.key.text
+    if not earlier.has(key) {
       loads.check_years(index, today, [("closed_on", item.closed_on.year)])
     }
 
@@ -134,10 +137,10 @@ fn load_closings(finance: Finance, edit tx: Tx, load: Load<NewClosing>) -> Loade
       fail loads.bad_item(index, "is dated before its order")
     }
 
-    sent.push(Keyed { key: order.key, document: Closing { closed_on: item.closed_on } })
+    sent.push(Keyed { key, document: Closing { key, closed_on: item.closed_on } })
   }
 
   added = loads.new_among(sent, earlier)
-  _ = tx.insert_all(closings, added)
+  _ = tx.insert_all(closings, added.map(new => new.document))
   Loaded(sent.size, added.size)
 }

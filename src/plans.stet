@@ -47,7 +47,7 @@ fn NewPlan.checked(
   today: Date,
   filing: Filing,
   stored: Map<Text, Plan>,
-) -> Keyed<Plan> {
+) -> Keyed<Text, Plan> {
   key = key_of(@year, @department, @category)
   if not stored.has(key) { loads.check_years(index, today, [("year", @year)]) }
 
@@ -77,7 +77,7 @@ fn load_plans(finance: Finance, edit tx: Tx, load: Load<NewPlan>) -> Loaded {
   stored = Map.of(found, plan => (key_of(plan.year, plan.department, plan.category), plan))
 
   today = time.date(Clock.now())
-  var sent = List<Keyed<Plan>>()
+  var sent = List<Keyed<Text, Plan>>()
   for index, item in load.items { sent.push(item.checked(index, today, filing, stored)) }
 
   added = loads.new_among(sent, stored)

@@ -8,10 +8,11 @@ import server/http
 import server/verbs { Verbs }
 import ./access { Bearer, Finance }
 import ./directory { Filing }
+import ./identities { DocumentKey, Identified, Identity }
 import ./loads { Keyed, Load, Loaded }
+import ./lookup { Stored }
 import ./money { Amount }
-import ./names { Code, Day, Description, Identifier, Identity, Name }
-import ./stored { Identified, Stored }
+import ./names { Code, Day, Description, Identifier, Name }
 
 pub fn add_routes(edit router: http.Router<Bearer>) {
   router.with(loads.limits(), group => group.change("POST /revisions", load_revisions))
@@ -41,7 +42,7 @@ pub data Revision is Json, Row {
 }
 
 pub Revision is Identified {
-  fn identity(self) -> Identity { Identity(@reference) }
+  fn identity(self) -> Identity { Identity { number: @reference } }
 }
 
 fn NewRevision.checked(
@@ -50,8 +51,8 @@ fn NewRevision.checked(
   today: Date,
   filing: Filing,
   earlier: Stored<Revision>,
-) -> Keyed<Revision> {
-  key = earlier.key_for(Identity(@reference))
+) -> Keyed<DocumentKey, Revision> {
+  key = earlier.key_for(Identity { number: @reference })
   if not earlier.by_key.has(key) {
     loads.check_years(index, today, [("month", @month.year), ("approved_on", @approved_on.year)])
   }
@@ -74,18 +75,18 @@ fn NewRevision.checked(
 fn load_revisions(finance: Finance, edit tx: Tx, load: Load<NewRevision>) -> Loaded {
   filing = Filing.read(finance, edit tx)
   revisions = access.all_revisions(finance)
-  wanted = load.items.map(item => Identity(item.reference))
-  earlier = stored.read<Revision, access.Revisions>(finance, edit tx, revisions, wanted)
+  wanted = load.items.map(item => Identity { number: item.reference })
+  earlier = lookup.read<Revision, access.Revisions>(finance, edit tx, revisions, wanted)
 
   today = time.date(Clock.now())
-  var sent = List<Keyed<Revision>>()
+  var sent = List<Keyed<DocumentKey, Revision>>()
   for index, item in load.items { sent.push(item.checked(index, today, filing, earlier)) }
 
   added = loads.new_among(sent, earlier.by_key)
-  _ = tx.insert_all(revisions, added)
+  _ = tx.insert_all(revisions, lookup.rows(added))
 
-  if worst_cut(finance, edit tx, added.map(item => item.key)) is some(key) {
-    index = sent.find_where(item => item.key == key) else panic("what was added was sent")
+  if worst_cut(finance, edit tx, added.map(item => item.key.text)) is some(key) {
+    index = sent.find_where(item => item.key.text == key) else panic("what was added was sent")
     fail loads.about(index, error.conflict("takes a month's budget below zero", code: "below_zero"))
   }
 

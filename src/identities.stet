@@ -1,0 +1,25 @@
+// What makes two revisions, orders, invoices or forecasts the same document.
+import json
+import ./names
+
+// The names that a document is known by, as they were typed.
+pub data Identity {
+  number: Str,              // This is a revision's or a forecast's reference.
+  supplier: Str? = none,    // Each supplier numbers its own invoices.
+  department: Str? = none,  // Each department has its own references for forecasts.
+}
+
+pub trait Identified { identity(self) -> Identity }
+
+// No two rows of a table have the same one. `text` is what's in the table's `key` column.
+pub data DocumentKey { department: Text?, text: Text }
+
+// Returns the key that a new document gets.
+pub fn Identity.key(self) -> DocumentKey { @key_by(names.key) }
+
+// Returns the key under some release's rule for comparing names.
+pub fn Identity.key_by(self, rule: fn(Str) -> Text) -> DocumentKey {
+  number = rule(@number)
+  text = if @supplier is some(supplier) { json.encode([rule(supplier), number]) } else { number }
+  DocumentKey { department: @department, text }
+}
