@@ -2,14 +2,14 @@
 import error
 import json { Json }
 import sql { Row }
-import time { Date, YearMonth }
+import time { Date, Year, YearMonth }
 import server/db { Tx }
 import server/http
 import server/verbs { Verbs }
 import ./access { Bearer, Forecaster, Forecasts }
 import ./directory { Filing }
 import ./identities { DocumentKey, Identified, Identity }
-import ./loads { Keyed, Load, Loaded }
+import ./loads { Dated, Keyed, Load, Loaded }
 import ./lookup { KeyedRow, Stored }
 import ./money { PlanAmount }
 import ./names { Code, Day, Description, Identifier }
@@ -48,27 +48,22 @@ fn NewForecast.identity(self) -> Identity {
   Identity { number: @reference, department: @department }
 }
 
-fn NewForecast.checked(
-  self,
-  index: Int,
-  today: Date,
-  filing: Filing,
-  known: Stored<Forecast>,
-) -> Keyed<DocumentKey, Forecast> {
-  key = known.key_for(@identity())
-  if not known.by_key.has(key) {
-    loads.check_years(index, today, [
+NewForecast is Dated {
+  fn years(self) -> List<(Str, Year?)> {
+    [
       ("first_month", @first_month.year),
       ("last_month", @last_month?.year),
       ("made_on", @made_on.year),
-    ])
+    ]
   }
+}
 
+fn NewForecast.checked(self, index: Int, filing: Filing) -> Forecast {
   filing.check(index, @department, @category)
   last_month = @last_month else @first_month
   loads.check_months(index, @first_month, last_month)
 
-  forecast = Forecast {
+  Forecast {
     reference: @reference,
     department: @department,
     category: @category,
@@ -78,8 +73,6 @@ fn NewForecast.checked(
     made_on: @made_on,
     description: @description,
   }
-
-  Keyed { key, document: forecast }
 }
 
 fn check_departments(sender: Forecaster, items: [NewForecast]) {
@@ -99,17 +92,17 @@ fn load_forecasts(sender: Forecaster, edit tx: Tx, load: Load<NewForecast>) -> L
   check_departments(sender, load.items)
   filing = Filing.within(sender.viewer.departments(), edit tx)
   wanted = load.items.map(item => item.identity())
-  known = lookup.read_forecasts<Forecast>(sender.viewer, edit tx, wanted)
-
-  today = time.date(Clock.now())
-  var sent = List<Keyed<DocumentKey, Forecast>>()
-  for index, item in load.items { sent.push(item.checked(index, today, filing, known)) }
-
-  added = loads.new_among(sent, known.by_key)
+  stored = lookup.read_forecasts<Forecast>(sender.viewer, edit tx, wanted)
+  added = loads.new_documents(
+    load.items,
+    stored.by_key,
+    (item, _) => stored.key_for(item.identity()),
+    (item, context) => item.checked(context.index, filing),
+  )
 
   // Ids break ties, so loads take turns from here to their commits. Two at once would mix their
   // ids.
   tx.execute("select pg_advisory_xact_lock(hashtext(current_schema() || '.forecast'))")
   _ = tx.insert_all(sender.forecasts(), lookup.rows(added))
-  Loaded(sent.size, added.size)
+  Loaded(load.items.size, added.size)
 }

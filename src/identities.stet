@@ -12,7 +12,7 @@ pub data Identity {
 pub trait Identified { identity(self) -> Identity }
 
 // No two rows of a table have the same one. `text` is what's in the table's `key` column.
-pub data DocumentKey { department: Text?, text: Text }
+pub data DocumentKey { text: Text, department: Text? = none }
 
 // Returns the key that a new document gets.
 pub fn Identity.key(self) -> DocumentKey { @key_by(names.key) }
@@ -21,5 +21,5 @@ pub fn Identity.key(self) -> DocumentKey { @key_by(names.key) }
 pub fn Identity.key_by(self, rule: fn(Str) -> Text) -> DocumentKey {
   number = rule(@number)
   text = if @supplier is some(supplier) { json.encode([rule(supplier), number]) } else { number }
-  DocumentKey { department: @department, text }
+  DocumentKey { text, department: @department }
 }

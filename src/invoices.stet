@@ -1,14 +1,14 @@
 // Invoices, which are the spending. One with a negative amount is a credit note.
 import json { Json }
 import sql { Row }
-import time { Date, YearMonth }
+import time { Date, Year, YearMonth }
 import server/db { Tx }
 import server/http
 import server/verbs { Verbs }
 import ./access { Bearer, Finance }
 import ./directory { Filing }
 import ./identities { DocumentKey, Identified, Identity }
-import ./loads { Keyed, Load, Loaded }
+import ./loads { Dated, Keyed, Load, Loaded }
 import ./lookup { Stored }
 import ./money { Amount }
 import ./names { Code, Day, Description, Identifier }
@@ -82,39 +82,36 @@ fn NewInvoice.own_months(self, index: Int) -> (YearMonth, YearMonth) {
 
 fn NewInvoice.identity(self) -> Identity { Identity { number: @number, supplier: @supplier } }
 
-fn NewInvoice.checked(
-  self,
-  index: Int,
-  today: Date,
-  filing: Filing,
-  known: Stored<Order>,
-  earlier: Stored<Invoice>,
-) -> Keyed<DocumentKey, Invoice> {
-  // The harm: a new bill lowers another supplier's commitment.
-  claim if succeeds
-      and not earlier.by_key.has(result.key)
-      and result.document.order is some(number) {
-    any _, order in known.by_key {
-      order.number == number and names.key(order.supplier) == names.key(result.document.supplier)
-    }
-  }
-
-  key = earlier.key_for(@identity())
-  if not earlier.by_key.has(key) {
-    loads.check_years(index, today, [
+NewInvoice is Dated {
+  fn years(self) -> List<(Str, Year?)> {
+    [
       ("first_month", @first_month?.year),
       ("last_month", @last_month?.year),
       ("invoiced_on", @invoiced_on.year),
-    ])
+    ]
   }
+}
+
+spec fn is_from_its_orders_supplier(invoice: Invoice, stored_orders: Stored<Order>) -> Bool {
+  invoice.order is not some(number) or any _, order in stored_orders.by_key {
+    order.number == number and names.key(order.supplier) == names.key(invoice.supplier)
+  }
+}
+
+fn NewInvoice.checked(
+  self,
+  index: Int,
+  is_new: Bool,
+  filing: Filing,
+  stored_orders: Stored<Order>,
+) -> Invoice {
+  claim if succeeds and is_new { is_from_its_orders_supplier(result, stored_orders) }
 
   filing.check(index, @department, @category)
-  order = @order.map(number => orders.named(known, index, number).document)
+  order = @order.map(number => stored_orders.by_key[orders.key_named(stored_orders, index, number)])
 
   // An earlier release didn't compare suppliers, and what it stored can still be sent again.
-  if order is some(placed)
-      and not earlier.by_key.has(key)
-      and names.key(placed.supplier) != names.key(@supplier) {
+  if is_new and order is some(placed) and names.key(placed.supplier) != names.key(@supplier) {
     fail loads.bad_item(index, "names an order whose supplier differs from its own")
   }
 
@@ -124,7 +121,7 @@ fn NewInvoice.checked(
     @own_months(index)
   }
 
-  invoice = Invoice {
+  Invoice {
     number: @number,
     supplier: @supplier,
     order: order?.number,
@@ -136,24 +133,34 @@ fn NewInvoice.checked(
     invoiced_on: @invoiced_on,
     description: @description,
   }
+}
 
-  Keyed { key, document: invoice }
+fn new_invoices(
+  items: [NewInvoice],
+  filing: Filing,
+  stored_orders: Stored<Order>,
+  stored: Stored<Invoice>,
+) -> List<Keyed<DocumentKey, Invoice>> {
+  // The harm: a new bill lowers another supplier's commitment.
+  claim if succeeds {
+    every new in result { is_from_its_orders_supplier(new.document, stored_orders) }
+  }
+
+  loads.new_documents(
+    items,
+    stored.by_key,
+    (item, _) => stored.key_for(item.identity()),
+    (item, context) => item.checked(context.index, context.is_new, filing, stored_orders),
+  )
 }
 
 fn load_invoices(finance: Finance, edit tx: Tx, load: Load<NewInvoice>) -> Loaded {
   filing = Filing.read(finance, edit tx)
-  known = orders.find(finance, edit tx, load.items.filter_map(item => item.order))
+  stored_orders = orders.find(finance, edit tx, load.items.filter_map(item => item.order))
   invoices = access.all_invoices(finance)
   wanted = load.items.map(item => item.identity())
-  earlier = lookup.read<Invoice, access.Invoices>(finance, edit tx, invoices, wanted)
-
-  today = time.date(Clock.now())
-  var sent = List<Keyed<DocumentKey, Invoice>>()
-  for index, item in load.items {
-    sent.push(item.checked(index, today, filing, known, earlier))
-  }
-
-  added = loads.new_among(sent, earlier.by_key)
+  stored = lookup.read<Invoice, access.Invoices>(finance, edit tx, invoices, wanted)
+  added = new_invoices(load.items, filing, stored_orders, stored)
   _ = tx.insert_all(invoices, lookup.rows(added))
-  Loaded(sent.size, added.size)
+  Loaded(load.items.size, added.size)
 }

@@ -25,9 +25,58 @@ pub fn bad_item(index: Int, take reason: error.Sentence) -> error.Error {
   about(index, error.bad_request(reason))
 }
 
-// `typed` has each field of a new item that can hold a year. This comes before the item's other
-// checks of its days and months, which couldn't say which field is mistyped.
-pub fn check_years(index: Int, today: Date, typed: [(Str, Year?)]) {
+// A cost belongs to one year's budget.
+pub fn check_months(index: Int, first: YearMonth, last: YearMonth) {
+  if last.year != first.year or last.month < first.month {
+    fail bad_item(index, "needs a last_month from its first_month to the end of that year")
+  }
+}
+
+// ## Finding what's new
+
+pub trait Dated {
+  // Returns each field that can hold a year, and the year that's typed in it.
+  years(self) -> List<(Str, Year?)>
+}
+
+// What an item's own checks may need to know, besides the item.
+pub data Context<K> { index: Int, key: K, is_new: Bool, today: Date }
+
+// A document, and what tells it from the others of its kind.
+pub data Keyed<K, T> { key: K, document: T }
+
+// Returns the load's documents that aren't stored yet, in the order in which they were sent.
+//
+// A load gets the first of these refusals that it meets:
+// 1. Before this is called: 401 or 403 for its caller, 400 for a field that doesn't fit its type,
+//    and then 403 for a forecast in someone else's department.
+// 2. An item at a time, 400 if:
+//    - `key_of` fails, as it does for a closing of an unknown order.
+//    - It's new, and has a year out of range. Later checks couldn't name the mistyped field.
+//    - `document_of` fails.
+// 3. An item at a time again, 400 if it's in the load twice, or 409 if it differs from what's
+//    stored.
+// 4. Once they're inserted, 409 for revisions that take a month's budget below zero.
+pub fn new_documents<T: Dated, K: Key + Copy + Owned, Document: Equal + Copy + Owned>(
+  items: [T],
+  stored: Map<K, Document>,
+  key_of: fn(T, Int) -> K fails error.Error,
+  document_of: fn(T, Context<K>) -> Document fails error.Error,
+) -> List<Keyed<K, Document>> {
+  today = time.date(Clock.now())
+  var sent = List<Keyed<K, Document>>()
+  for index, item in items {
+    key = key_of(item, index)
+    is_new = not stored.has(key)
+    if is_new { check_years(index, today, item.years()) }
+    document = document_of(item, Context { index, key, is_new, today })
+    sent.push(Keyed { key, document })
+  }
+
+  new_among(sent, stored)
+}
+
+fn check_years(index: Int, today: Date, typed: [(Str, Year?)]) {
   claim succeeds == every field in typed {
     if field.1 is some(year) { 2000 <= year <= today.year + 10 }
   }
@@ -41,19 +90,9 @@ pub fn check_years(index: Int, today: Date, typed: [(Str, Year?)]) {
   }
 }
 
-// A cost belongs to one year's budget.
-pub fn check_months(index: Int, first: YearMonth, last: YearMonth) {
-  if last.year != first.year or last.month < first.month {
-    fail bad_item(index, "needs a last_month from its first_month to the end of that year")
-  }
-}
-
-// A document, and what tells it from the others of its kind.
-pub data Keyed<K, T> { key: K, document: T }
-
 // Returns the documents that aren't stored yet. One that's sent again has to be just as it was.
 // A key that comes twice in one load is refused, since it may be two bills with one number.
-pub fn new_among<K: Key + Copy, T: Equal + Copy>(
+fn new_among<K: Key + Copy, T: Equal + Copy>(
   sent: [Keyed<K, T>],
   stored: Map<K, T>,
 ) -> List<Keyed<K, T>> {
@@ -75,7 +114,7 @@ pub fn new_among<K: Key + Copy, T: Equal + Copy>(
 
   claim if succeeds {
     every item in sent {
-      if stored.get(item.key) is some(earlier) { earlier == item.document }
+      if stored.get(item.key) is some(kept) { kept == item.document }
     }
   }
 
@@ -84,16 +123,14 @@ pub fn new_among<K: Key + Copy, T: Equal + Copy>(
     or (any i in 0..sent.size {
       any j in 0..i { sent[i].key == sent[j].key }
     })
-    or any item in sent {
-      stored.get(item.key) is some(earlier) and earlier != item.document
-    }
+    or any item in sent { stored.get(item.key) is some(kept) and kept != item.document }
 
   var seen = Set<K>()
   for index, item in sent {
     invariant every j in 0..index { seen.has(sent[j].key) }
 
     if not seen.add(item.key) { fail bad_item(index, "is in this load twice") }
-    if stored.get(item.key) is some(earlier) and earlier != item.document {
+    if stored.get(item.key) is some(kept) and kept != item.document {
       fail about(index, error.conflict("was loaded before with other details", code: "differs"))
     }
   }

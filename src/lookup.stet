@@ -31,7 +31,7 @@ fn Stored.new<T: Identified + Copy + Owned>(found: [KeyedRow<T>]) -> Stored<T> {
   var by_key = Map<DocumentKey, T>(), namesakes = Map<DocumentKey, List<Namesake>>()
   for row in found {
     identity = row.document.identity()
-    stored_key = DocumentKey { department: identity.department, text: row.key }
+    stored_key = DocumentKey { text: row.key, department: identity.department }
     by_key[stored_key] = row.document
     namesake = Namesake { stored_key, dotted_key: earlier_keys.dotted(identity) }
     namesakes.get_or_insert(identity.key(), []).push(namesake)

@@ -1,15 +1,15 @@
 // Purchase orders, which commit money until they're billed or closed.
 import json { Json }
 import sql { Row }
-import time { Date, YearMonth }
+import time { Date, Year, YearMonth }
 import server/db { Tx }
 import server/http
 import server/verbs { Verbs }
 import ./access { Bearer, Finance }
 import ./directory { Filing }
 import ./identities { DocumentKey, Identified, Identity }
-import ./loads { Keyed, Load, Loaded }
-import ./lookup { Stored }
+import ./loads { Dated, Keyed, Load, Loaded }
+import ./lookup { KeyedRow, Stored }
 import ./money { OrderAmount }
 import ./names { Code, Day, Description, Identifier }
 
@@ -49,27 +49,22 @@ pub Order is Identified {
   fn identity(self) -> Identity { Identity { number: @number } }
 }
 
-fn NewOrder.checked(
-  self,
-  index: Int,
-  today: Date,
-  filing: Filing,
-  known: Stored<Order>,
-) -> Keyed<DocumentKey, Order> {
-  key = known.key_for(Identity { number: @number })
-  if not known.by_key.has(key) {
-    loads.check_years(index, today, [
+NewOrder is Dated {
+  fn years(self) -> List<(Str, Year?)> {
+    [
       ("first_month", @first_month.year),
       ("last_month", @last_month?.year),
       ("ordered_on", @ordered_on.year),
-    ])
+    ]
   }
+}
 
+fn NewOrder.checked(self, index: Int, filing: Filing) -> Order {
   filing.check(index, @department, @category)
   last_month = @last_month else @first_month
   loads.check_months(index, @first_month, last_month)
 
-  order = Order {
+  Order {
     number: @number,
     supplier: @supplier,
     department: @department,
@@ -80,8 +75,6 @@ fn NewOrder.checked(
     ordered_on: @ordered_on,
     description: @description,
   }
-
-  Keyed { key, document: order }
 }
 
 // Returns the stored orders that have these numbers.
@@ -90,57 +83,57 @@ pub fn find(finance: Finance, edit tx: Tx, numbers: [Identifier]) -> Stored<Orde
   lookup.read<Order, access.Orders>(finance, edit tx, access.all_orders(finance), wanted)
 }
 
-// Returns the order that an invoice or a closing names.
-pub fn named(known: Stored<Order>, index: Int, number: Str) -> Keyed<DocumentKey, Order> {
-  match known.matches(Identity { number }) {
+// Returns the key of the order that an invoice or a closing names.
+pub fn key_named(stored_orders: Stored<Order>, index: Int, number: Str) -> DocumentKey {
+  match stored_orders.matches(Identity { number }) {
     [] => fail loads.bad_item(index, "has an unknown order")
-    [key] => Keyed { key, document: known.by_key[key] }
+    [key] => key
     else => fail loads.bad_item(index, "could mean several orders, so it needs one's exact number")
   }
 }
 
 fn load_orders(finance: Finance, edit tx: Tx, load: Load<NewOrder>) -> Loaded {
   filing = Filing.read(finance, edit tx)
-  known = find(finance, edit tx, load.items.map(item => item.number))
-  today = time.date(Clock.now())
-  var sent = List<Keyed<DocumentKey, Order>>()
-  for index, item in load.items { sent.push(item.checked(index, today, filing, known)) }
+  stored = find(finance, edit tx, load.items.map(item => item.number))
+  added = loads.new_documents(
+    load.items,
+    stored.by_key,
+    (item, _) => stored.key_for(Identity { number: item.number }),
+    (item, context) => item.checked(context.index, filing),
+  )
 
-  added = loads.new_among(sent, known.by_key)
   _ = tx.insert_all(access.all_orders(finance), lookup.rows(added))
-  Loaded(sent.size, added.size)
+  Loaded(load.items.size, added.size)
 }
 
 // ## Closings
 // A closing releases what's unbilled of an order, from its day on. It has its order's key.
 
 data NewClosing is Json { order: Identifier, closed_on: Day }
-data Closing is Row { key: Text, closed_on: Day }
+data Closing is Row { closed_on: Day }
+
+NewClosing is Dated {
+  fn years(self) -> List<(Str, Year?)> { [("closed_on", @closed_on.year)] }
+}
+
+fn NewClosing.checked(self, index: Int, order: Order) -> Closing {
+  if @closed_on < order.ordered_on { fail loads.bad_item(index, "is dated before its order") }
+  Closing { closed_on: @closed_on }
+}
 
 fn load_closings(finance: Finance, edit tx: Tx, load: Load<NewClosing>) -> Loaded {
-  known = find(finance, edit tx, load.items.map(item => item.order))
+  stored_orders = find(finance, edit tx, load.items.map(item => item.order))
   closings = access.all_closings(finance)
-  keys = known.by_key.map((key, _) => key.text)
-  found = tx.all<Closing>("select * from {closings} where key = any({keys})")
-  earlier = Map.of(found, closing => (closing.key, closing))
+  keys = stored_orders.by_key.map((key, _) => key.text)
+  found = tx.all<KeyedRow<Closing>>("select * from {closings} where key = any({keys})")
+  stored = Map.of(found, row => (DocumentKey { text: row.key }, row.document))
+  added = loads.new_documents(
+    load.items,
+    stored,
+    (item, index) => key_named(stored_orders, index, item.order),
+    (item, context) => item.checked(context.index, stored_orders.by_key[context.key]),
+  )
 
-  today = time.date(Clock.now())
-  var sent = List<Keyed<Text, Closing>>()
-  for index, item in load.items {
-    order = named(known, index, item.order)
-    key = order.key.text
-    if not earlier.has(key) {
-      loads.check_years(index, today, [("closed_on", item.closed_on.year)])
-    }
-
-    if item.closed_on < order.document.ordered_on {
-      fail loads.bad_item(index, "is dated before its order")
-    }
-
-    sent.push(Keyed { key, document: Closing { key, closed_on: item.closed_on } })
-  }
-
-  added = loads.new_among(sent, earlier)
-  _ = tx.insert_all(closings, added.map(new => new.document))
-  Loaded(sent.size, added.size)
+  _ = tx.insert_all(closings, lookup.rows(added))
+  Loaded(load.items.size, added.size)
 }

@@ -7,7 +7,7 @@ import server/http
 import server/verbs { Verbs }
 import ./access { Bearer, Finance }
 import ./directory { Filing }
-import ./loads { Keyed, Load, Loaded }
+import ./loads { Dated, Keyed, Load, Loaded }
 import ./money { Money, PlanAmount }
 import ./names { Code }
 
@@ -27,8 +27,6 @@ data NewPlan is Json {
 
 pub data Plan is Row { year: Year, department: Text, category: Text, months: Months }
 
-fn key_of(year: Year, department: Str, category: Str) -> Text { "{year}/{department}/{category}" }
-
 // Spreads a year's amount over its months. The first months get the odd cents.
 fn spread(annual: PlanAmount) -> Months {
   claim result.sum(amount => amount.units) == annual.units
@@ -41,16 +39,11 @@ fn spread(annual: PlanAmount) -> Months {
   months
 }
 
-fn NewPlan.checked(
-  self,
-  index: Int,
-  today: Date,
-  filing: Filing,
-  stored: Map<Text, Plan>,
-) -> Keyed<Text, Plan> {
-  key = key_of(@year, @department, @category)
-  if not stored.has(key) { loads.check_years(index, today, [("year", @year)]) }
+NewPlan is Dated {
+  fn years(self) -> List<(Str, Year?)> { [("year", @year)] }
+}
 
+fn NewPlan.checked(self, index: Int, filing: Filing) -> Plan {
   filing.check(index, @department, @category)
   months = match (@months, @annual) {
     (some(given), none) => given
@@ -58,8 +51,7 @@ fn NewPlan.checked(
     else => fail loads.bad_item(index, "needs either months or annual, and not both")
   }
 
-  plan = Plan { year: @year, department: @department, category: @category, months }
-  Keyed { key, document: plan }
+  Plan { year: @year, department: @department, category: @category, months }
 }
 
 fn load_plans(finance: Finance, edit tx: Tx, load: Load<NewPlan>) -> Loaded {
@@ -74,13 +66,14 @@ fn load_plans(finance: Finance, edit tx: Tx, load: Load<NewPlan>) -> Loaded {
         {load.items.map(item => item.category)}::text[]))
     """)
 
-  stored = Map.of(found, plan => (key_of(plan.year, plan.department, plan.category), plan))
+  stored = Map.of(found, plan => ((plan.year, plan.department, plan.category), plan))
+  added = loads.new_documents(
+    load.items,
+    stored,
+    (item, _) => (item.year, item.department, item.category),
+    (item, context) => item.checked(context.index, filing),
+  )
 
-  today = time.date(Clock.now())
-  var sent = List<Keyed<Text, Plan>>()
-  for index, item in load.items { sent.push(item.checked(index, today, filing, stored)) }
-
-  added = loads.new_among(sent, stored)
   _ = tx.insert_all(plans, added.map(new => new.document))
-  Loaded(sent.size, added.size)
+  Loaded(load.items.size, added.size)
 }

@@ -2,14 +2,14 @@
 import error
 import json { Json }
 import sql { Row }
-import time { Date, YearMonth }
+import time { Date, Year, YearMonth }
 import server/db { Tx }
 import server/http
 import server/verbs { Verbs }
 import ./access { Bearer, Finance }
 import ./directory { Filing }
 import ./identities { DocumentKey, Identified, Identity }
-import ./loads { Keyed, Load, Loaded }
+import ./loads { Dated, Keyed, Load, Loaded }
 import ./lookup { Stored }
 import ./money { Amount }
 import ./names { Code, Day, Description, Identifier, Name }
@@ -45,20 +45,17 @@ pub Revision is Identified {
   fn identity(self) -> Identity { Identity { number: @reference } }
 }
 
-fn NewRevision.checked(
-  self,
-  index: Int,
-  today: Date,
-  filing: Filing,
-  earlier: Stored<Revision>,
-) -> Keyed<DocumentKey, Revision> {
-  key = earlier.key_for(Identity { number: @reference })
-  if not earlier.by_key.has(key) {
-    loads.check_years(index, today, [("month", @month.year), ("approved_on", @approved_on.year)])
-  }
+fn NewRevision.identity(self) -> Identity { Identity { number: @reference } }
 
+NewRevision is Dated {
+  fn years(self) -> List<(Str, Year?)> {
+    [("month", @month.year), ("approved_on", @approved_on.year)]
+  }
+}
+
+fn NewRevision.checked(self, index: Int, filing: Filing) -> Revision {
   filing.check(index, @department, @category)
-  revision = Revision {
+  Revision {
     reference: @reference,
     department: @department,
     category: @category,
@@ -68,29 +65,29 @@ fn NewRevision.checked(
     approved_by: @approved_by,
     description: @description,
   }
-
-  Keyed { key, document: revision }
 }
 
 fn load_revisions(finance: Finance, edit tx: Tx, load: Load<NewRevision>) -> Loaded {
   filing = Filing.read(finance, edit tx)
   revisions = access.all_revisions(finance)
-  wanted = load.items.map(item => Identity { number: item.reference })
-  earlier = lookup.read<Revision, access.Revisions>(finance, edit tx, revisions, wanted)
+  wanted = load.items.map(item => item.identity())
+  stored = lookup.read<Revision, access.Revisions>(finance, edit tx, revisions, wanted)
+  added = loads.new_documents(
+    load.items,
+    stored.by_key,
+    (item, _) => stored.key_for(item.identity()),
+    (item, context) => item.checked(context.index, filing),
+  )
 
-  today = time.date(Clock.now())
-  var sent = List<Keyed<DocumentKey, Revision>>()
-  for index, item in load.items { sent.push(item.checked(index, today, filing, earlier)) }
-
-  added = loads.new_among(sent, earlier.by_key)
   _ = tx.insert_all(revisions, lookup.rows(added))
 
-  if worst_cut(finance, edit tx, added.map(item => item.key.text)) is some(key) {
-    index = sent.find_where(item => item.key.text == key) else panic("what was added was sent")
+  if worst_cut(finance, edit tx, added.map(new => new.key.text)) is some(key) {
+    index = wanted.find_where(each => stored.key_for(each).text == key)
+      else panic("what was added was sent")
     fail loads.about(index, error.conflict("takes a month's budget below zero", code: "below_zero"))
   }
 
-  Loaded(sent.size, added.size)
+  Loaded(load.items.size, added.size)
 }
 
 // If these new revisions take a month below zero, returns the key of the largest cut among them
