@@ -4,9 +4,9 @@ import ./names
 
 // The names that a document is known by, as they were typed.
 pub data Identity {
-  number: Str,              // This is a revision's or a forecast's reference.
-  supplier: Str? = none,    // Each supplier numbers its own invoices.
-  department: Str? = none,  // Each department has its own references for forecasts.
+  number: Text,              // This is a revision's or a forecast's reference.
+  supplier: Text? = none,    // Each supplier numbers its own invoices.
+  department: Text? = none,  // Each department has its own references for forecasts.
 }
 
 pub trait Identified { identity(self) -> Identity }

@@ -18,8 +18,10 @@ pub fn add_routes(edit router: http.Router<Bearer>) {
   router.with(loads.limits(), group => group.change("POST /revisions", load_revisions))
 }
 
-data NewRevision is Json {
-  reference: Identifier,
+// A reference that's sent has to be an `Identifier`. One that an earlier release stored may now be
+// blank, so it's only a `Name`.
+pub data Revision<Reference = Name> {
+  reference: Reference,
   department: Code,
   category: Code,
   month: YearMonth,
@@ -29,41 +31,32 @@ data NewRevision is Json {
   description: Description = "",
 }
 
-// An earlier release may have stored a reference that's now blank.
-pub data Revision is Json, Row {
-  reference: Name,
-  department: Code,
-  category: Code,
-  month: YearMonth,
-  amount: Amount,
-  approved_on: Day,
-  approved_by: Name,
-  description: Description = "",
+pub Revision<Reference: Json> is Json
+pub Revision<Reference: Row> is Row
+
+type NewRevision = Revision<Identifier>
+
+pub Revision<Reference: Shown> is Identified {
+  fn identity(self) -> Identity { Identity { number: "{@reference}" } }
 }
 
-pub Revision is Identified {
-  fn identity(self) -> Identity { Identity { number: @reference } }
-}
-
-fn NewRevision.identity(self) -> Identity { Identity { number: @reference } }
-
-NewRevision is Dated {
+Revision<Reference> is Dated {
   fn years(self) -> List<(Str, Year?)> {
     [("month", @month.year), ("approved_on", @approved_on.year)]
   }
 }
 
-fn NewRevision.checked(self, index: Int, filing: Filing) -> Revision {
-  filing.check(index, @department, @category)
+fn checked(new: NewRevision, index: Int, filing: Filing) -> Revision {
+  filing.check(index, new.department, new.category)
   Revision {
-    reference: @reference,
-    department: @department,
-    category: @category,
-    month: @month,
-    amount: @amount,
-    approved_on: @approved_on,
-    approved_by: @approved_by,
-    description: @description,
+    reference: new.reference,
+    department: new.department,
+    category: new.category,
+    month: new.month,
+    amount: new.amount,
+    approved_on: new.approved_on,
+    approved_by: new.approved_by,
+    description: new.description,
   }
 }
 
@@ -76,7 +69,7 @@ fn load_revisions(finance: Finance, edit tx: Tx, load: Load<NewRevision>) -> Loa
     load.items,
     stored.by_key,
     (item, _) => stored.key_for(item.identity()),
-    (item, context) => item.checked(context.index, filing),
+    (item, context) => checked(item, context.index, filing),
   )
 
   _ = tx.insert_all(revisions, lookup.rows(added))
