@@ -48,7 +48,7 @@ OpenLine is verbs.Caller<Bearer> {
 
     OpenLine {
       key: LineKey { department: path.department, category },
-      books: path.when.books(viewer, edit tx, path.year, category),
+      books: Books.open(edit tx, viewer, path.year, path.when.as_of, category),
     }
   }
 }

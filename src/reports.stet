@@ -22,17 +22,6 @@ pub fn limits() -> http.Options { http.Options { cpu: 5s, memory: 384 << 20 } }
 
 pub data When is http.Query { as_of: Day? }
 
-pub fn When.books(self, viewer: Viewer, edit tx: Tx, year: Year, category: Text? = none) -> Books {
-  // Until this transaction ends, Postgres mustn't reuse a plan that it made for other books, or
-  // compile one, which took longer than a small report does.
-  _ = tx.raw_rows("""
-    select set_config('plan_cache_mode', 'force_custom_plan', true), set_config('jit', 'off', true)
-    """)
-
-  today = time.date(Clock.now())
-  Books { viewer, year, as_of: @as_of else today, today, category }
-}
-
 data Report is Json {
   year: Year,
   as_of: Day,
@@ -42,7 +31,7 @@ data Report is Json {
 
 // Covers all the departments that the caller may see.
 fn report_year(viewer: Viewer, edit tx: Tx, year: Year, when: When) -> Report {
-  shown = when.books(viewer, edit tx, year)
+  shown = Books.open(edit tx, viewer, year, when.as_of)
   report(edit tx, shown)
 }
 
@@ -53,7 +42,7 @@ fn report_department(
   department: Code,
   when: When,
 ) -> Report {
-  shown = when.books(viewer.only(department), edit tx, year)
+  shown = Books.open(edit tx, viewer.only(department), year, when.as_of)
   report(edit tx, shown)
 }
 
