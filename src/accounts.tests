@@ -1,7 +1,10 @@
 import keys
 import tasks
 import server/scenarios
-import ./harness { add_manager, add_to_finance, finance, test_keys, with_server, with_token }
+import ./harness {
+  add_manager, add_to_finance, finance, load, plan, test_keys, with_new_token, with_server,
+  with_token,
+}
 
 with scenarios, Keys, keys.KeyChecks = test_keys()
 
@@ -34,7 +37,7 @@ test "an account in finance sees every department, and can load" {
   with_server(() => {
     fay = add_to_finance("fay")
     expect fay.get("/departments").int_at("items.size") == 2
-    expect harness.load("plans", [harness.plan("1200")], by: fay).int_at("added") == 1
+    expect load("plans", [plan("1200")], by: fay).int_at("added") == 1
   })
 }
 
@@ -93,7 +96,7 @@ fn one_after_another(calls: [TokenCall], turns: [Int]) -> Outcome {
 }
 
 fn at_once(calls: [TokenCall]) -> Outcome {
-  clients = Map.of([2, 3], id => (id, harness.with_new_token("account {id}", id)))
+  clients = Map.of([2, 3], id => (id, with_new_token("account {id}", id)))
   replies = tasks.map(calls, call => {
     (client, path) = (clients[call.caller], "/accounts/{call.account}/token")
     if call.is_revoking { client.delete(path) } else { client.post(path, "") }

@@ -5,7 +5,8 @@ import tasks
 import server/scenarios
 import server/test_db
 import ./harness {
-  closing, forecast, invoice, load, month_end, order, plan, revision, save, test_keys, with_server,
+  closing, differs, forecast, invoice, is_unchanged, load, month_end, order, plan, revision, save,
+  test_keys, with_server,
 }
 import ./money { Money }
 
@@ -74,12 +75,12 @@ test "each department has a forecast's reference at most once, and each can be s
     expect not can_forecast("it")
     expect can_forecast("sales")
     for item in [ours, theirs] {
-      expect load("forecasts", [item]).body == `{"added":0,"unchanged":1}`
-      expect load("forecasts", [item.set("per_month", "121")]).text_at("code") == "differs"
+      expect is_unchanged("forecasts", [item])
+      expect differs(load("forecasts", [item.set("per_month", "121")]))
       expect load("forecasts", [item, item]).status() == 400
     }
 
-    expect load("forecasts", [theirs, ours]).body == `{"added":0,"unchanged":2}`
+    expect is_unchanged("forecasts", [theirs, ours])
   })
 }
 

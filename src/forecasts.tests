@@ -3,8 +3,9 @@ import random
 import tasks
 import server/scenarios { TestClient }
 import ./harness {
-  Item, add_manager, expect_totals, finance, forecast, invoice, load, month_end, order, revision,
-  save, test_keys, total_of, with_plan_for_2020, with_server,
+  Item, add_manager, by_month, closing, differs, expect_totals, finance, forecast, invoice,
+  is_unchanged, load, month_end, order, plan, refusal, revision, save, test_keys, total_of,
+  with_new_token, with_plan_for_2020, with_server, with_two_departments,
 }
 
 with scenarios, Keys, keys.KeyChecks = test_keys()
@@ -13,16 +14,14 @@ test "a forecast is loaded once, and is known by its reference among forecasts" 
   with_server(() => {
     save("revisions", [revision("F 1", "5")])
     save("forecasts", [forecast("F 1", "150")])
-    expect load("forecasts", [forecast("F 1", "150").named("last_month", "2027-06")]).body
-      == `{"added":0,"unchanged":1}`
+    expect is_unchanged("forecasts", [forecast("F 1", "150").named("last_month", "2027-06")])
 
     for other in [forecast("F 1", "151"), forecast(" f\u{a0}\u{200b} 1", "150")] {
-      refused = load("forecasts", [forecast("F 2", "0"), other])
-      expect refused.status() == 409 and refused.text_at("code") == "differs"
+      expect differs(load("forecasts", [forecast("F 2", "0"), other]))
     }
 
-    expect load("forecasts", [forecast("F 2", "1"), forecast("f  2", "1")]).text_at("field")
-      == "items[1]"
+    expect refusal(load("forecasts", [forecast("F 2", "1"), forecast("f  2", "1")]))
+      == "400 items[1]"
     expect finance().get("/reports/2027/it/software/forecasts").json_at("items")
       == `[{"reference":"F 1","department":"it","category":"software","first_month":"2027-06",`
         + `"last_month":"2027-06","per_month":150.00,"made_on":"2027-02-01","description":""}]`
@@ -59,21 +58,12 @@ test "of several loads of one forecast at once, one adds it" {
 
 const software: Str = "/reports/2020/it/software"
 
-fn Item.for_months(self, first: Int, last: Int) -> Item {
-  @named("first_month", "2020-{first.zero_pad(2)}").named("last_month", "2020-{last.zero_pad(2)}")
-}
-
 fn made_on(day: Str, reference: Str, per_month: Str) -> Item {
   forecast(reference, per_month).named("made_on", day)
 }
 
 fn billed_on(day: Str, amount: Str) -> Item {
   invoice("{day} {amount}", amount).named("invoiced_on", day)
-}
-
-fn by_month(day: Str, field: Str, first: Int, last: Int) -> Text {
-  line = finance().get("{software}?as_of={day}")
-  List.filled_by(last - first + 1, at => line.json_at("months.{first - 1 + at}.{field}")).join(" ")
 }
 
 fn listed(day: Str) -> Text {
@@ -83,10 +73,10 @@ fn listed(day: Str) -> Text {
 
 test "a month goes by its latest forecast, and on a tie by the one that was loaded later" {
   with_plan_for_2020(() => {
-    first = made_on("2020-01-10", "F-1", "150").for_months(4, 9)
-    save("forecasts", [first, made_on("2020-01-10", "F-2", "80").for_months(6, 6)])
-    save("forecasts", [made_on("2020-01-05", "F-3", "200").for_months(6, 7)])
-    expect load("forecasts", [first]).int_at("unchanged") == 1
+    first = made_on("2020-01-10", "F-1", "150").for_months(2020, 4, 9)
+    save("forecasts", [first, made_on("2020-01-10", "F-2", "80").for_months(2020, 6, 6)])
+    save("forecasts", [made_on("2020-01-05", "F-3", "200").for_months(2020, 6, 7)])
+    expect is_unchanged("forecasts", [first])
 
     expect by_month("2020-01-05", "expected", 5, 8) == "100.00 200.00 200.00 100.00"
     expect_totals("2020-01-05", "forecast", "1400.00")
@@ -96,7 +86,7 @@ test "a month goes by its latest forecast, and on a tie by the one that was load
     expect listed("2020-01-10") == "F-1 F-2 F-3"
 
     // A tie doesn't go by the reference, the amount or the months.
-    save("forecasts", [made_on("2020-01-10", "A-1", "90").for_months(1, 12)])
+    save("forecasts", [made_on("2020-01-10", "A-1", "90").for_months(2020, 1, 12)])
     expect by_month("2020-01-10", "expected", 5, 8) == "90.00 90.00 90.00 90.00"
   })
 }
@@ -104,9 +94,9 @@ test "a month goes by its latest forecast, and on a tie by the one that was load
 test "of forecasts for the very same months, the latest counts, and then the last loaded" {
   with_plan_for_2020(() => {
     save("forecasts", [
-      made_on("2020-01-10", "F-2", "150").for_months(6, 7),
-      made_on("2020-01-10", "F-1", "80").for_months(6, 7),
-      made_on("2020-01-05", "F-3", "200").for_months(6, 7),
+      made_on("2020-01-10", "F-2", "150").for_months(2020, 6, 7),
+      made_on("2020-01-10", "F-1", "80").for_months(2020, 6, 7),
+      made_on("2020-01-05", "F-3", "200").for_months(2020, 6, 7),
     ])
 
     expect by_month("2020-01-09", "expected", 6, 7) == "200.00 200.00"
@@ -117,7 +107,7 @@ test "of forecasts for the very same months, the latest counts, and then the las
 test "a price rise is at risk until it's approved, and isn't counted again as it's ordered or billed" {
   with_plan_for_2020(() => {
     save("invoices", [1, 2, 3].map(month => billed_on("2020-0{month}-15", "100")))
-    save("forecasts", [made_on("2020-03-20", "F-1", "120").for_months(7, 12)])
+    save("forecasts", [made_on("2020-03-20", "F-1", "120").for_months(2020, 7, 12)])
     expect_totals("2020-03-19", "forecast label", "1200.00 on_track")
     expect_totals(
       "2020-03-20",
@@ -125,7 +115,7 @@ test "a price rise is at risk until it's approved, and isn't counted again as it
       "1200.00 1020.00 1320.00 -120.00 at_risk",
     )
 
-    save("orders", [order("PO-1", "240").for_months(7, 9).named("ordered_on", "2020-03-21")])
+    save("orders", [order("PO-1", "240").for_months(2020, 7, 9).named("ordered_on", "2020-03-21")])
     save("invoices", [billed_on("2020-03-22", "100").named("order", "PO-1")])
     expect_totals(
       "2020-03-22",
@@ -145,7 +135,7 @@ test "a price rise is at risk until it's approved, and isn't counted again as it
 test "a hoped-for saving doesn't hide an overrun, and a credit note gives forecast back" {
   with_plan_for_2020(() => {
     save("invoices", [billed_on("2020-01-03", "150")])
-    save("forecasts", [made_on("2020-01-04", "F-1", "0").for_months(11, 12)])
+    save("forecasts", [made_on("2020-01-04", "F-1", "0").for_months(2020, 11, 12)])
     expect_totals(
       "2020-01-06",
       "outlook forecast forecast_headroom label",
@@ -153,10 +143,10 @@ test "a hoped-for saving doesn't hide an overrun, and a credit note gives foreca
     )
 
     save("invoices", [
-      billed_on("2020-01-07", "300").for_months(4, 6),
-      billed_on("2020-01-07", "-100").for_months(6, 6),
+      billed_on("2020-01-07", "300").for_months(2020, 4, 6),
+      billed_on("2020-01-07", "-100").for_months(2020, 6, 6),
     ])
-    save("forecasts", [made_on("2020-01-07", "F-2", "120").for_months(4, 6)])
+    save("forecasts", [made_on("2020-01-07", "F-2", "120").for_months(2020, 4, 6)])
     expect_totals(
       "2020-01-07",
       "spent outlook forecast label",
@@ -168,7 +158,7 @@ test "a hoped-for saving doesn't hide an overrun, and a credit note gives foreca
 
 test "a month gives up its forecast when it gives up its plan" {
   with_plan_for_2020(() => {
-    save("forecasts", [made_on("2020-01-20", "F-1", "130").for_months(1, 1)])
+    save("forecasts", [made_on("2020-01-20", "F-1", "130").for_months(2020, 1, 1)])
     expect_totals("2020-02-05", "outlook forecast label", "1100.00 1100.00 on_track")
 
     save("month-ends", [month_end("2019-12", "2020-01-10"), month_end("2020-01", "2020-02-10")])
@@ -182,8 +172,8 @@ test "a line with only a forecast is counted as at risk, and only its own manage
     bo = add_manager("bo", ["sales"])
     before = bo.get("/reports/2020?as_of=2020-01-15")
     save("forecasts", [
-      made_on("2020-01-02", "F-1", "0").for_months(12, 12),
-      made_on("2020-01-02", "F-2", "50").for_months(6, 6).named("category", "travel"),
+      made_on("2020-01-02", "F-1", "0").for_months(2020, 12, 12),
+      made_on("2020-01-02", "F-2", "50").for_months(2020, 6, 6).named("category", "travel"),
     ])
 
     travel = finance().get("/reports/2020/it/travel?as_of=2020-01-15")
@@ -204,13 +194,13 @@ test "a line with only a forecast is counted as at risk, and only its own manage
 // The departments it and hr each plan 100 a month for 2020. Ann manages it, and her account is 2.
 
 fn with_ann(scene: fn(TestClient)) {
-  harness.with_two_departments(() => scene(add_manager("ann", ["it"])))
+  with_two_departments(() => scene(add_manager("ann", ["it"])))
 }
 
-fn price_rise() -> Item { made_on("2020-01-10", "IT-1", "120").for_months(7, 12) }
+fn price_rise() -> Item { made_on("2020-01-10", "IT-1", "120").for_months(2020, 7, 12) }
 
 fn for_june(department: Str, reference: Str, per_month: Str) -> Item {
-  made_on("2020-01-10", reference, per_month).for_months(6, 6).named("department", department)
+  made_on("2020-01-10", reference, per_month).for_months(2020, 6, 6).named("department", department)
 }
 
 fn forecast_count(department: Str) -> Int {
@@ -236,18 +226,15 @@ test "a manager's forecast counts from its day, for them and for finance" {
 test "a manager's forecast is loaded once, and is checked as finance's is" {
   with_ann(ann => {
     save("forecasts", [price_rise()], ann)
-    for sender in [ann, finance()] {
-      expect load("forecasts", [price_rise()], sender).body == `{"added":0,"unchanged":1}`
-    }
+    for sender in [ann, finance()] { expect is_unchanged("forecasts", [price_rise()], sender) }
 
-    changed = load("forecasts", [price_rise().set("per_month", "121")], ann)
-    expect changed.status() == 409 and changed.text_at("code") == "differs"
+    expect differs(load("forecasts", [price_rise().set("per_month", "121")], ann))
 
     new = for_june("it", "IT-2", "5")
     for bad in [
       [new.set("per_month", "-1")],
       [new.named("category", "rent")],
-      [new.for_months(6, 5)],
+      [new.for_months(2020, 6, 5)],
     ] {
       refused = load("forecasts", bad, ann)
       expect refused.status() == 400 and refused.body == load("forecasts", bad).body
@@ -279,7 +266,7 @@ test "a manager's load may cover several departments, if all of them are theirs"
   with_ann(ann => {
     both = [price_rise(), for_june("hr", "HR-1", "50")]
     refused = load("forecasts", both, ann)
-    expect refused.status() == 403 and refused.text_at("field") == "items[1]"
+    expect refusal(refused) == "403 items[1]"
     expect forecast_count("it") == 0 and forecast_count("hr") == 0
 
     expect finance().put("/departments/hr/managers/2", "").status() == 204
@@ -294,8 +281,7 @@ test "the first item for another department is refused, whatever the earlier one
     first = each(price_rise().named("category", "rent"), price_rise().set("per_month", "1"))
     for other in ["hr", "legal"] {
       items = [first, first, for_june(other, "X-1", "5"), for_june("sales", "X-2", "5")]
-      refused = load("forecasts", items, ann)
-      expect refused.status() == 403 and refused.text_at("field") == "items[2]"
+      expect refusal(load("forecasts", items, ann)) == "403 items[2]"
     }
   })
 }
@@ -333,17 +319,17 @@ test "a repeat under its idempotency key gets the first reply, until its token i
 test "a manager can't forecast an overrun away, or load anything else" {
   with_ann(ann => {
     save("invoices", [billed_on("2020-01-03", "150")])
-    save("forecasts", [made_on("2020-01-04", "IT-1", "0").for_months(11, 12)], ann)
+    save("forecasts", [made_on("2020-01-04", "IT-1", "0").for_months(2020, 11, 12)], ann)
     expect total_of(ann.get("{software}?as_of=2020-01-06"), "budget outlook forecast label")
       == "1200.00 1250.00 1050.00 overspending"
 
     save("orders", [order("PO-1", "100")])
     for (kind, item) in [
-      ("plans", harness.plan("1200")),
+      ("plans", plan("1200")),
       ("revisions", revision("R-1", "5")),
       ("orders", order("PO-2", "100")),
       ("invoices", invoice("A-1", "5")),
-      ("closings", harness.closing("PO-1", "2027-02-20")),
+      ("closings", closing("PO-1", "2027-02-20")),
       ("month-ends", month_end("2020-01", "2020-02-10")),
     ] {
       expect load(kind, [item], ann).status() == 403
@@ -372,10 +358,10 @@ test "when several send one reference at once, each department gets it once" {
 
 test "a load that races the loss of its department or its token comes first, or is refused" {
   with_ann(_ => {
-    (path, refusal) = each(("/departments/it/managers/2", 403), ("/accounts/2/token", 401))
+    (path, status) = each(("/departments/it/managers/2", 403), ("/accounts/2/token", 401))
     for round in 0..8 {  // Either call may win, so this tries several times.
       expect finance().put("/departments/it/managers/2", "").status() == 204
-      (ann, before) = (harness.with_new_token("ann", 2), forecast_count("it"))
+      (ann, before) = (with_new_token("ann", 2), forecast_count("it"))
       (reply, after) = tasks.all(
         () => load("forecasts", [for_june("it", "F-{round}", "5")], ann),
         () => {
@@ -387,7 +373,7 @@ test "a load that races the loss of its department or its token comes first, or 
       // Nothing turns up once finance has seen the books without it.
       expect forecast_count("it") == after
       expect (reply.status(), after) == (200, before + 1)
-        or (reply.status(), after) == (refusal, before)
+        or (reply.status(), after) == (status, before)
     }
   })
 }
@@ -395,7 +381,7 @@ test "a load that races the loss of its department or its token comes first, or 
 // ## A reference belongs to its department
 
 fn for_july(department: Str, reference: Str, per_month: Str) -> Item {
-  for_june(department, reference, per_month).for_months(7, 7)
+  for_june(department, reference, per_month).for_months(2020, 7, 7)
 }
 
 test "a manager's reference doesn't block finance's load for another department" {
@@ -408,13 +394,12 @@ test "a manager's reference doesn't block finance's load for another department"
       expect total_of(report, "forecast") == expected
     }
 
-    expect load("forecasts", [ours, theirs]).body == `{"added":0,"unchanged":2}`
-    changed = load("forecasts", [theirs.set("per_month", "151")])
-    expect changed.status() == 409 and changed.text_at("code") == "differs"
+    expect is_unchanged("forecasts", [ours, theirs])
+    expect differs(load("forecasts", [theirs.set("per_month", "151")]))
 
     save("forecasts", [for_july("it", "Q4", "5"), for_july("hr", "Q4", "5")])
     twice = load("forecasts", [for_july("hr", "Q5", "5"), for_july("hr", "Q5", "5")])
-    expect twice.status() == 400 and twice.text_at("field") == "items[1]"
+    expect refusal(twice) == "400 items[1]"
   })
 }
 
@@ -435,21 +420,21 @@ test "whoever sends it, an item is compared with its own department's forecasts 
         (theirs[rng.below(theirs.size)], Int(rng.below(5)), Int(rng.below(5) / 4))
       })
 
-      var after = amounts, added = 0, refusal: Text? = none
+      var after = amounts, added = 0, first_fault: Text? = none
       for at, (department, reference, amount) in drawn {
         edit own = after.get_or_insert(department, Map())
         if not own.has(reference) { added += 1 }
         if drawn[..at].any(other => (other.0, other.1) == (department, reference)) {
-          refusal = refusal else "400 items[{at}]"
+          first_fault = first_fault else "400 items[{at}]"
         } else if own.get_or_insert(reference, amount) != amount {
-          refusal = refusal else "409 items[{at}]"
+          first_fault = first_fault else "409 items[{at}]"
         }
       }
 
       items = drawn.map(item => for_july(item.0, "Q{item.1}", "{item.2}"))
       reply = load("forecasts", items, sender)
-      if refusal is some(expected) {
-        expect "{reply.status()} {reply.text_at("field")}" == expected
+      if first_fault is some(expected) {
+        expect refusal(reply) == expected
       } else {
         expect reply.status() == 200 and reply.int_at("added") == added
         amounts = after
@@ -471,7 +456,7 @@ fn paged_references(department: Str) -> Text {
 }
 
 test "each department's forecasts are paged in its own order, though they share references" {
-  harness.with_two_departments(() => {
+  with_two_departments(() => {
     save("forecasts", ["Q1", "Q2", "Q3"].map(reference => for_july("it", reference, "5")))
     save("forecasts", ["Q3", "Q2", "Q1"].map(reference => for_july("hr", reference, "5")))
     expect paged_references("it") == "Q1 Q2 Q3"

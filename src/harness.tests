@@ -110,13 +110,19 @@ pub fn with_two_departments(scene: fn()) {
   })
 }
 
-// Returns 2020's reports for the whole, for the department it, and for its line software.
-pub fn reports_on(day: Str) -> List<Reply> {
-  ["", "/it", "/it/software"].map(level => finance().get("/reports/2020{level}?as_of={day}"))
+// Returns the year's reports for the whole, for the department it, and for its line software.
+pub fn reports_on(day: Str, year: Int = 2020) -> List<Reply> {
+  ["", "/it", "/it/software"].map(level => finance().get("/reports/{year}{level}?as_of={day}"))
 }
 
-pub fn expect_totals(day: Str, fields: Str, expected: Str) {
-  for report in reports_on(day) { expect total_of(report, fields) == expected }
+pub fn expect_totals(day: Str, fields: Str, expected: Str, year: Int = 2020) {
+  for report in reports_on(day, year) { expect total_of(report, fields) == expected }
+}
+
+// Returns one field of some months of the line it/software, with spaces between them.
+pub fn by_month(day: Str, field: Str, first: Int, last: Int, year: Int = 2020) -> Text {
+  line = finance().get("/reports/{year}/it/software?as_of={day}")
+  List.filled_by(last - first + 1, at => line.json_at("months.{first - 1 + at}.{field}")).join(" ")
 }
 
 // ## Documents
@@ -132,6 +138,12 @@ pub fn Item.set(self, name: Str, value_json: Str) -> Item {
 }
 
 pub fn Item.named(self, name: Str, text: Str) -> Item { @set(name, json.quote(text)) }
+
+pub fn month_text(year: Int, month: Int) -> Text { "{year.zero_pad(4)}-{month.zero_pad(2)}" }
+
+pub fn Item.for_months(self, year: Int, first: Int, last: Int) -> Item {
+  @named("first_month", month_text(year, first)).named("last_month", month_text(year, last))
+}
 
 pub fn Item.without(self, name: Str) -> Item {
   var item = self
@@ -149,6 +161,15 @@ pub fn load(kind: Str, items: [Item], by: TestClient = finance()) -> Reply {
 
 // Returns a refusal's status and field, as in "400 items[1]".
 pub fn refusal(reply: Reply) -> Text { "{reply.status()} {reply.text_at("field")}" }
+
+pub fn differs(reply: Reply) -> Bool {
+  reply.status() == 409 and reply.text_at("code") == "differs"
+}
+
+// Sends the items, and returns whether all of them were stored already.
+pub fn is_unchanged(kind: Str, items: [Item], by: TestClient = finance()) -> Bool {
+  load(kind, items, by).body == `{"added":0,"unchanged":` + "{items.size}}"
+}
 
 pub fn save(kind: Str, items: [Item], by: TestClient = finance()) {
   expect load(kind, items, by).int_at("added") == items.size

@@ -3,7 +3,8 @@ import tasks
 import server/scenarios
 import server/test_db
 import ./harness {
-  Item, finance, invoice, load, order, plan, save, test_keys, total_of, with_server,
+  Item, differs, finance, invoice, is_unchanged, load, order, plan, refusal, save, test_keys,
+  total_of, with_server,
 }
 
 with scenarios, Keys, keys.KeyChecks = test_keys()
@@ -11,8 +12,8 @@ with scenarios, Keys, keys.KeyChecks = test_keys()
 test "an invoice is known by its supplier and its number" {
   with_server(() => {
     save("invoices", [invoice("A-1", "10"), invoice("A-1", "10").named("supplier", "Zenith")])
-    expect load("invoices", [invoice("A-1", "10")]).body == `{"added":0,"unchanged":1}`
-    expect load("invoices", [invoice("A-1", "11")]).text_at("code") == "differs"
+    expect is_unchanged("invoices", [invoice("A-1", "10")])
+    expect differs(load("invoices", [invoice("A-1", "11")]))
     expect load("invoices", [invoice("a-1", "10").named("supplier", "ACME ")]).status() == 409
     expect load("invoices", [invoice("A-2", "10"), invoice("A-2", "10")]).status() == 400
   })
@@ -54,7 +55,7 @@ test "a mistyped order number doesn't hide an overrun" {
     bolt = bill_of_2020("B-1", "80", "Bolt")
 
     refused = load("invoices", [acme, bolt.named("order", "PO-1")])
-    expect refused.status() == 400 and refused.text_at("field") == "items[1]"
+    expect refusal(refused) == "400 items[1]"
     expect refused.contains("supplier differs")
     expect in_january_2020("spent committed") == "0.00 100.00"
 

@@ -1,7 +1,8 @@
 import keys
 import server/scenarios
 import ./harness {
-  Item, invoice, load, refusal, save, test_keys, with_server, with_two_departments,
+  Item, add_manager, closing, forecast, invoice, is_unchanged, load, month_end, order, plan,
+  refusal, revision, save, test_keys, with_server, with_two_departments,
 }
 
 with scenarios, Keys, keys.KeyChecks = test_keys()
@@ -9,8 +10,7 @@ with scenarios, Keys, keys.KeyChecks = test_keys()
 test "a load that's refused for a zero byte says where it is" {
   with_server(() => {
     padded = invoice("A-2", "1").set("description", `"Paper\u0000"`)
-    refused = load("invoices", [invoice("A-1", "1"), padded])
-    expect refused.status() == 400 and refused.text_at("field") == "items[1].description"
+    expect refusal(load("invoices", [invoice("A-1", "1"), padded])) == "400 items[1].description"
   })
 }
 
@@ -32,19 +32,18 @@ const odd_values: List<Text> = [
 ]
 
 // Returns a document of this kind that has all of its texts.
-fn sample(kind: Str, serial: Int) -> harness.Item {
+fn sample(kind: Str, serial: Int) -> Item {
   (name, year) = ("{serial}", "{2000 + serial / 2}")
   match kind {
-    "plans" =>
-      harness.plan("1").set("year", year).named("category", ["software", "travel"][serial % 2])
-    "revisions" => harness.revision(name, "1").named("description", "")
-    "orders" => harness.order(name, "1").named("description", "")
+    "plans" => plan("1").set("year", year).named("category", ["software", "travel"][serial % 2])
+    "revisions" => revision(name, "1").named("description", "")
+    "orders" => order(name, "1").named("description", "")
     "invoices" => invoice(name, "1").named("description", "").set("order", "null")
-    "forecasts" => harness.forecast(name, "1").named("description", "").set("last_month", "null")
-    "month-ends" => harness.month_end("{year}-0{1 + serial % 2}", "2027-02-01")
+    "forecasts" => forecast(name, "1").named("description", "").set("last_month", "null")
+    "month-ends" => month_end("{year}-0{1 + serial % 2}", "2027-02-01")
     else => {
-      harness.save("orders", [harness.order(name, "1")])
-      harness.closing(name, "2027-02-01")
+      save("orders", [order(name, "1")])
+      closing(name, "2027-02-01")
     }
   }
 }
@@ -71,10 +70,10 @@ test "a load with no items adds nothing" {
     for kind in [
       "plans", "revisions", "orders", "closings", "invoices", "month-ends", "forecasts",
     ] {
-      expect load(kind, []).body == `{"added":0,"unchanged":0}`
+      expect is_unchanged(kind, [])
     }
 
-    expect load("forecasts", [], harness.add_manager("ann", [])).body == `{"added":0,"unchanged":0}`
+    expect is_unchanged("forecasts", [], add_manager("ann", []))
   })
 }
 
@@ -83,10 +82,10 @@ test "a load with no items adds nothing" {
 // Returns a document of this kind, and the field that has its date.
 fn named(kind: Str, name: Str, amount: Str) -> (Item, Str) {
   match kind {
-    "revisions" => (harness.revision(name, amount), "approved_on")
-    "orders" => (harness.order(name, amount), "ordered_on")
+    "revisions" => (revision(name, amount), "approved_on")
+    "orders" => (order(name, amount), "ordered_on")
     "invoices" => (invoice(name, amount), "invoiced_on")
-    else => (harness.forecast(name, amount), "made_on")
+    else => (forecast(name, amount), "made_on")
   }
 }
 
@@ -111,6 +110,6 @@ test "a new item's year is refused before its category, but not before a closing
       expect refusal(load(kind, [stored.named(dated, "2200-01-06")])) == "409 items[0]"
     }
 
-    expect refusal(load("closings", [harness.closing("Y", "2200-01-06")])) == "400 items[0]"
+    expect refusal(load("closings", [closing("Y", "2200-01-06")])) == "400 items[0]"
   })
 }

@@ -4,7 +4,10 @@ import keys
 import random
 import time
 import server/scenarios { Reply, TestClient }
-import ./harness { Item, add_manager, finance, load, save, test_keys, with_server }
+import ./harness {
+  Item, add_manager, closed_through, closing, finance, first_day, forecast, invoice, load,
+  month_end, month_text, order, plan, revision, save, test_keys, with_server,
+}
 import ./model { Day, Span }
 import ./money
 
@@ -31,7 +34,6 @@ fn Item.under(self, filed: Filed) -> Item {
 }
 
 fn dollars(cents: Int) -> Text { "{money.Money.units(cents)}" }
-fn month_text(year: Int, month: Int) -> Text { "{year}-{month.zero_pad(2)}" }
 
 fn day_text(day: Day) -> Text {
   month = time.YearMonth { year: day.year, month: day.month }
@@ -40,11 +42,6 @@ fn day_text(day: Day) -> Text {
     :fifteenth => "{month}-15"
     :last => "{month.last_day()}"
   }
-}
-
-fn Item.for_span(self, year: Int, span: Span) -> Item {
-  @named("first_month", month_text(year, span.first))
-    .named("last_month", month_text(year, span.last))
 }
 
 // ## Random documents
@@ -86,7 +83,7 @@ fn add_plan(edit rng: random.Rng, edit filed: Filed) {
   if not filed.line.plan.is_empty() { return }
 
   monthly = 10 * rng.below(3)
-  even = harness.plan(dollars(12 * monthly)).under(filed).set("year", "{filed.line.year}")
+  even = plan(dollars(12 * monthly)).under(filed).set("year", "{filed.line.year}")
   if rng.below(3) == 0 {
     filed.line.plan = List.filled(12, monthly)
     save("plans", [even])
@@ -104,7 +101,7 @@ fn revise(edit rng: random.Rng, edit filed: Filed, name: Str) {
     day: any_day(edit rng, filed.line.year),
   }
 
-  item = harness.revision(name, dollars(new.cents))
+  item = revision(name, dollars(new.cents))
     .under(filed)
     .named("month", month_text(filed.line.year, new.month))
     .named("approved_on", day_text(new.day))
@@ -124,10 +121,12 @@ fn place(edit rng: random.Rng, edit filed: Filed) {
     day: any_day(edit rng, year),
   }
 
-  item = harness.order(filed.order_number(filed.line.orders.size), dollars(new.cents))
+  item = order(filed.order_number(filed.line.orders.size), dollars(new.cents))
     .under(filed)
     .from_supplier(edit rng, new.supplier)
-  save("orders", [item.for_span(year, new.span).named("ordered_on", day_text(new.day))])
+  save("orders", [
+    item.for_months(year, new.span.first, new.span.last).named("ordered_on", day_text(new.day)),
+  ])
   filed.line.orders.push(new)
 }
 
@@ -135,13 +134,13 @@ fn close(edit rng: random.Rng, edit filed: Filed) {
   number = filed.line.orders.find_where(order => order.closed is none) else return
   (placed, drawn) = (filed.line.orders[number].day, any_day(edit rng, filed.line.year))
   day = if placed.is_by(drawn) { drawn } else { placed }
-  save("closings", [harness.closing(filed.order_number(number), day_text(day))])
+  save("closings", [closing(filed.order_number(number), day_text(day))])
   filed.line.orders[number].closed = day
 }
 
 fn bill(edit rng: random.Rng, edit filed: Filed, name: Str) {
   (cents, day) = (rng.below(25) - 5, any_day(edit rng, filed.line.year))
-  var item = harness.invoice(name, dollars(cents)).under(filed).named("invoiced_on", day_text(day))
+  var item = invoice(name, dollars(cents)).under(filed).named("invoiced_on", day_text(day))
 
   // One that names no order and no months is for the month of its date.
   var new = model.Invoice {
@@ -159,7 +158,7 @@ fn bill(edit rng: random.Rng, edit filed: Filed, name: Str) {
     new.order = number
   } else if cents < 0 or day.year != filed.line.year or rng.below(4) > 0 {
     new.span = any_span(edit rng)
-    item = item.for_span(filed.line.year, new.span)
+    item = item.for_months(filed.line.year, new.span.first, new.span.last)
   }
 
   // One that's refused is sent again from its order's supplier.
@@ -180,8 +179,11 @@ fn foresee(edit rng: random.Rng, edit filed: Filed, name: Str, readers: [Reader]
     var day = any_day(edit rng, filed.line.year)
     if filed.line.forecasts.last() is some(earlier) and rng.below(2) == 0 { day = earlier.day }
     new = model.Forecast { span: any_span(edit rng), cents: max(rng.below(40) - 8, 0), day }
-    item = harness.forecast("{name}/{number}", dollars(new.cents)).under(filed)
-    items.push(item.for_span(filed.line.year, new.span).named("made_on", day_text(day)))
+    item = forecast("{name}/{number}", dollars(new.cents)).under(filed)
+    items.push(
+      item.for_months(filed.line.year, new.span.first, new.span.last)
+        .named("made_on", day_text(day))
+    )
     filed.line.forecasts.push(new)
   }
 
@@ -197,7 +199,7 @@ fn move_to_any_day(edit rng: random.Rng) -> Day {
   months_on = 2 + rng.below(26)
   today = day_in(edit rng, 2027 + months_on / 12, 1 + months_on % 12)
   date = time.Date.parse(day_text(today)) else panic("that's a date")
-  scenarios.move_clock(date.start_of_day() - harness.first_day.start_of_day())
+  scenarios.move_clock(date.start_of_day() - first_day.start_of_day())
   today
 }
 
@@ -212,7 +214,7 @@ fn close_any_months(edit rng: random.Rng, today: Day) -> List<model.MonthEnd> {
     later = months_on + rng.below(4)
     day = day_in(edit rng, 2026 + later / 12, 1 + later % 12)
     is_allowed = Day { year, month, of_month: :last }.is_by(day) and day.is_by(today)
-    reply = load("month-ends", [harness.month_end(month_text(year, month), day_text(day))])
+    reply = load("month-ends", [month_end(month_text(year, month), day_text(day))])
     expect reply.status() == if is_allowed { 200 } else { 400 }
     if is_allowed { month_ends.push(model.MonthEnd { year, month, day }) }
   }
@@ -284,7 +286,7 @@ fn expect_subtotals(report: Reply, list: Str, groups: Map<Text, List<Filed>>, as
 
 fn expect_closed_through(report: Reply, filed: Filed, as_of: Day) {
   closed = model.closed_through(filed.line.month_ends, as_of)
-  expect harness.closed_through(report) == closed.map(((year, month)) => month_text(year, month))
+  expect closed_through(report) == closed.map(((year, month)) => month_text(year, month))
 }
 
 fn expect_report(report: Reply, lines: [Filed], as_of: Day) {

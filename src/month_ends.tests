@@ -3,8 +3,8 @@ import tasks
 import server/scenarios
 import server/test_db
 import ./harness {
-  add_manager, expect_totals, finance, invoice, load, month_end, save, test_keys, total_of,
-  with_plan_for_2020, with_server,
+  add_manager, closed_through, differs, expect_totals, finance, invoice, is_unchanged, load,
+  month_end, plan, refusal, reports_on, save, test_keys, total_of, with_plan_for_2020, with_server,
 }
 
 with scenarios, Keys, keys.KeyChecks = test_keys()
@@ -13,18 +13,17 @@ test "a month is closed once, from its last day to today, and only by finance" {
   with_server(() => {
     refused =
       load("month-ends", [month_end("2020-05", "2020-06-10"), month_end("2020-06", "2020-06-29")])
-    expect refused.status() == 400 and refused.text_at("field") == "items[1]"
+    expect refusal(refused) == "400 items[1]"
     expect load("month-ends", [month_end("2020-06", "2027-03-02")]).status() == 400
 
     june = month_end("2020-06", "2020-06-30")
-    expect load("month-ends", [june, june]).text_at("field") == "items[1]"
+    expect refusal(load("month-ends", [june, june])) == "400 items[1]"
     expect load("month-ends", [june], add_manager("ann", ["it"])).status() == 403
     expect test_db.rows("select * from month_end").is_empty()
 
     save("month-ends", [june])
-    expect load("month-ends", [june]).body == `{"added":0,"unchanged":1}`
-    later = load("month-ends", [month_end("2020-06", "2020-07-01")])
-    expect later.status() == 409 and later.text_at("code") == "differs"
+    expect is_unchanged("month-ends", [june])
+    expect differs(load("month-ends", [month_end("2020-06", "2020-07-01")]))
   })
 }
 
@@ -52,8 +51,8 @@ test "of several closes of one month at once, one is added" {
 // ## In the reports
 
 fn expect_closed_through(day: Str, month: Text?) {
-  for report in harness.reports_on(day) {
-    expect harness.closed_through(report) == month
+  for report in reports_on(day) {
+    expect closed_through(report) == month
     expect report.contains("closed_through") == (month is not none)
   }
 }
@@ -99,7 +98,7 @@ test "open months keep their plan however long ago they ended, and a late bill s
 
 test "a month-end closes every earlier year and no later one, even for a day that hasn't come" {
   with_server(() => {
-    save("plans", [2025, 2026, 2027].map(year => harness.plan("1200").set("year", "{year}")))
+    save("plans", [2025, 2026, 2027].map(year => plan("1200").set("year", "{year}")))
     save("month-ends", [month_end("2026-11", "2026-12-10")])
     for (year, remaining) in [(2025, "0.00"), (2026, "100.00"), (2027, "1200.00")] {
       report = finance().get("/reports/{year}?as_of=9999-12-31")

@@ -1,7 +1,8 @@
 import keys
 import server/scenarios
 import ./harness {
-  closing, finance, invoice, load, order, plan, revision, save, test_keys, total_of, with_server,
+  closing, differs, expect_totals, finance, invoice, load, order, plan, refusal, revision, save,
+  test_keys, total_of, with_plan_for_2020, with_server,
 }
 
 with scenarios, Keys, keys.KeyChecks = test_keys()
@@ -20,8 +21,7 @@ test "a stray space doesn't count a bill twice" {
       "\u{feff}Acme Ltd",
       "Ac\u{ad}me Ltd",
     ] {
-      refused = load("invoices", [bill.named("supplier", supplier)])
-      expect refused.status() == 409 and refused.text_at("code") == "differs"
+      expect differs(load("invoices", [bill.named("supplier", supplier)]))
     }
 
     expect spent() == "100.00"
@@ -31,15 +31,14 @@ test "a stray space doesn't count a bill twice" {
 }
 
 test "a Turkish supplier in capitals doesn't count a bill twice" {
-  harness.with_plan_for_2020(() => {
+  with_plan_for_2020(() => {
     bill = invoice("A-1", "100").named("invoiced_on", "2020-01-06")
     save("invoices", [bill.named("supplier", "Işık Yazılım")])
     for supplier in ["IŞIK YAZILIM", "ışık yazılım"] {
-      refused = load("invoices", [bill.named("supplier", supplier)])
-      expect refused.status() == 409 and refused.text_at("code") == "differs"
+      expect differs(load("invoices", [bill.named("supplier", supplier)]))
     }
 
-    harness.expect_totals("2020-01-10", "spent outlook label", "100.00 1200.00 on_track")
+    expect_totals("2020-01-10", "spent outlook label", "100.00 1200.00 on_track")
 
     other = bill.named("number", "B-1")
     save("invoices", [other.named("supplier", "İpek")])
@@ -72,8 +71,8 @@ test "an order is found however its number and supplier are spaced" {
 
 test "two spacings of a reference in one load are refused" {
   with_server(() => {
-    refused = load("revisions", [revision("R 1", "5"), revision("R  1", "5")])
-    expect refused.status() == 400 and refused.text_at("field") == "items[1]"
+    expect refusal(load("revisions", [revision("R 1", "5"), revision("R  1", "5")]))
+      == "400 items[1]"
   })
 }
 
@@ -89,8 +88,7 @@ test "a supplier, a number or a reference with nothing to see is blank" {
       ("revisions", revision("R-1", "1"), "reference"),
     ] {
       for blank in ["\u{200b}", "\u{ad} \u{200f}\u{a0}\u{2060}\u{feff}"] {
-        refused = load(kind, [item.named(field, blank)])
-        expect refused.status() == 400 and refused.text_at("field") == "items[0].{field}"
+        expect refusal(load(kind, [item.named(field, blank)])) == "400 items[0].{field}"
       }
     }
 

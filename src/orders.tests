@@ -1,6 +1,6 @@
 import keys
 import server/scenarios
-import ./harness { closing, load, order, save, test_keys, with_server }
+import ./harness { closing, differs, is_unchanged, load, order, save, test_keys, with_server }
 
 with scenarios, Keys, keys.KeyChecks = test_keys()
 
@@ -8,10 +8,9 @@ test "an order is loaded once, even after it's closed" {
   with_server(() => {
     save("orders", [order("PO-1", "100")])
     save("closings", [closing("po-1", "2027-02-01")])
-    expect load("orders", [order("PO-1", "100").named("last_month", "2027-06")]).body
-      == `{"added":0,"unchanged":1}`
-    expect load("orders", [order("PO-1", "101")]).text_at("code") == "differs"
-    expect load("orders", [order("po-1", "100")]).text_at("code") == "differs"
+    expect is_unchanged("orders", [order("PO-1", "100").named("last_month", "2027-06")])
+    expect differs(load("orders", [order("PO-1", "101")]))
+    expect differs(load("orders", [order("po-1", "100")]))
   })
 }
 
@@ -36,7 +35,7 @@ test "an order is closed once, and not before it's placed" {
     expect load("closings", [closing("PO-2", "2027-02-01")]).status() == 400
     expect load("closings", [closing("PO-1", "2027-01-09")]).status() == 400
     save("closings", [closing("PO-1", "2027-01-10")])
-    expect load("closings", [closing("PO-1", "2027-01-10")]).int_at("unchanged") == 1
+    expect is_unchanged("closings", [closing("PO-1", "2027-01-10")])
     expect load("closings", [closing("PO-1", "2027-01-11")]).status() == 409
   })
 }

@@ -1,7 +1,7 @@
 import keys
 import server/scenarios
 import server/test_db
-import ./harness { add_manager, finance, load, plan, test_keys, with_server }
+import ./harness { add_manager, finance, load, plan, refusal, test_keys, with_server }
 
 with scenarios, Keys, keys.KeyChecks = test_keys()
 
@@ -17,7 +17,7 @@ test "a plan is loaded once, and can't be replaced" {
       == `{"added":1,"unchanged":1}`
 
     changed = load("plans", [plan("7").set("year", "2028"), plan("1300")])
-    expect changed.status() == 409 and changed.text_at("field") == "items[1]"
+    expect refusal(changed) == "409 items[1]"
     expect test_db.rows("select * from plan").size == 2
   })
 }

@@ -1,8 +1,8 @@
 import keys
 import server/scenarios { Reply }
 import ./harness {
-  Item, add_manager, closing, finance, invoice, order, plan, revision, save, test_keys, total_of,
-  with_server,
+  Item, add_manager, by_month, closing, expect_totals, finance, invoice, order, plan, revision,
+  save, test_keys, total_of, with_plan_for_2020, with_server,
 }
 
 with scenarios, Keys, keys.KeyChecks = test_keys()
@@ -60,24 +60,24 @@ fn orders_on(day: Str) -> Reply {
 }
 
 test "a credit note is committed again only up to its order's amount" {
-  harness.with_plan_for_2020(() => {
+  with_plan_for_2020(() => {
     place_order_on("2020-01-02")
     save("invoices", [against_order("-40", "2020-01-06"), against_order("100", "2020-01-08")])
-    harness.expect_totals("2020-01-07", "spent committed outlook", "-40.00 100.00 1200.00")
+    expect_totals("2020-01-07", "spent committed outlook", "-40.00 100.00 1200.00")
     listed = orders_on("2020-01-07")
     expect listed.json_at("items.0.billed") == "-40.00"
     expect listed.json_at("items.0.committed") == "100.00"
-    harness.expect_totals("2020-01-08", "spent committed outlook", "60.00 40.00 1200.00")
+    expect_totals("2020-01-08", "spent committed outlook", "60.00 40.00 1200.00")
   })
 }
 
 test "a bill that's dated before its order is only spent until the order's day" {
-  harness.with_plan_for_2020(() => {
+  with_plan_for_2020(() => {
     place_order_on("2020-01-20")
     save("invoices", [against_order("60", "2020-01-06")])
-    harness.expect_totals("2020-01-10", "spent committed outlook", "60.00 0.00 1200.00")
+    expect_totals("2020-01-10", "spent committed outlook", "60.00 0.00 1200.00")
     expect orders_on("2020-01-10").json_at("items") == "[]"
-    harness.expect_totals("2020-01-20", "spent committed outlook", "60.00 40.00 1200.00")
+    expect_totals("2020-01-20", "spent committed outlook", "60.00 40.00 1200.00")
   })
 }
 
@@ -117,11 +117,10 @@ test "a manager's totals have only their own departments" {
 // Each test has one line, which plans 100 a month.
 
 // This is dated 10 January.
-fn for_months(amount: Str, first: Int, last: Int) -> Item {
+fn billed(amount: Str, first: Int, last: Int) -> Item {
   invoice("A-{first}-{last}", amount)
     .named("invoiced_on", "2027-01-10")
-    .named("first_month", "2027-{first.zero_pad(2)}")
-    .named("last_month", "2027-{last.zero_pad(2)}")
+    .for_months(2027, first, last)
 }
 
 fn with_invoices(items: [Item], scene: fn()) {
@@ -132,68 +131,55 @@ fn with_invoices(items: [Item], scene: fn()) {
   })
 }
 
-fn expect_at_every_level(expected: Str, day: Str = "2027-01-31") {
-  for level in ["", "/it", "/it/software"] {
-    reply = finance().get("/reports/2027{level}?as_of={day}")
-    expect total_of(reply, "spent remaining_plan outlook headroom label") == expected
-  }
-}
-
-fn remaining_from_april_to_june() -> Text {
-  line = finance().get("/reports/2027/it/software?as_of=2027-01-31")
-  [3, 4, 5].map(index => line.json_at("months.{index}.remaining_plan")).join(" ")
-}
+const figures: Str = "spent remaining_plan outlook headroom label"
 
 test "a credit for one month of a prepaid quarter doesn't hide an overrun" {
-  with_invoices(
-    [for_months("150", 1, 1), for_months("300", 4, 6), for_months("-100", 6, 6)],
-    () => {
-      expect_at_every_level("350.00 900.00 1250.00 -50.00 overspending")
-    },
-  )
+  with_invoices([billed("150", 1, 1), billed("300", 4, 6), billed("-100", 6, 6)], () => {
+    expect_totals("2027-01-31", figures, "350.00 900.00 1250.00 -50.00 overspending", year: 2027)
+  })
 }
 
 test "a credit gives plan back from its own date on" {
-  credit = for_months("-600", 7, 12).named("invoiced_on", "2027-01-20")
-  with_invoices([for_months("1200", 1, 12), credit], () => {
-    expect_at_every_level("600.00 600.00 1200.00 0.00 timing")
-    expect_at_every_level("1200.00 0.00 1200.00 0.00 timing", day: "2027-01-19")
+  credit = billed("-600", 7, 12).named("invoiced_on", "2027-01-20")
+  with_invoices([billed("1200", 1, 12), credit], () => {
+    expect_totals("2027-01-31", figures, "600.00 600.00 1200.00 0.00 timing", year: 2027)
+    expect_totals("2027-01-19", figures, "1200.00 0.00 1200.00 0.00 timing", year: 2027)
   })
 }
 
 test "one credit for several bills lowers the one that ends first" {
-  bills = [4, 5, 6].map(month => for_months("100", month, month))
-  with_invoices(bills + [for_months("-150", 4, 6)], () => {
-    expect_at_every_level("150.00 950.00 1100.00 100.00 timing")
-    expect remaining_from_april_to_june() == "100.00 50.00 0.00"
+  bills = [4, 5, 6].map(month => billed("100", month, month))
+  with_invoices(bills + [billed("-150", 4, 6)], () => {
+    expect_totals("2027-01-31", figures, "150.00 950.00 1100.00 100.00 timing", year: 2027)
+    expect by_month("2027-01-31", "remaining_plan", 4, 6, year: 2027) == "100.00 50.00 0.00"
   })
 }
 
 test "of two bills that end together, a credit lowers the one that starts later" {
-  var items: List<Item> = [for_months("100", 4, 6)]
-  items.insert(each(0..2), for_months("100", 5, 6))
-  items.insert(each(0..3), for_months("-100", 6, 6))
+  var items: List<Item> = [billed("100", 4, 6)]
+  items.insert(each(0..2), billed("100", 5, 6))
+  items.insert(each(0..3), billed("-100", 6, 6))
   with_invoices(items, () => {
-    expect_at_every_level("100.00 1000.00 1100.00 100.00 on_track")
-    expect remaining_from_april_to_june() == "0.00 100.00 100.00"
+    expect_totals("2027-01-31", figures, "100.00 1000.00 1100.00 100.00 on_track", year: 2027)
+    expect by_month("2027-01-31", "remaining_plan", 4, 6, year: 2027) == "0.00 100.00 100.00"
   })
 }
 
 test "a credit for what a bill had beyond the plan gives none back" {
-  with_invoices([for_months("1300", 1, 12), for_months("-100", 6, 6)], () => {
-    expect_at_every_level("1200.00 0.00 1200.00 0.00 timing")
+  with_invoices([billed("1300", 1, 12), billed("-100", 6, 6)], () => {
+    expect_totals("2027-01-31", figures, "1200.00 0.00 1200.00 0.00 timing", year: 2027)
   })
 }
 
 test "a credit that shares no month with a bill only lowers spending" {
-  with_invoices([for_months("300", 4, 6), for_months("-100", 9, 9)], () => {
-    expect_at_every_level("200.00 800.00 1000.00 200.00 timing")
+  with_invoices([billed("300", 4, 6), billed("-100", 9, 9)], () => {
+    expect_totals("2027-01-31", figures, "200.00 800.00 1000.00 200.00 timing", year: 2027)
   })
 }
 
 test "a credit lowers a bill no further than zero" {
-  with_invoices([for_months("200", 4, 5), for_months("-300", 5, 6)], () => {
-    expect_at_every_level("-100.00 1100.00 1000.00 200.00 on_track")
+  with_invoices([billed("200", 4, 5), billed("-300", 5, 6)], () => {
+    expect_totals("2027-01-31", figures, "-100.00 1100.00 1000.00 200.00 on_track", year: 2027)
   })
 }
 

@@ -3,7 +3,9 @@ import random
 import tasks
 import server/scenarios
 import server/test_db
-import ./harness { load, plan, revision, save, test_keys, with_server }
+import ./harness {
+  Item, differs, is_unchanged, load, plan, refusal, revision, save, test_keys, with_server,
+}
 import ./model
 
 with scenarios, Keys, keys.KeyChecks = test_keys()
@@ -11,9 +13,9 @@ with scenarios, Keys, keys.KeyChecks = test_keys()
 test "a revision is loaded once, however its reference is spelled" {
   with_server(() => {
     expect load("revisions", [revision("R-1", "50")]).body == `{"added":1,"unchanged":0}`
-    expect load("revisions", [revision("R-1", "50.00")]).body == `{"added":0,"unchanged":1}`
-    expect load("revisions", [revision("R-1", "51")]).text_at("code") == "differs"
-    expect load("revisions", [revision(" r-1", "50")]).text_at("code") == "differs"
+    expect is_unchanged("revisions", [revision("R-1", "50.00")])
+    expect differs(load("revisions", [revision("R-1", "51")]))
+    expect differs(load("revisions", [revision(" r-1", "50")]))
   })
 }
 
@@ -64,14 +66,14 @@ test "a refusal names the cut at fault, and not one that's stored or that fits" 
     save("plans", [plan("1200")])
     (stored, too_much) = (revision("stored", "-70"), revision("too much", "-60"))
     save("revisions", [stored])
-    expect load("revisions", [stored, too_much]).text_at("field") == "items[1]"
+    expect refusal(load("revisions", [stored, too_much])) == "409 items[1]"
 
     small = revision("small", "-1").named("approved_on", "2027-01-01")
-    expect load("revisions", [small, too_much]).text_at("field") == "items[1]"
+    expect refusal(load("revisions", [small, too_much])) == "409 items[1]"
 
     raise = revision("raise", "500").named("approved_on", "2027-02-10")
     covered = revision("covered", "-400").named("approved_on", "2027-02-20")
-    expect load("revisions", [covered, raise, too_much]).text_at("field") == "items[2]"
+    expect refusal(load("revisions", [covered, raise, too_much])) == "409 items[2]"
   })
 }
 
@@ -82,7 +84,7 @@ fn any_revision(edit rng: random.Rng) -> model.Revision {
   model.Revision { month: 5 + rng.below(2), cents: rng.below(31) - 18, day }
 }
 
-fn as_item(number: Int, drawn: model.Revision) -> harness.Item {
+fn as_item(number: Int, drawn: model.Revision) -> Item {
   revision("R-{number}", "{money.Money.units(drawn.cents)}")
     .named("month", "2027-0{drawn.month}")
     .named("approved_on", "2027-0{drawn.day.month}-01")

@@ -7,8 +7,8 @@ import server/db
 import server/scenarios
 import server/test_db
 import ./harness {
-  Item, Release, closing, finance, forecast, invoice, load, order, revision, save, test_keys,
-  total_of,
+  Item, Release, closing, finance, forecast, invoice, is_unchanged, load, order, refusal, revision,
+  save, start_server, test_keys, total_of, with_earlier_database,
 }
 import ./names
 
@@ -123,16 +123,16 @@ fn store_as_before(release: Release, name: Str) {
 }
 
 fn expect_one_name(stored: Str, other: Str) {
-  for (kind, item) in documents(stored) { expect load(kind, [item]).int_at("unchanged") == 1 }
+  for (kind, item) in documents(stored) { expect is_unchanged(kind, [item]) }
   for (kind, item) in documents(other) {
     expect load(kind, [item]).status() == if other == stored { 200 } else { 409 }
   }
 
   save("invoices", [invoice("Against", "10").named("supplier", other).named("order", other)])
   both = [closing(other, "2027-02-20"), closing(stored, "2027-02-20")]
-  expect load("closings", both).text_at("field") == "items[1]"
+  expect refusal(load("closings", both)) == "400 items[1]"
   save("closings", both[..1])
-  expect load("closings", both[1..]).int_at("unchanged") == 1
+  expect is_unchanged("closings", both[1..])
 }
 
 test "however a name is typed, and whichever release stored it, it's one name" (seed: u32) {
@@ -144,16 +144,16 @@ test "however a name is typed, and whichever release stored it, it's one name" (
   })
 
   release = each(Release.all)
-  harness.with_earlier_database(release, [], () => {
+  with_earlier_database(release, [], () => {
     for (stored, _) in spellings[..7] { store_as_before(release, stored) }
-    harness.start_server()
+    start_server()
     if release is :first {
       save("forecasts", spellings[..7].map(((stored, _)) => forecast(stored, "1")))
     }
 
     for (stored, other) in spellings[7..] {
       for at, (kind, item) in documents(stored) {
-        expect load(kind, [item, documents(other)[at].1]).text_at("field") == "items[1]"
+        expect refusal(load(kind, [item, documents(other)[at].1])) == "400 items[1]"
         save(kind, [item])
       }
     }

@@ -2,7 +2,10 @@
 import keys
 import sql
 import server/scenarios
-import ./harness { Item, closing, finance, invoice, load, order, save, test_keys, total_of }
+import ./harness {
+  Item, add_manager, closing, differs, expect_totals, finance, forecast, invoice, is_unchanged,
+  load, order, refusal, revision, save, start_server, test_keys, total_of, with_earlier_database,
+}
 
 with scenarios, Keys, keys.KeyChecks = test_keys()
 
@@ -25,14 +28,10 @@ const documents: Sql = """
   """
 
 fn with_old_books(scene: fn()) {
-  harness.with_earlier_database(:first, [documents], () => {
-    harness.start_server()
+  with_earlier_database(:first, [documents], () => {
+    start_server()
     scene()
   })
-}
-
-fn is_unchanged(kind: Str, items: [Item]) -> Bool {
-  load(kind, items).body == `{"added":0,"unchanged":` + "{items.size}}"
 }
 
 fn totals() -> Text { total_of(finance().get("/reports/2027"), "spent committed") }
@@ -41,9 +40,9 @@ test "a stored bill against another supplier's order still counts, and can be se
   with_old_books(() => {
     misdirected = invoice("B-2", "80").named("supplier", "Bolt").named("order", "PO-1")
     expect is_unchanged("invoices", [misdirected])
-    expect load("invoices", [misdirected.set("amount", "90")]).text_at("code") == "differs"
-    expect load("invoices", [misdirected, misdirected.named("number", "B-3")]).text_at("field")
-      == "items[1]"
+    expect differs(load("invoices", [misdirected.set("amount", "90")]))
+    expect refusal(load("invoices", [misdirected, misdirected.named("number", "B-3")]))
+      == "400 items[1]"
     expect totals() == "285.00 220.00"
   })
 }
@@ -107,18 +106,18 @@ const blank_documents: Sql = """
   """
 
 test "a stored document whose number is now blank still counts, and is listed as it was typed" {
-  harness.with_earlier_database(:first, [blank_documents], () => {
-    harness.start_server()
+  with_earlier_database(:first, [blank_documents], () => {
+    start_server()
     expect total_of(finance().get("/reports/2027"), "revisions spent committed")
       == "5.00 30.00 70.00"
     for (kind, field, item) in [
-      ("revisions", "reference", harness.revision("\u{200b}", "5")),
+      ("revisions", "reference", revision("\u{200b}", "5")),
       ("orders", "number", order("\u{200b}", "100")),
       ("invoices", "number", invoice("\u{200b}", "30")),
     ] {
       expect finance().get("/reports/2027/it/software/{kind}").text_at("items.0.{field}")
         == "\u{200b}"
-      expect load(kind, [item]).text_at("field") == "items[0].{field}"
+      expect refusal(load(kind, [item])) == "400 items[0].{field}"
     }
   })
 }
@@ -137,8 +136,8 @@ const turkish_bills: Sql = """
   """
 
 test "a bill that was stored in two kinds of capitals counts as before, and isn't added again" {
-  harness.with_earlier_database(:second, [turkish_bills], () => {
-    harness.start_server()
+  with_earlier_database(:second, [turkish_bills], () => {
+    start_server()
     bill = invoice("A-1", "100").named("invoiced_on", "2020-01-06")
     stored = [
       bill.named("supplier", "Işık Yazılım"),
@@ -149,8 +148,8 @@ test "a bill that was stored in two kinds of capitals counts as before, and isn'
     for item in stored { expect is_unchanged("invoices", [item]) }
     expect is_unchanged("invoices", stored)
     expect load("invoices", [bill.named("supplier", "ışık yazılım")]).status() == 409
-    harness.expect_totals("2020-01-10", "spent", "200.00")
-    harness.expect_totals("2200-01-06", "spent", "700.00")
+    expect_totals("2020-01-10", "spent", "200.00")
+    expect_totals("2200-01-06", "spent", "700.00")
   })
 }
 
@@ -169,8 +168,8 @@ const turkish_numbers: Sql = """
   """
 
 test "stored numbers that differ in a dot are each found only as they were before" {
-  harness.with_earlier_database(:second, [turkish_numbers], () => {
-    harness.start_server()
+  with_earlier_database(:second, [turkish_numbers], () => {
+    start_server()
     expect is_unchanged("orders", [order("PI 1", "100"), order("Pı  1", "100")])
     expect load("orders", [order("Pİ 1", "100")]).status() == 409
 
@@ -181,12 +180,12 @@ test "stored numbers that differ in a dot are each found only as they were befor
     expect totals() == "60.00 40.00"
 
     expect finance().put("/departments/hr", `{"name":"People"}`).status() == 204
-    ann = harness.add_manager("ann", ["it", "hr"])
-    forecasts = ["PI 1", "Pı  1", "Pı 2"].map(reference => harness.forecast(reference, "5"))
-    expect load("forecasts", forecasts, ann).body == `{"added":0,"unchanged":3}`
+    ann = add_manager("ann", ["it", "hr"])
+    forecasts = ["PI 1", "Pı  1", "Pı 2"].map(reference => forecast(reference, "5"))
+    expect is_unchanged("forecasts", forecasts, ann)
     for reference in ["Pİ 1", "PI 2"] {
-      expect load("forecasts", [harness.forecast(reference, "5")], ann).status() == 409
-      save("forecasts", [harness.forecast(reference, "5").named("department", "hr")], ann)
+      expect load("forecasts", [forecast(reference, "5")], ann).status() == 409
+      save("forecasts", [forecast(reference, "5").named("department", "hr")], ann)
     }
   })
 }
@@ -199,11 +198,11 @@ const dotted_orders: Sql = """
   """
 
 test "stored orders that differ in a dot don't make two references of a new revision's" {
-  harness.with_earlier_database(:second, [dotted_orders], () => {
-    harness.start_server()
-    save("revisions", [harness.revision("ı-1", "5")])
+  with_earlier_database(:second, [dotted_orders], () => {
+    start_server()
+    save("revisions", [revision("ı-1", "5")])
     for reference in ["İ-1", "i-1"] {
-      expect load("revisions", [harness.revision(reference, "5")]).status() == 409
+      expect load("revisions", [revision(reference, "5")]).status() == 409
     }
   })
 }

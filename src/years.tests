@@ -4,15 +4,12 @@ import sql
 import server/scenarios { Reply }
 import server/test_db
 import ./harness {
-  Item, closing, expect_totals, finance, forecast, invoice, load, month_end, order, plan, revision,
-  save, test_keys, with_plan_for_2020, with_server,
+  Item, closing, differs, expect_totals, finance, forecast, invoice, is_unchanged, load, month_end,
+  order, plan, refusal, revision, save, start_server, test_keys, total_of, with_earlier_database,
+  with_plan_for_2020, with_server,
 }
 
 with scenarios, Keys, keys.KeyChecks = test_keys()
-
-fn expect_refused(reply: Reply, field: Str) {
-  expect reply.status() == 400 and reply.text_at("field") == field
-}
 
 test "a bill with a mistyped year is refused, so the right one shows the overrun" {
   with_plan_for_2020(() => {
@@ -22,7 +19,7 @@ test "a bill with a mistyped year is refused, so the right one shows the overrun
       (bill.named("invoiced_on", "0020-01-06").without("first_month"), "invoiced_on"),
       (bill.named("first_month", "2200-01"), "first_month"),
     ] {
-      expect_refused(load("invoices", [mistyped]), "items[0].{field}")
+      expect refusal(load("invoices", [mistyped])) == "400 items[0].{field}"
     }
 
     save("invoices", [bill])
@@ -35,7 +32,7 @@ test "a closing with a mistyped year is refused, so the right one releases its o
     save("orders", [
       order("PO-1", "150").named("first_month", "2020-01").named("ordered_on", "2020-01-02"),
     ])
-    expect_refused(load("closings", [closing("PO-1", "2200-01-10")]), "items[0].closed_on")
+    expect refusal(load("closings", [closing("PO-1", "2200-01-10")])) == "400 items[0].closed_on"
     save("closings", [closing("PO-1", "2020-01-10")])
     expect_totals("2020-01-15", "committed outlook", "0.00 1200.00")
   })
@@ -52,7 +49,7 @@ test "a load's years are from 2000 to ten years on, and a report's may be any" {
       ("forecasts", forecast("F-1", "1").named("made_on", "2200-11-01"), "made_on"),
       ("month-ends", month_end("1999-12", "2020-01-10"), "month"),
     ] {
-      expect_refused(load(kind, [item]), "items[0].{field}")
+      expect refusal(load(kind, [item])) == "400 items[0].{field}"
     }
 
     expect finance().get("/reports/2090?as_of=2090-12-31").status() == 200
@@ -67,16 +64,12 @@ fn dated_in(year: Int, name: Str) -> List<(Text, Item)> {
   [
     ("plans", plan("1").set("year", "{year}")),
     ("revisions", revision(name, "1").named("month", month).named("approved_on", day)),
-    ("orders", order(name, "1").for_month(month).named("ordered_on", day)),
+    ("orders", order(name, "1").for_months(year, 1, 1).named("ordered_on", day)),
     ("closings", closing(name, day)),
-    ("invoices", invoice(name, "1").for_month(month).named("invoiced_on", day)),
-    ("forecasts", forecast(name, "1").for_month(month).named("made_on", day)),
+    ("invoices", invoice(name, "1").for_months(year, 1, 1).named("invoiced_on", day)),
+    ("forecasts", forecast(name, "1").for_months(year, 1, 1).named("made_on", day)),
     ("month-ends", month_end(month, day)),
   ]
-}
-
-fn Item.for_month(self, month: Str) -> Item {
-  @named("first_month", month).named("last_month", month)
 }
 
 fn stored_count() -> Int {
@@ -95,7 +88,7 @@ test "whichever field has a year that's out of range, the load names it and save
       for year in [0, 20, 202, 1999, 2038, 2200, 9999] {
         for field, mistyped in dated_in(year, "B")[at].1.fields {
           if mistyped == right.fields[field] { continue }
-          expect_refused(load(kind, [first, right.set(field, mistyped)]), "items[1].{field}")
+          expect refusal(load(kind, [first, right.set(field, mistyped)])) == "400 items[1].{field}"
         }
       }
 
@@ -140,14 +133,12 @@ const dated_in_1020: Sql = """
   """
 
 test "what's already stored counts, and can be sent again, whatever its year" {
-  harness.with_earlier_database(:second, [dated_in_1020], () => {
-    harness.start_server()
-    for (kind, item) in dated_in(1020, "A") {
-      expect load(kind, [item]).body == `{"added":0,"unchanged":1}`
-    }
+  with_earlier_database(:second, [dated_in_1020], () => {
+    start_server()
+    for (kind, item) in dated_in(1020, "A") { expect is_unchanged(kind, [item]) }
 
-    expect load("closings", [closing("A", "1020-02-01")]).text_at("code") == "differs"
-    expect harness.total_of(finance().get("/reports/1020"), "budget spent") == "2.00 1.00"
+    expect differs(load("closings", [closing("A", "1020-02-01")]))
+    expect total_of(finance().get("/reports/1020"), "budget spent") == "2.00 1.00"
 
     // A bill takes its order's months, which nobody has typed in it.
     save("invoices", [invoice("B", "1").named("order", "A")])
