@@ -8,6 +8,7 @@ import ./harness {
   add_manager, closing, finance, forecast, invoice, load, month_end, order, plan, revision, save,
   test_keys, with_server,
 }
+import ./saved_rows
 
 with scenarios, Keys, keys.KeyChecks = test_keys()
 
@@ -15,6 +16,13 @@ const finance_only: List<Text> = [
   "/accounts/*", "/plans", "/revisions", "/orders", "/closings", "/invoices", "/month-ends",
   "/departments/:department/*", "/categories/:category",
 ]
+
+fn rows_but_forecasts_of(department: Str) -> Sql {
+  """
+    select * from ({saved_rows.every_row()}) as saved
+    where not (table_name = 'forecast' and fields ->> 'department' = {department})
+    """
+}
 
 // Each department has a manager, and documents of each kind.
 fn set_up_department(name: Str) -> Customer {
@@ -73,24 +81,7 @@ fn set_up_department(name: Str) -> Customer {
     people: [manager],
     staff: [finance()],
     staff_only: finance_only,
-    never_changes: [
-      (
-        [manager],
-        """
-          select kept::text from forecast kept where department <> {name}
-          union all select kept::text from account kept
-          union all select kept::text from manager kept
-          union all select kept::text from department kept
-          union all select kept::text from category kept
-          union all select kept::text from plan kept
-          union all select kept::text from revision kept
-          union all select kept::text from purchase_order kept
-          union all select kept::text from closing kept
-          union all select kept::text from invoice kept
-          union all select kept::text from month_end kept
-          """,
-      ),
-    ],
+    never_changes: [([manager], rows_but_forecasts_of(name))],
   }
 }
 

@@ -9,8 +9,23 @@ import ./harness {
   test_keys, with_server,
 }
 import ./money { Money }
+import ./saved_rows
 
 with scenarios, Keys, keys.KeyChecks = test_keys()
+
+test "the tests that look at all that's saved know of every table" {
+  with_server(() => {
+    listed = saved_rows.all_tables().map(name => name.with_placeholders())
+    others = test_db.rows("""
+      select tablename from pg_tables
+      where schemaname = current_schema() and tablename <> all({listed}) order by 1
+      """)
+
+    // These are the server library's own.
+    expect others.map(row => row[0] else "")
+      == ["acted_once", "st_rule_turns", "st_step", "st_turn"]
+  })
+}
 
 fn is_refused(statement: sql.Statement) -> Bool {
   with db.Pool = db.new_pool(), db.Db = test_db.of_scene() {

@@ -1,5 +1,6 @@
 // Holds up a change just before it writes, and has finance take its sender's access away meanwhile.
 import keys
+import sql
 import tasks
 import server/db
 import server/scenarios { Reply, TestClient }
@@ -8,6 +9,7 @@ import ./harness {
   add_manager, add_to_finance, closing, finance, forecast, invoice, load, month_end, order, plan,
   revision, save, test_keys, with_server,
 }
+import ./saved_rows { book_tables, everything_saved }
 
 with scenarios, Keys, keys.KeyChecks = test_keys()
 
@@ -20,32 +22,13 @@ fn take_access_away(way: Str) {
   }
 }
 
-fn everything_saved() -> List<List<Text?>> {
-  test_db.rows("""
-    select kept::text from account kept
-    union all select kept::text from manager kept
-    union all select kept::text from department kept
-    union all select kept::text from category kept
-    union all select kept::text from plan kept
-    union all select kept::text from revision kept
-    union all select kept::text from purchase_order kept
-    union all select kept::text from closing kept
-    union all select kept::text from invoice kept
-    union all select kept::text from forecast kept
-    union all select kept::text from month_end kept
-    order by 1
-    """)
-}
+const held_up: Sql = Sql.join(book_tables, ", ")
 
 // For two seconds, only the sender's own account and departments can be changed.
 fn hold_up_writes() {
   with db.Pool = db.new_pool(), db.Db = test_db.of_scene() {
     db.transaction_no_retry(tx => {
-      tx.execute("""
-        lock table department, category, plan, revision, purchase_order, closing, invoice, forecast,
-          month_end
-        in share mode
-        """)
+      tx.execute("lock table {held_up} in share mode")
       _ = tx.all<Int>("select account_id from manager where account_id = 3 for update")
       _ = tx.all<Int>("select id from account where id = 3 for update")
       scenarios.wait(2s)

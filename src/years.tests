@@ -2,12 +2,12 @@
 import keys
 import sql
 import server/scenarios { Reply }
-import server/test_db
 import ./harness {
   Item, closing, differs, expect_totals, finance, forecast, invoice, is_unchanged, load, month_end,
   order, plan, refusal, revision, save, start_server, test_keys, total_of, with_earlier_database,
   with_plan_for_2020, with_server,
 }
+import ./saved_rows { everything_saved }
 
 with scenarios, Keys, keys.KeyChecks = test_keys()
 
@@ -72,19 +72,11 @@ fn dated_in(year: Int, name: Str) -> List<(Text, Item)> {
   ]
 }
 
-fn stored_count() -> Int {
-  test_db.rows("""
-    select 1 from plan union all select 1 from revision union all select 1 from purchase_order
-    union all select 1 from closing union all select 1 from invoice
-    union all select 1 from forecast union all select 1 from month_end
-    """).size
-}
-
 test "whichever field has a year that's out of range, the load names it and saves nothing" {
   set_time_limit(2m)
   with_server(() => {
     for at, (kind, right) in dated_in(2020, "B") {
-      (first, before) = (dated_in(2000, "A")[at].1, stored_count())
+      (first, before) = (dated_in(2000, "A")[at].1, everything_saved())
       for year in [0, 20, 202, 1999, 2038, 2200, 9999] {
         for field, mistyped in dated_in(year, "B")[at].1.fields {
           if mistyped == right.fields[field] { continue }
@@ -92,7 +84,7 @@ test "whichever field has a year that's out of range, the load names it and save
         }
       }
 
-      expect stored_count() == before
+      expect everything_saved() == before
       save(kind, [first, right])
     }
   })
