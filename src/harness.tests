@@ -2,7 +2,6 @@
 // clock.
 import json
 import keys { FakeKeys }
-import sql
 import time { Date }
 import server/db { Schema }
 import server/scenarios { Reply, TestClient, as_user }
@@ -31,31 +30,6 @@ pub fn with_server(scene: fn()) {
 
     scene()
   })
-}
-
-// Earlier releases, and how many migrations they had. The first told names apart by their spacing,
-// and both took any year, and told ı and İ from i.
-pub table Release | step_count: Size {
-  first           | 23
-  second          | 32
-}
-
-// The database is as that release left it, with the department it and the category software. The
-// scene starts the server, which migrates that.
-pub fn with_earlier_database(release: Release, inserts: [Sql], scene: fn()) {
-  var rows: List<Sql> = [
-    "insert into department values ('it', 'IT')",
-    "insert into category values ('software', 'Software')",
-  ]
-
-  rows.extend(inserts)
-  steps = database.Migrations.steps[..release.step_count]
-  test_db.run(main.main, steps, autostart: false, inserts: rows, scene)
-}
-
-pub fn start_server() {
-  scenarios.start([])
-  expect scenarios.becomes_true(1m, () => finance().get("/healthz").end is :status(200))
 }
 
 pub fn with_token(name: Str, token: Str) -> TestClient {
@@ -145,13 +119,19 @@ pub fn Item.for_months(self, year: Int, first: Int, last: Int) -> Item {
   @named("first_month", month_text(year, first)).named("last_month", month_text(year, last))
 }
 
+// Returns a field's value without its quotes.
+pub fn Item.text(self, name: Str) -> Text? {
+  value_json = try @fields.get(name)
+  json.try_decode<Text>(value_json) else value_json
+}
+
 pub fn Item.without(self, name: Str) -> Item {
   var item = self
   item.fields.retain((key, _) => key != name)
   item
 }
 
-fn Item.json(self) -> Text {
+pub fn Item.json(self) -> Text {
   "\{" + @fields.map((name, value) => "{json.quote(name)}:{value}").join(",") + "}"
 }
 
@@ -225,4 +205,18 @@ pub fn forecast(reference: Str, per_month: Str) -> Item {
 
 pub fn month_end(month: Str, day: Str) -> Item {
   Item {}.named("month", month).named("closed_on", day)
+}
+
+// Returns an item of each kind, with each field that can hold a year, and this year in all of them.
+pub fn dated_in(year: Int, name: Str) -> List<(Text, Item)> {
+  (month, day) = ("{year.zero_pad(4)}-01", "{year.zero_pad(4)}-01-31")
+  [
+    ("plans", plan("1").set("year", "{year}")),
+    ("revisions", revision(name, "1").named("month", month).named("approved_on", day)),
+    ("orders", order(name, "1").for_months(year, 1, 1).named("ordered_on", day)),
+    ("closings", closing(name, day)),
+    ("invoices", invoice(name, "1").for_months(year, 1, 1).named("invoiced_on", day)),
+    ("forecasts", forecast(name, "1").for_months(year, 1, 1).named("made_on", day)),
+    ("month-ends", month_end(month, day)),
+  ]
 }

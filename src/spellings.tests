@@ -1,14 +1,12 @@
 // Draws names, and several ways to type each, and expects every load to take those for one name.
-import json
 import keys
 import random
 import unicode
-import server/db
 import server/scenarios
-import server/test_db
+import ./earlier_releases { Release, unseen, with_upgrade_from }
 import ./harness {
-  Item, Release, closing, finance, forecast, invoice, is_unchanged, load, order, refusal, revision,
-  save, start_server, test_keys, total_of, with_earlier_database,
+  Item, closing, finance, forecast, invoice, is_unchanged, load, order, refusal, revision, save,
+  test_keys, total_of,
 }
 import ./names
 
@@ -16,8 +14,6 @@ with scenarios, Keys, keys.KeyChecks = test_keys()
 
 const spaces: Str = " \t\n\u{b}\u{c}\r\u{85}\u{a0}\u{1680}\u{2000}\u{2001}\u{2002}\u{2003}\u{2004}"
   + "\u{2005}\u{2006}\u{2007}\u{2008}\u{2009}\u{200a}\u{2028}\u{2029}\u{202f}\u{205f}\u{3000}"
-
-const unseen: Str = "\u{ad}\u{200b}\u{200c}\u{200d}\u{200e}\u{200f}\u{2060}\u{feff}"
 
 // Each is the ways to type one thing. Some are escaped in JSON, or look as if they were. The last
 // few can't be seen either, but they aren't on the list of those to leave out.
@@ -82,46 +78,6 @@ fn documents(name: Str) -> List<(Text, Item)> {
   ]
 }
 
-// Stores those documents as an earlier release did. The first had no forecasts.
-fn store_as_before(release: Release, name: Str) {
-  key = match release {
-    :first => unicode.name_key(name)
-    :second => {
-      seen = unicode.split_where(name, char => unseen.contains("{char}")).join("")
-      unicode.name_key(unicode.words(seen).join(" "))
-    }
-  }
-
-  with db.Pool = db.new_pool(), db.Db = test_db.of_scene() {
-    db.transaction(tx => {
-      if release is :second {
-        tx.execute("""
-          insert into forecast (key, reference, department, category, first_month, last_month,
-            per_month, made_on, description)
-          values ({key}, {name}, 'it', 'software', '2027-06', '2027-06', 1, '2027-02-01', '')
-          """)
-      }
-
-      tx.execute("""
-        insert into revision (key, reference, department, category, month, amount, approved_on,
-          approved_by, description)
-        values ({key}, {name}, 'it', 'software', '2027-06', 1, '2027-02-01', 'The board', '')
-        """)
-      tx.execute("""
-        insert into purchase_order (key, number, supplier, department, category, first_month,
-          last_month, amount, ordered_on, description)
-        values ({key}, {name}, {name}, 'it', 'software', '2027-06', '2027-06', 100, '2027-01-10', '')
-        """)
-      tx.execute("""
-        insert into invoice (key, number, supplier, department, category, first_month, last_month,
-          amount, invoiced_on, description)
-        values ({json.encode([key, key])}, {name}, {name}, 'it', 'software', '2027-02', '2027-02', 1,
-          '2027-02-15', '')
-        """)
-    })
-  }
-}
-
 fn expect_one_name(stored: Str, other: Str) {
   for (kind, item) in documents(stored) { expect is_unchanged(kind, [item]) }
   for (kind, item) in documents(other) {
@@ -144,9 +100,11 @@ test "however a name is typed, and whichever release stored it, it's one name" (
   })
 
   release = each(Release.all)
-  with_earlier_database(release, [], () => {
-    for (stored, _) in spellings[..7] { store_as_before(release, stored) }
-    start_server()
+  before = spellings[..7]
+    .flat_map(((stored, _)) => documents(stored))
+    .filter(((kind, _)) => release is :second or kind != "forecasts")  // The first had none.
+
+  with_upgrade_from(release, before, () => {
     if release is :first {
       save("forecasts", spellings[..7].map(((stored, _)) => forecast(stored, "1")))
     }

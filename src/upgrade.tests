@@ -1,44 +1,38 @@
 // Starts the server on documents that an earlier release stored, and that it would now refuse.
 import keys
-import sql
 import server/scenarios
+import ./earlier_releases { of_kind, with_upgrade_from }
 import ./harness {
   Item, add_manager, closing, differs, expect_totals, finance, forecast, invoice, is_unchanged,
-  load, order, refusal, revision, save, start_server, test_keys, total_of, with_earlier_database,
+  load, order, refusal, revision, save, test_keys, total_of,
 }
 
 with scenarios, Keys, keys.KeyChecks = test_keys()
 
-// Each is filed and dated as the harness's are, and has the key that the earlier release gave it.
-const documents: Sql = """
-  insert into purchase_order (key, number, supplier, department, category, first_month, last_month,
-    amount, ordered_on, description)
-  select key, number, 'Acme', 'it', 'software', '2027-06', '2027-06', 100, '2027-01-10', ''
-  from (values ('po-1', 'PO-1'), ('po 8', 'PO 8'), ('po  8', 'PO  8')) as typed (key, number);
+fn acme_bill(space: Str) -> Item { invoice("A-1", "100").named("supplier", "Acme{space}Ltd") }
+fn bolt_bill(space: Str) -> Item { invoice("B-1", "5").named("supplier", "Bolt{space}Ltd") }
 
-  insert into invoice (key, number, supplier, order_number, department, category, first_month,
-    last_month, amount, invoiced_on, description)
-  select key, number, supplier, order_number, 'it', 'software', month, month, amount, '2027-02-15', ''
-  from (values
-    ('["acme ltd","a-1"]', 'A-1', 'Acme Ltd', null, '2027-02', 100),
-    ('["acme  ltd","a-1"]', 'A-1', 'Acme  Ltd', null, '2027-02', 100),
-    ('["bolt  ltd","b-1"]', 'B-1', 'Bolt  Ltd', null, '2027-02', 5),
-    ('["bolt","b-2"]', 'B-2', 'Bolt', 'PO-1', '2027-06', 80)
-  ) as typed (key, number, supplier, order_number, month, amount)
-  """
+// The order is Acme's.
+fn misdirected_bill() -> Item {
+  invoice("B-2", "80").named("supplier", "Bolt").named("order", "PO-1")
+}
 
 fn with_old_books(scene: fn()) {
-  with_earlier_database(:first, [documents], () => {
-    start_server()
-    scene()
-  })
+  orders = ["PO-1", "PO 8", "PO  8"].map(number => order(number, "100"))
+  bills = [
+    acme_bill(" "),
+    acme_bill("  "),
+    bolt_bill("  "),
+    misdirected_bill().for_months(2027, 6, 6),
+  ]
+  with_upgrade_from(:first, of_kind("orders", orders) + of_kind("invoices", bills), scene)
 }
 
 fn totals() -> Text { total_of(finance().get("/reports/2027"), "spent committed") }
 
 test "a stored bill against another supplier's order still counts, and can be sent again" {
   with_old_books(() => {
-    misdirected = invoice("B-2", "80").named("supplier", "Bolt").named("order", "PO-1")
+    misdirected = misdirected_bill()
     expect is_unchanged("invoices", [misdirected])
     expect differs(load("invoices", [misdirected.set("amount", "90")]))
     expect refusal(load("invoices", [misdirected, misdirected.named("number", "B-3")]))
@@ -46,9 +40,6 @@ test "a stored bill against another supplier's order still counts, and can be se
     expect totals() == "285.00 220.00"
   })
 }
-
-fn acme_bill(space: Str) -> Item { invoice("A-1", "100").named("supplier", "Acme{space}Ltd") }
-fn bolt_bill(space: Str) -> Item { invoice("B-1", "5").named("supplier", "Bolt{space}Ltd") }
 
 test "stored bills count as before, and are known by the new comparison too" {
   with_old_books(() => {
@@ -90,33 +81,23 @@ test "two stored orders that are now the same are each found only as they were b
   })
 }
 
-const blank_documents: Sql = """
-  insert into revision (key, reference, department, category, month, amount, approved_on,
-    approved_by, description)
-  values (chr(8203), chr(8203), 'it', 'software', '2027-06', 5, '2027-02-01', 'The board', '');
-
-  insert into purchase_order (key, number, supplier, department, category, first_month, last_month,
-    amount, ordered_on, description)
-  values (chr(8203), chr(8203), chr(8203), 'it', 'software', '2027-06', '2027-06', 100, '2027-01-10', '');
-
-  insert into invoice (key, number, supplier, order_number, department, category, first_month,
-    last_month, amount, invoiced_on, description)
-  values ('["acme","' || chr(8203) || '"]', chr(8203), 'Acme', chr(8203), 'it', 'software', '2027-06',
-    '2027-06', 30, '2027-02-15', '')
-  """
-
 test "a stored document whose number is now blank still counts, and is listed as it was typed" {
-  with_earlier_database(:first, [blank_documents], () => {
-    start_server()
+  blank = "\u{200b}"
+  documents: List<(Text, Item)> = [
+    ("revisions", revision(blank, "5")),
+    ("orders", order(blank, "100").named("supplier", blank)),
+    ("invoices", invoice(blank, "30").named("order", blank).for_months(2027, 6, 6)),
+  ]
+
+  with_upgrade_from(:first, documents, () => {
     expect total_of(finance().get("/reports/2027"), "revisions spent committed")
       == "5.00 30.00 70.00"
     for (kind, field, item) in [
-      ("revisions", "reference", revision("\u{200b}", "5")),
-      ("orders", "number", order("\u{200b}", "100")),
-      ("invoices", "number", invoice("\u{200b}", "30")),
+      ("revisions", "reference", revision(blank, "5")),
+      ("orders", "number", order(blank, "100")),
+      ("invoices", "number", invoice(blank, "30")),
     ] {
-      expect finance().get("/reports/2027/it/software/{kind}").text_at("items.0.{field}")
-        == "\u{200b}"
+      expect finance().get("/reports/2027/it/software/{kind}").text_at("items.0.{field}") == blank
       expect refusal(load(kind, [item])) == "400 items[0].{field}"
     }
   })
@@ -124,27 +105,15 @@ test "a stored document whose number is now blank still counts, and is listed as
 
 // ## Names that differ in the dots of an i
 
-const turkish_bills: Sql = """
-  insert into invoice (key, number, supplier, department, category, first_month, last_month, amount,
-    invoiced_on, description)
-  select key, number, supplier, 'it', 'software', '2020-01', '2020-01', amount, day::date, ''
-  from (values
-    ('["işık yazılım","a-1"]', 'A-1', 'Işık Yazılım', 100, '2020-01-06'),
-    ('["işik yazilim","a-1"]', 'A-1', 'IŞIK YAZILIM', 100, '2020-01-06'),
-    ('["acme","c-1"]', 'C-1', 'Acme', 500, '2200-01-06')
-  ) as typed (key, number, supplier, amount, day)
-  """
-
 test "a bill that was stored in two kinds of capitals counts as before, and isn't added again" {
-  with_earlier_database(:second, [turkish_bills], () => {
-    start_server()
-    bill = invoice("A-1", "100").named("invoiced_on", "2020-01-06")
-    stored = [
-      bill.named("supplier", "Işık Yazılım"),
-      bill.named("supplier", "IŞIK YAZILIM"),
-      invoice("C-1", "500").named("first_month", "2020-01").named("invoiced_on", "2200-01-06"),
-    ]
+  bill = invoice("A-1", "100").named("invoiced_on", "2020-01-06")
+  stored = [
+    bill.named("supplier", "Işık Yazılım"),
+    bill.named("supplier", "IŞIK YAZILIM"),
+    invoice("C-1", "500").named("first_month", "2020-01").named("invoiced_on", "2200-01-06"),
+  ]
 
+  with_upgrade_from(:second, of_kind("invoices", stored), () => {
     for item in stored { expect is_unchanged("invoices", [item]) }
     expect is_unchanged("invoices", stored)
     expect load("invoices", [bill.named("supplier", "ışık yazılım")]).status() == 409
@@ -154,23 +123,11 @@ test "a bill that was stored in two kinds of capitals counts as before, and isn'
 }
 
 // The second release took "PI 1" and "Pı  1" for two numbers, and the same for references.
-const turkish_numbers: Sql = """
-  insert into purchase_order (key, number, supplier, department, category, first_month, last_month,
-    amount, ordered_on, description)
-  select key, number, 'Acme', 'it', 'software', '2027-06', '2027-06', 100, '2027-01-10', ''
-  from (values ('pi 1', 'PI 1'), ('pı 1', 'Pı  1')) as typed (key, number);
-
-  insert into forecast (key, reference, department, category, first_month, last_month, per_month,
-    made_on, description)
-  select key, number, 'it', 'software', '2027-06', '2027-06', 5, date '2027-02-01', ''
-  from purchase_order
-  union all select 'pı 2', 'Pı 2', 'it', 'software', '2027-06', '2027-06', 5, date '2027-02-01', ''
-  """
-
 test "stored numbers that differ in a dot are each found only as they were before" {
-  with_earlier_database(:second, [turkish_numbers], () => {
-    start_server()
-    expect is_unchanged("orders", [order("PI 1", "100"), order("Pı  1", "100")])
+  orders = ["PI 1", "Pı  1"].map(number => order(number, "100"))
+  forecasts = ["PI 1", "Pı  1", "Pı 2"].map(reference => forecast(reference, "5"))
+  with_upgrade_from(:second, of_kind("orders", orders) + of_kind("forecasts", forecasts), () => {
+    expect is_unchanged("orders", orders)
     expect load("orders", [order("Pİ 1", "100")]).status() == 409
 
     bill = invoice("A-1", "60")
@@ -181,7 +138,6 @@ test "stored numbers that differ in a dot are each found only as they were befor
 
     expect finance().put("/departments/hr", `{"name":"People"}`).status() == 204
     ann = add_manager("ann", ["it", "hr"])
-    forecasts = ["PI 1", "Pı  1", "Pı 2"].map(reference => forecast(reference, "5"))
     expect is_unchanged("forecasts", forecasts, ann)
     for reference in ["Pİ 1", "PI 2"] {
       expect load("forecasts", [forecast(reference, "5")], ann).status() == 409
@@ -190,16 +146,9 @@ test "stored numbers that differ in a dot are each found only as they were befor
   })
 }
 
-const dotted_orders: Sql = """
-  insert into purchase_order (key, number, supplier, department, category, first_month, last_month,
-    amount, ordered_on, description)
-  select key, number, 'Acme', 'it', 'software', '2027-06', '2027-06', 100, '2027-01-10', ''
-  from (values ('i\u{307}-1', 'İ-1'), ('i-1', 'i-1')) as typed (key, number)
-  """
-
 test "stored orders that differ in a dot don't make two references of a new revision's" {
-  with_earlier_database(:second, [dotted_orders], () => {
-    start_server()
+  orders = ["İ-1", "i-1"].map(number => order(number, "100"))
+  with_upgrade_from(:second, of_kind("orders", orders), () => {
     save("revisions", [revision("ı-1", "5")])
     for reference in ["İ-1", "i-1"] {
       expect load("revisions", [revision(reference, "5")]).status() == 409

@@ -1,11 +1,11 @@
 // The years that a load may have. A test's clock starts in 2027.
 import keys
-import sql
 import server/scenarios { Reply }
+import ./earlier_releases { with_upgrade_from }
 import ./harness {
-  Item, closing, differs, expect_totals, finance, forecast, invoice, is_unchanged, load, month_end,
-  order, plan, refusal, revision, save, start_server, test_keys, total_of, with_earlier_database,
-  with_plan_for_2020, with_server,
+  closing, dated_in, differs, expect_totals, finance, forecast, invoice, is_unchanged, load,
+  month_end, order, plan, refusal, revision, save, test_keys, total_of, with_plan_for_2020,
+  with_server,
 }
 import ./saved_rows { everything_saved }
 
@@ -58,20 +58,6 @@ test "a load's years are from 2000 to ten years on, and a report's may be any" {
 
 // ## Every year of every load
 
-// Returns an item of each kind, with each field that can hold a year, and this year in all of them.
-fn dated_in(year: Int, name: Str) -> List<(Text, Item)> {
-  (month, day) = ("{year.zero_pad(4)}-01", "{year.zero_pad(4)}-01-31")
-  [
-    ("plans", plan("1").set("year", "{year}")),
-    ("revisions", revision(name, "1").named("month", month).named("approved_on", day)),
-    ("orders", order(name, "1").for_months(year, 1, 1).named("ordered_on", day)),
-    ("closings", closing(name, day)),
-    ("invoices", invoice(name, "1").for_months(year, 1, 1).named("invoiced_on", day)),
-    ("forecasts", forecast(name, "1").for_months(year, 1, 1).named("made_on", day)),
-    ("month-ends", month_end(month, day)),
-  ]
-}
-
 test "whichever field has a year that's out of range, the load names it and saves nothing" {
   set_time_limit(2m)
   with_server(() => {
@@ -104,29 +90,11 @@ test "another year is allowed as each year begins in UTC" {
   })
 }
 
-// These are `dated_in(1020, "A")`.
-const dated_in_1020: Sql = """
-  insert into plan values
-    (1020, 'it', 'software', '\{0.09,0.09,0.09,0.09,0.08,0.08,0.08,0.08,0.08,0.08,0.08,0.08}');
-  insert into revision (key, reference, department, category, month, amount, approved_on,
-    approved_by, description)
-  values ('a', 'A', 'it', 'software', '1020-01', 1, '1020-01-31', 'The board', '');
-  insert into purchase_order (key, number, supplier, department, category, first_month, last_month,
-    amount, ordered_on, description)
-  values ('a', 'A', 'Acme', 'it', 'software', '1020-01', '1020-01', 1, '1020-01-31', '');
-  insert into closing values ('a', '1020-01-31');
-  insert into invoice (key, number, supplier, department, category, first_month, last_month, amount,
-    invoiced_on, description)
-  values ('["acme","a"]', 'A', 'Acme', 'it', 'software', '1020-01', '1020-01', 1, '1020-01-31', '');
-  insert into forecast (key, reference, department, category, first_month, last_month, per_month,
-    made_on, description)
-  values ('a', 'A', 'it', 'software', '1020-01', '1020-01', 1, '1020-01-31', '');
-  insert into month_end values ('1020-01', '1020-01-31')
-  """
-
 test "what's already stored counts, and can be sent again, whatever its year" {
-  with_earlier_database(:second, [dated_in_1020], () => {
-    start_server()
+  var documents = dated_in(1020, "A")
+  documents[0].1 =
+    documents[0].1.set("months", "[0.09,0.09,0.09,0.09,0.08,0.08,0.08,0.08,0.08,0.08,0.08,0.08]")
+  with_upgrade_from(:second, documents, () => {
     for (kind, item) in dated_in(1020, "A") { expect is_unchanged(kind, [item]) }
 
     expect differs(load("closings", [closing("A", "1020-02-01")]))
