@@ -1,3 +1,4 @@
+// Who may see and change what, on every route.
 import codec
 import keys
 import server/access_test { Customer }
@@ -111,6 +112,24 @@ test "a stranger sees nothing, and nor does a manager who has lost the departmen
     expect finance().delete("/departments/it/managers/2").status() == 204
     expect ann.get("/reports/2027").json_at("total.spent") == "0.00"
     expect ann.get("/reports/2027/it/software/invoices").status() == 404
+  })
+}
+
+test "a manager can load nothing but forecasts" {
+  with_server(() => {
+    ann = add_manager("ann", ["it"])
+    save("orders", [order("PO-1", "100")])
+    for (kind, item) in [
+      ("plans", plan("1200")),
+      ("revisions", revision("R-1", "5")),
+      ("orders", order("PO-2", "100")),
+      ("invoices", invoice("A-1", "5")),
+      ("closings", closing("PO-1", "2027-02-20")),
+      ("month-ends", month_end("2020-01", "2020-02-10")),
+    ] {
+      expect load(kind, [item], ann).status() == 403
+      save(kind, [item])
+    }
   })
 }
 

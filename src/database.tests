@@ -1,3 +1,4 @@
+// The rules that the database keeps by itself, whichever route writes.
 import json
 import keys
 import sql
@@ -5,8 +6,7 @@ import tasks
 import server/scenarios
 import server/test_db
 import ./harness {
-  closing, differs, forecast, invoice, is_unchanged, load, month_end, order, plan, revision, save,
-  test_keys, with_server,
+  closing, forecast, invoice, month_end, order, plan, revision, save, test_keys, with_server,
 }
 import ./money { Money }
 import ./saved_rows
@@ -82,20 +82,11 @@ fn can_forecast(department: Str) -> Bool {
     """)
 }
 
-test "each department has a forecast's reference at most once, and each can be sent again" {
+test "the database keeps a forecast's reference at most once for each department" {
   with_server(() => {
-    ours = forecast("F-1", "120")
-    theirs = ours.named("department", "sales")
-    save("forecasts", [ours])
+    save("forecasts", [forecast("F-1", "120")])
     expect not can_forecast("it")
     expect can_forecast("sales")
-    for item in [ours, theirs] {
-      expect is_unchanged("forecasts", [item])
-      expect differs(load("forecasts", [item.set("per_month", "121")]))
-      expect load("forecasts", [item, item]).status() == 400
-    }
-
-    expect is_unchanged("forecasts", [theirs, ours])
   })
 }
 

@@ -1,17 +1,73 @@
-// Holds up a change just before it writes, and has finance take its sender's access away meanwhile.
+// What can still be saved once finance takes a token or a department away.
 import keys
 import sql
 import tasks
 import server/db
 import server/scenarios { Reply, TestClient }
 import server/test_db
+import ./forecast_helpers { for_june, forecast_count, price_rise, software, with_ann }
 import ./harness {
   add_manager, add_to_finance, closing, finance, forecast, invoice, load, month_end, order, plan,
-  revision, save, test_keys, with_server,
+  revision, save, test_keys, total_of, with_new_token, with_server,
 }
 import ./saved_rows { book_tables, everything_saved }
 
 with scenarios, Keys, keys.KeyChecks = test_keys()
+
+test "a manager who loses a department can't forecast for it, and what they loaded still counts" {
+  with_ann(ann => {
+    save("forecasts", [price_rise()], ann)
+    next = for_june("it", "IT-2", "5")
+    expect finance().delete("/departments/it/managers/2").status() == 204
+    for item in [next, price_rise()] { expect load("forecasts", [item], ann).status() == 403 }
+    expect total_of(finance().get("{software}?as_of=2020-01-15"), "forecast") == "1320.00"
+
+    expect finance().put("/departments/it/managers/2", "").status() == 204
+    expect finance().delete("/accounts/2/token").status() == 204
+    expect load("forecasts", [next], ann).status() == 401
+  })
+}
+
+test "a repeat under its idempotency key gets the first reply, until its token is revoked" {
+  with_ann(ann => {
+    repeating = ann.with_header("idempotency-key", "the price rise")
+    save("forecasts", [price_rise()], repeating)
+    expect finance().delete("/departments/it/managers/2").status() == 204
+
+    repeated = load("forecasts", [price_rise()], repeating)
+    expect repeated.status() == 200 and repeated.int_at("added") == 1
+    expect forecast_count("it") == 1
+    expect load("forecasts", [price_rise()], ann).status() == 403
+
+    expect finance().delete("/accounts/2/token").status() == 204
+    expect load("forecasts", [price_rise()], repeating).status() == 401
+  })
+}
+
+test "a load that races the loss of its department or its token comes first, or is refused" {
+  with_ann(_ => {
+    (path, status) = each(("/departments/it/managers/2", 403), ("/accounts/2/token", 401))
+    for round in 0..8 {  // Either call may win, so this tries several times.
+      expect finance().put("/departments/it/managers/2", "").status() == 204
+      (ann, before) = (with_new_token("ann", 2), forecast_count("it"))
+      (reply, after) = tasks.all(
+        () => load("forecasts", [for_june("it", "F-{round}", "5")], ann),
+        () => {
+          expect finance().delete(path).status() == 204
+          forecast_count("it")
+        },
+      )
+
+      // Nothing turns up once finance has seen the books without it.
+      expect forecast_count("it") == after
+      expect (reply.status(), after) == (200, before + 1)
+        or (reply.status(), after) == (status, before)
+    }
+  })
+}
+
+// ## Changes that are under way
+// These hold up a change just before it writes, and take its sender's access away meanwhile.
 
 // The sender's account is 2. The account 3 is another manager's.
 fn take_access_away(way: Str) {
@@ -70,7 +126,7 @@ test "once finance is told that a manager's access has gone, it saves nothing mo
 test "a load that comes while finance is waiting is refused, so a stream of them can't keep it waiting" {
   with_server(() => {
     ann = add_manager("ann", ["it"])
-    (way, refusal) = each(("revoke", 401), ("replace", 401), ("unassign", 403))
+    (way, status) = each(("revoke", 401), ("replace", 401), ("unassign", 403))
     (_, statuses, _) = tasks.all(
       hold_up_writes,
       () => tasks.map([500ms, 1500ms], delay => {
@@ -83,7 +139,7 @@ test "a load that comes while finance is waiting is refused, so a stream of them
       },
     )
 
-    expect statuses == [200, refusal]
+    expect statuses == [200, status]
   })
 }
 

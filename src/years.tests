@@ -1,6 +1,6 @@
 // The years that a load may have. A test's clock starts in 2027.
 import keys
-import server/scenarios { Reply }
+import server/scenarios
 import ./earlier_releases { with_upgrade_from }
 import ./harness {
   closing, dated_in, differs, expect_totals, finance, forecast, invoice, is_unchanged, load,
