@@ -8,6 +8,7 @@ import server/scenarios
 import server/test_db
 import ./database
 import ./harness { Item, finance }
+import ./ignored_characters { unseen }
 import ./main
 
 // Each has its number of migrations. Both took any year, and told ı and İ from i. The first also
@@ -17,8 +18,6 @@ pub table Release | step_count: Size {
   first           | 23
   second          | 32
 }
-
-pub const unseen: Str = "\u{ad}\u{200b}\u{200c}\u{200d}\u{200e}\u{200f}\u{2060}\u{feff}"
 
 fn Release.key(self, name: Str) -> Text {
   match self {

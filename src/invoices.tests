@@ -1,7 +1,6 @@
 import keys
 import tasks
 import server/scenarios
-import server/test_db
 import ./harness {
   Item, differs, finance, invoice, is_unchanged, load, order, plan, refusal, save, test_keys,
   total_of, with_server,
@@ -91,18 +90,5 @@ test "of several spellings of one invoice at once, one is added" {
     })
 
     expect statuses.sorted() == [200, 409, 409, 409]
-  })
-}
-
-test "whatever fails, a load is saved whole or not at all, and can be sent again" {
-  set_time_limit(5m)
-  with_server(() => {
-    items = [invoice("A-1", "10"), invoice("A-2", "20")]
-    first = simulate(() => load("invoices", items))
-    saved = test_db.rows("select * from invoice").size
-    expect saved == 2 or (saved == 0 and first.end is not :status(200))
-
-    expect load("invoices", items).status() == 200
-    expect test_db.rows("select * from invoice").size == 2
   })
 }

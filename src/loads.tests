@@ -1,5 +1,7 @@
+// What holds for every kind of load. years.tests has the years that one may have.
 import keys
 import server/scenarios
+import server/test_db
 import ./harness {
   Item, add_manager, closing, forecast, invoice, is_unchanged, load, month_end, order, plan,
   refusal, revision, save, test_keys, with_server, with_two_departments,
@@ -62,6 +64,19 @@ test "whatever is in any field, a load is saved or says which item is at fault" 
           or (reply.status() == 400 and reply.text_at("field").starts_with("items[1]"))
       }
     }
+  })
+}
+
+test "whatever fails, a load is saved whole or not at all, and can be sent again" {
+  set_time_limit(5m)
+  with_server(() => {
+    items = [invoice("A-1", "10"), invoice("A-2", "20")]
+    first = simulate(() => load("invoices", items))
+    saved = test_db.rows("select * from invoice").size
+    expect saved == 2 or (saved == 0 and first.end is not :status(200))
+
+    expect load("invoices", items).status() == 200
+    expect test_db.rows("select * from invoice").size == 2
   })
 }
 

@@ -1,9 +1,13 @@
+// Which suppliers, numbers and references are the same name. random_names.tests tries that on every
+// kind of load, and upgrade.tests on what earlier releases stored.
 import keys
+import unicode
 import server/scenarios
 import ./harness {
   closing, differs, expect_totals, finance, invoice, load, order, plan, refusal, revision, save,
   test_keys, total_of, with_plan_for_2020, with_server,
 }
+import ./ignored_characters { spaces, unseen }
 
 with scenarios, Keys, keys.KeyChecks = test_keys()
 
@@ -95,4 +99,42 @@ test "a supplier, a number or a reference with nothing to see is blank" {
     // No other name is compared with anything.
     save("revisions", [revision("R-1", "1").named("approved_by", "\u{200b}")])
   })
+}
+
+// ## Every character
+
+test "any other character makes another name" {
+  set_time_limit(2m)
+  (ignored, left_out) = ((spaces + unseen).char_list(), unseen.char_list())
+  (two_words, one_word) = (key("a b"), key("ab"))
+  for code in 0..=0xffff {
+    char = Char.of(u32(code)) else continue
+    expect (key("a {char}b") == two_words) == ignored.has(char)
+    expect (key("a{char}b") == one_word) == left_out.has(char)
+  }
+}
+
+test "every letter makes the same name in capitals and in lower case" {
+  set_time_limit(2m)
+  for code in 0..=0x1ffff {
+    char = Char.of(u32(code)) else continue
+    name = "a{char}"
+    for other in [unicode.upper(name), unicode.lower(name), unicode.lower_simple(name)] {
+      expect other == "A{char}" or other == name or key(other) == key(name)
+    }
+  }
+}
+
+test "no other letter is taken for an i, and no other loses its dot" {
+  set_time_limit(2m)
+  for code in 0..=0xffff {
+    char = Char.of(u32(code)) else continue
+    is_an_i = char is 'I' | 'i' | 'İ' | 'ı'
+    expect (key("{char}") == key("i")) == is_an_i
+
+    // The ligature ﬁ has an i in it too, since its capitals are FI.
+    if not unicode.nfd(unicode.upper("{char}")).contains("I") {
+      expect key("a{char}\u{307}") != key("a{char}")
+    }
+  }
 }

@@ -1,19 +1,16 @@
 // Draws names, and several ways to type each, and expects every load to take those for one name.
+// names.tests has examples of the same rule.
 import keys
 import random
-import unicode
 import server/scenarios
-import ./earlier_releases { Release, unseen, with_upgrade_from }
+import ./earlier_releases { Release, with_upgrade_from }
 import ./harness {
   Item, closing, finance, forecast, invoice, is_unchanged, load, order, refusal, revision, save,
   test_keys, total_of,
 }
-import ./names
+import ./ignored_characters { spaces, unseen }
 
 with scenarios, Keys, keys.KeyChecks = test_keys()
-
-const spaces: Str = " \t\n\u{b}\u{c}\r\u{85}\u{a0}\u{1680}\u{2000}\u{2001}\u{2002}\u{2003}\u{2004}"
-  + "\u{2005}\u{2006}\u{2007}\u{2008}\u{2009}\u{200a}\u{2028}\u{2029}\u{202f}\u{205f}\u{3000}"
 
 // Each is the ways to type one thing. Some are escaped in JSON, or look as if they were. The last
 // few can't be seen either, but they aren't on the list of those to leave out.
@@ -120,40 +117,4 @@ test "however a name is typed, and whichever release stored it, it's one name" (
     expect total_of(finance().get("/reports/2027?as_of=2027-02-15"), "revisions spent committed")
       == "10.00 110.00 900.00"
   })
-}
-
-test "any other character makes another name" {
-  set_time_limit(2m)
-  (ignored, left_out) = ((spaces + unseen).char_list(), unseen.char_list())
-  (two_words, one_word) = (names.key("a b"), names.key("ab"))
-  for code in 0..=0xffff {
-    char = Char.of(u32(code)) else continue
-    expect (names.key("a {char}b") == two_words) == ignored.has(char)
-    expect (names.key("a{char}b") == one_word) == left_out.has(char)
-  }
-}
-
-test "every letter makes the same name in capitals and in lower case" {
-  set_time_limit(2m)
-  for code in 0..=0x1ffff {
-    char = Char.of(u32(code)) else continue
-    name = "a{char}"
-    for other in [unicode.upper(name), unicode.lower(name), unicode.lower_simple(name)] {
-      expect other == "A{char}" or other == name or names.key(other) == names.key(name)
-    }
-  }
-}
-
-test "no other letter is taken for an i, and no other loses its dot" {
-  set_time_limit(2m)
-  for code in 0..=0xffff {
-    char = Char.of(u32(code)) else continue
-    is_an_i = char is 'I' | 'i' | 'İ' | 'ı'
-    expect (names.key("{char}") == names.key("i")) == is_an_i
-
-    // The ligature ﬁ has an i in it too, since its capitals are FI.
-    if not unicode.nfd(unicode.upper("{char}")).contains("I") {
-      expect names.key("a{char}\u{307}") != names.key("a{char}")
-    }
-  }
 }

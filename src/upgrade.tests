@@ -3,8 +3,8 @@ import keys
 import server/scenarios
 import ./earlier_releases { of_kind, with_upgrade_from }
 import ./harness {
-  Item, add_manager, closing, differs, expect_totals, finance, forecast, invoice, is_unchanged,
-  load, order, refusal, revision, save, test_keys, total_of,
+  Item, add_manager, closing, dated_in, differs, expect_totals, finance, forecast, invoice,
+  is_unchanged, load, order, refusal, revision, save, test_keys, total_of,
 }
 
 with scenarios, Keys, keys.KeyChecks = test_keys()
@@ -100,6 +100,21 @@ test "a stored document whose number is now blank still counts, and is listed as
       expect finance().get("/reports/2027/it/software/{kind}").text_at("items.0.{field}") == blank
       expect refusal(load(kind, [item])) == "400 items[0].{field}"
     }
+  })
+}
+
+test "what's already stored counts, and can be sent again, whatever its year" {
+  var documents = dated_in(1020, "A")
+  documents[0].1 =
+    documents[0].1.set("months", "[0.09,0.09,0.09,0.09,0.08,0.08,0.08,0.08,0.08,0.08,0.08,0.08]")
+  with_upgrade_from(:second, documents, () => {
+    for (kind, item) in dated_in(1020, "A") { expect is_unchanged(kind, [item]) }
+
+    expect differs(load("closings", [closing("A", "1020-02-01")]))
+    expect total_of(finance().get("/reports/1020"), "budget spent") == "2.00 1.00"
+
+    // A bill takes its order's months, which nobody has typed in it.
+    save("invoices", [invoice("B", "1").named("order", "A")])
   })
 }
 

@@ -1,11 +1,9 @@
 // The years that a load may have. A test's clock starts in 2027.
 import keys
 import server/scenarios
-import ./earlier_releases { with_upgrade_from }
 import ./harness {
-  closing, dated_in, differs, expect_totals, finance, forecast, invoice, is_unchanged, load,
-  month_end, order, plan, refusal, revision, save, test_keys, total_of, with_plan_for_2020,
-  with_server,
+  closing, dated_in, expect_totals, finance, forecast, invoice, load, month_end, order, plan,
+  refusal, revision, save, test_keys, with_plan_for_2020, with_server,
 }
 import ./saved_rows { everything_saved }
 
@@ -87,20 +85,5 @@ test "another year is allowed as each year begins in UTC" {
 
     scenarios.move_clock(1h)
     for (kind, item) in next { save(kind, [item]) }
-  })
-}
-
-test "what's already stored counts, and can be sent again, whatever its year" {
-  var documents = dated_in(1020, "A")
-  documents[0].1 =
-    documents[0].1.set("months", "[0.09,0.09,0.09,0.09,0.08,0.08,0.08,0.08,0.08,0.08,0.08,0.08]")
-  with_upgrade_from(:second, documents, () => {
-    for (kind, item) in dated_in(1020, "A") { expect is_unchanged(kind, [item]) }
-
-    expect differs(load("closings", [closing("A", "1020-02-01")]))
-    expect total_of(finance().get("/reports/1020"), "budget spent") == "2.00 1.00"
-
-    // A bill takes its order's months, which nobody has typed in it.
-    save("invoices", [invoice("B", "1").named("order", "A")])
   })
 }
