@@ -6,7 +6,7 @@ With an argument, this waits that many seconds for Postgres to notice by itself.
 import sys
 import time
 
-from service import analyze, running
+from service import analyze, running, timed
 
 YEAR = {"category": "software", "supplier": "Acme", "first_month": "2020-01", "last_month": "2020-12",
         "ordered_on": "2020-01-02"}
@@ -14,18 +14,14 @@ YEAR = {"category": "software", "supplier": "Acme", "first_month": "2020-01", "l
 
 def expect_quick_reports(server):
     for path, expected in [("", (20_000, 1_980_000, 2_000_000)), ("/hr", (0, 1_000_000, 1_000_000))]:
-        start = time.monotonic()
-        total = server.ok("GET", f"/reports/2020{path}")["total"]
-        seconds = time.monotonic() - start
-        print(f"/reports/2020{path}: {seconds:.2f} s", flush=True)
+        report = f"/reports/2020{path}"
+        total = timed(report, lambda: server.ok("GET", report), limit=1)["total"]
         assert (total["spent"], total["committed"], total["outlook"]) == expected
-        assert seconds < 1
 
 
 with running() as server:
-    server.ok("PUT", "/categories/software", {"name": "Software"})
+    server.set_up(["it", "hr"], ["software"])
     for code in ["it", "hr"]:
-        server.ok("PUT", f"/departments/{code}", {"name": code})
         server.load("plans", [{"department": code, "category": "software", "year": 2020, "annual": 1200}])
 
     server.load("orders", [{**YEAR, "department": "it", "number": "Blanket", "amount": 1_000_000}])

@@ -1,9 +1,8 @@
 #!/usr/bin/env python3
 """Loads a large organization's year, and times its reports. The argument is how many orders."""
 import sys
-import time
 
-from service import running
+from service import running, timed
 
 order_count = int(sys.argv[1]) if len(sys.argv) > 1 else 10_000
 
@@ -11,13 +10,6 @@ order_count = int(sys.argv[1]) if len(sys.argv) > 1 else 10_000
 departments = [f"department-{n:029}" for n in range(200)]
 categories = [f"category-{n:031}" for n in range(50)]
 lines = [{"department": d, "category": c} for d in departments for c in categories]
-
-
-def timed(what, action):
-    start = time.monotonic()
-    result = action()
-    print(f"{what}: {time.monotonic() - start:.2f} s", flush=True)
-    return result
 
 
 def order(n):
@@ -44,9 +36,7 @@ def forecast(n):
 
 
 with running() as server:
-    for kind, codes in [("departments", departments), ("categories", categories)]:
-        for code in codes:
-            server.ok("PUT", f"/{kind}/{code}", {"name": code})
+    server.set_up(departments, categories)
 
     for kind, items in {
         "plans": [{**line, "year": 2027, "annual": 12_000} for line in lines],

@@ -49,9 +49,7 @@ loads = {
 }
 
 with running(0) as first, running(1) as second, ThreadPoolExecutor() as pool:
-    first.ok("PUT", f"/departments/{CODE}", {"name": text(0)})
-    for category in CATEGORIES:
-        first.ok("PUT", f"/categories/{category}", {"name": text(0)})
+    first.set_up([CODE], CATEGORIES, name=text(0))
     for kind, items in loads.items():
         assert first.call("POST", f"/{kind}", {"items": items + items[:1]})[0] == 400
         added = pool.map(lambda server: server.load(kind, items), [first, second])
@@ -72,7 +70,7 @@ with running() as server:
 
     # A manager of another department sends as large a load, with the very same references.
     other = "y" * 40
-    server.ok("PUT", f"/departments/{other}", {"name": text(1)})
+    server.set_up([other], name=text(1))
     manager = server.as_new_manager([other])
     theirs = [{**item, "department": other} for item in loads["forecasts"]]
     status, refusal = manager.call("POST", "/forecasts", {"items": theirs[:-1] + loads["forecasts"][-1:]})

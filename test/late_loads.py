@@ -21,7 +21,7 @@ def has_forecasts(server, department):
 
 
 with running() as server, ThreadPoolExecutor() as pool:
-    server.ok("PUT", "/categories/software", {"name": "Software"})
+    server.set_up(categories=["software"])
     for way, method, path, refusal in [
         ("revoked", "DELETE", "/accounts/{account}/token", 401),
         ("replaced", "POST", "/accounts/{account}/token", 401),
@@ -29,7 +29,7 @@ with running() as server, ThreadPoolExecutor() as pool:
     ]:
         for attempt in range(TRIES):
             department = f"{way}-{attempt}"
-            server.ok("PUT", f"/departments/{department}", {"name": department})
+            server.set_up([department])
             manager = server.as_new_manager([department])
 
             load = pool.submit(manager.call, "POST", "/forecasts", {"items": forecasts(department)})

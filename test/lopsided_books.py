@@ -1,8 +1,6 @@
 #!/usr/bin/env python3
 """Times every report and list of small, lopsided books, whatever Postgres believes about them."""
-import time
-
-from service import analyze, running
+from service import analyze, running, timed
 
 FILED = {"department": "it", "category": "software"}
 
@@ -29,21 +27,14 @@ def expect_quick(server, when, year, spent, committed):
     """Postgres may change a statement's plan once a connection has sent it five times."""
     line = "/it/software"
     for path in ["", "/it", line] + [f"{line}/{kind}" for kind in ["revisions", "orders", "invoices", "forecasts"]]:
-        slowest = 0
-        for _ in range(12):
-            start = time.monotonic()
-            reply = server.ok("GET", f"/reports/{year}{path}")
-            slowest = max(slowest, time.monotonic() - start)
-            assert slowest < 1, (when, path, slowest)
-
-        print(f"{when}, /reports/{year}{path}: {slowest:.2f} s", flush=True)
+        report = f"/reports/{year}{path}"
+        reply = timed(f"{when}, {report}", lambda: server.ok("GET", report), limit=1, times=12)
         if "total" in reply:
             assert (reply["total"]["spent"], reply["total"]["committed"]) == (spent, committed)
 
 
 with running() as server:
-    server.ok("PUT", "/departments/it", {"name": "IT"})
-    server.ok("PUT", "/categories/software", {"name": "Software"})
+    server.set_up(["it"], ["software"])
 
     load_year(server, 2020, range(4), lambda n: 0)
     analyze()

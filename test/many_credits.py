@@ -1,9 +1,8 @@
 #!/usr/bin/env python3
 """Gives lines a bill or a credit for all 78 runs of months. The argument is how many departments."""
 import sys
-import time
 
-from service import running
+from service import running, timed
 
 department_count = int(sys.argv[1]) if len(sys.argv) > 1 else 10
 departments = [f"department-{n}" for n in range(department_count)]
@@ -24,15 +23,11 @@ def invoice(n, first, last):
 
 
 with running() as server:
-    for kind, codes in [("departments", departments), ("categories", categories)]:
-        for code in codes:
-            server.ok("PUT", f"/{kind}/{code}", {"name": code})
-
+    server.set_up(departments, categories)
     server.load("plans", [{**line, "year": 2020, "annual": 1200} for line in lines])
     server.load("invoices", [invoice(n, *run) for n in range(len(lines)) for run in runs])
 
     for beneath, count in [("", len(lines)), ("/department-0", 50), ("/department-0/category-0", 1)]:
-        start = time.monotonic()
-        total = server.ok("GET", f"/reports/2020{beneath}?as_of=2020-01-31")["total"]
-        print(f"/reports/2020{beneath}: {time.monotonic() - start:.2f} s", flush=True)
+        report = f"/reports/2020{beneath}"
+        total = timed(report, lambda: server.ok("GET", f"{report}?as_of=2020-01-31"))["total"]
         assert (total["spent"], total["remaining_plan"]) == (0, 1100 * count), total

@@ -2,9 +2,8 @@
 """Cuts one month to zero, a cent at a time. The argument is how many cuts, up to 10,000."""
 import datetime
 import sys
-import time
 
-from service import running
+from service import running, timed
 
 count = int(sys.argv[1]) if len(sys.argv) > 1 else 10_000
 FILED = {"department": "it", "category": "software"}
@@ -18,13 +17,10 @@ def cut(n):
 
 
 with running() as server:
-    server.ok("PUT", "/departments/it", {"name": "IT"})
-    server.ok("PUT", "/categories/software", {"name": "Software"})
+    server.set_up(["it"], ["software"])
     server.load("plans", [{**FILED, "year": 2027, "months": [count / 100] * 12}])
 
-    start = time.monotonic()
-    assert server.load("revisions", [cut(n) for n in range(count)]) == count
-    print(f"{count} cuts: {time.monotonic() - start:.2f} s", flush=True)
+    assert timed(f"{count} cuts", lambda: server.load("revisions", [cut(n) for n in range(count)])) == count
 
     status, refusal = server.call("POST", "/revisions", {"items": [cut(count)]})
     assert (status, refusal["code"]) == (409, "below_zero")

@@ -17,10 +17,8 @@ def forecasts(category, sender, count):
 
 
 with running(0) as first, running(1) as second, ThreadPoolExecutor() as pool:
-    first.ok("PUT", "/departments/it", {"name": "IT"})
     filler, *contested = categories = [f"category-{n:02}" for n in range(41)]
-    for category in categories:
-        first.ok("PUT", f"/categories/{category}", {"name": category})
+    first.set_up(["it"], categories)
     senders = [first, second.as_new_manager(["it"])]
 
     # In a small table, any two loads would conflict, and so take turns anyway.

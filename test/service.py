@@ -36,6 +36,12 @@ class Server:
         assert 200 <= status < 300, (method, path, status, reply)
         return reply
 
+    def set_up(self, departments=(), categories=(), name=None):
+        """Adds departments and categories. Each is named after its code, unless there's a name."""
+        for kind, codes in [("departments", departments), ("categories", categories)]:
+            for code in codes:
+                self.ok("PUT", f"/{kind}/{code}", {"name": name or code})
+
     def load(self, kind, items):
         """Loads any number of documents, and returns how many were added."""
         loads = (items[at : at + 1000] for at in range(0, len(items), 1000))
@@ -72,6 +78,19 @@ def running(copy=0):
     finally:
         process.terminate()
         process.wait()
+
+
+def timed(what, action, limit=None, times=1):
+    """Runs the action, prints its slowest time and returns its last result. The limit is in seconds."""
+    slowest = 0
+    for _ in range(times):
+        start = time.monotonic()
+        result = action()
+        slowest = max(slowest, time.monotonic() - start)
+        assert limit is None or slowest < limit, (what, slowest)
+
+    print(f"{what}: {slowest:.2f} s", flush=True)
+    return result
 
 
 def analyze():

@@ -1,10 +1,9 @@
 #!/usr/bin/env python3
 """Has many managers use the same thousand references at once, and then has finance send some again."""
 import sys
-import time
 from concurrent.futures import ThreadPoolExecutor
 
-from service import running
+from service import running, timed
 
 department_count = int(sys.argv[1]) if len(sys.argv) > 1 else 20
 departments = [f"department-{n}" for n in range(department_count)]
@@ -20,14 +19,10 @@ def load_own(manager, department):
 
 
 with running() as server, ThreadPoolExecutor(4) as pool:
-    server.ok("PUT", "/categories/software", {"name": "Software"})
-    for code in departments:
-        server.ok("PUT", f"/departments/{code}", {"name": code})
-
+    server.set_up(departments, ["software"])
     managers = [server.as_new_manager([code]) for code in departments]
     assert list(pool.map(load_own, managers, departments)) == [1000] * department_count
 
-    start = time.monotonic()
-    assert server.load("forecasts", [forecast(departments[n % department_count], n) for n in range(1000)]) == 0
-    print(f"finance's load: {time.monotonic() - start:.2f} s")
+    again = [forecast(departments[n % department_count], n) for n in range(1000)]
+    assert timed("finance's load", lambda: server.load("forecasts", again)) == 0
     assert server.ok("GET", "/reports/2027?as_of=2027-01-01")["total"]["forecast"] == 999 * department_count
