@@ -53,8 +53,8 @@ None.
 - A document, or a month-end's month, that comes twice in one load is refused, even if both items are
   the same. Two stored documents that now have one name may be sent again in one load, each just as
   it was.
-- A bad item (400) is named before one that comes twice or differs from what's stored (409), wherever
-  they are in the load.
+- An item that's bad in itself is named before one that comes twice or differs from what's stored,
+  wherever they are in the load.
 - Only a new item's years are checked, and only a new invoice's supplier is compared with its order's.
   So a stored document that comes again with a mistyped year, or with another supplier's order, gets
   409, as for any other difference.
