@@ -4,8 +4,14 @@ import unicode
 import ./identities { DocumentKey, Identity }
 import ./names
 
+pub data EarlierKeys { spaced: DocumentKey, dotted: DocumentKey }
+
+pub fn EarlierKeys.new(identity: Identity) -> EarlierKeys {
+  EarlierKeys { spaced: spaced(identity), dotted: dotted(identity) }
+}
+
 // At first, a key only ignored case and the spaces at a name's ends. There were no forecasts yet.
-pub fn spaced(identity: Identity) -> DocumentKey { identity.key_by(unicode.name_key) }
+fn spaced(identity: Identity) -> DocumentKey { identity.key_by(unicode.name_key) }
 
 // Then it ignored all that it does today, but still told ı and İ from i.
 pub fn dotted(identity: Identity) -> DocumentKey {
